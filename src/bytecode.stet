@@ -1,0 +1,40 @@
+// A function of the bytecode, held as basic blocks. README.md describes the instructions.
+import ./word { Comparison, Op, Width }
+
+pub type Register = Size  // A position in Function.registers.
+pub type BlockId = Size   // A position in Function.blocks.
+
+pub type Operand = register(Register) | number(Int)
+
+pub data Test { comparison: Comparison, left: Operand, right: Operand }
+
+pub type Expression =
+  | operand(Operand)
+  | binary(Op, Operand, Operand)
+  | select(Test, Operand, Operand)
+
+pub type Instruction = assign(Register, Expression) | print(Operand)
+
+pub type Ending =
+  | jump(BlockId)
+  | branch(Test, taken: BlockId, otherwise: BlockId)
+  | ret(List<Operand>)
+
+pub data Block { label: Text?, line: Int, body: List<Instruction>, ending: Ending }
+
+// The parameters are the first registers. A call starts at block 0, which nothing jumps to.
+pub data Function {
+  name: Text,
+  width: Width,
+  parameter_count: Size,
+  registers: List<Text>,
+  blocks: List<Block>,
+}
+
+pub fn Ending.targets(self) -> List<BlockId> {
+  match self {
+    :jump(target) => [target]
+    :branch(_, taken, otherwise) => [taken, otherwise]
+    :ret(_) => []
+  }
+}
