@@ -22,7 +22,8 @@ pub type Ending =
 
 pub data Block { label: Text?, line: Int, body: List<Instruction>, ending: Ending }
 
-// The parameters are the first registers. A call starts at block 0, which nothing jumps to.
+// The parameters are the first registers. A call starts at block 0, which nothing jumps to. A
+// branch that isn't taken goes to the block after its own.
 pub data Function {
   name: Text,
   width: Width,
@@ -38,3 +39,6 @@ pub fn Ending.targets(self) -> List<BlockId> {
     :ret(_) => []
   }
 }
+
+// Whether a block goes on to the next one, and so needs no instruction for its ending.
+pub fn Function.falls_through(self, id: BlockId) -> Bool { @blocks[id].ending == :jump(id + 1) }

@@ -1,0 +1,39 @@
+import ./parser
+
+fn run_text(body: Str, arguments: [Int], max_steps: Int = 1000) -> (Run, List<Int>) {
+  var printed = List<Int>()
+  function = parser.parse("func f(a, b) i8\n{body}\nend")[0]
+  finished = run(function, arguments, max_steps, number => printed.push(number))
+  (finished, printed)
+}
+
+const countdown = "top:\njle a, 0, done\nprint a\nsub a, a, 1\njump top\ndone:\nret a, b"
+
+test "a run counts its steps, and stops at its limit" {
+  expect run_text(countdown, [2, 9]) == (Run { outcome: :returned([0, 9]), steps: 10 }, [2, 1])
+  expect run_text(countdown, [2, 9], max_steps: 10).0.outcome == :returned([0, 9])
+  expect run_text(countdown, [2, 9], max_steps: 5)
+    == (Run { outcome: :out_of_steps, steps: 5 }, [2])
+}
+
+test "a division by zero stops the function" {
+  expect run_text("print a\ndiv a, a, b\nprint a\nret a", [4, 0])
+    == (Run { outcome: :divided_by_zero, steps: 2 }, [4])
+}
+
+test "each operation does what its Op does" (op: Op, a: i8, b: i8) {
+  expected: Outcome = if op.apply(:i8, a, b) is some(word) {
+    :returned([word])
+  } else {
+    :divided_by_zero
+  }
+
+  expect run_text("{op.mnemonic} c, a, b\nret c", [a, b]).0.outcome == expected
+}
+
+test "jumps and selects follow their comparison" {
+  (comparison, a) = (each(Comparison.all), each(-1, 0, 1))
+  expected = Outcome.returned([Int(comparison.holds(a, 0))])
+  expect run_text("j{comparison.name} a, b, yes\nret 0\nyes:\nret 1", [a, 0]).0.outcome == expected
+  expect run_text("if{comparison.name} c, a, b, 1, 0\nret c", [a, 0]).0.outcome == expected
+}
