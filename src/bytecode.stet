@@ -42,3 +42,26 @@ pub fn Ending.targets(self) -> List<BlockId> {
 
 // Whether a block goes on to the next one, and so needs no instruction for its ending.
 pub fn Function.falls_through(self, id: BlockId) -> Bool { @blocks[id].ending == :jump(id + 1) }
+
+pub fn Expression.operands(self) -> List<Operand> {
+  match self {
+    :operand(operand) => [operand]
+    :binary(_, left, right) => [left, right]
+    :select(test, yes, no) => [test.left, test.right, yes, no]
+  }
+}
+
+pub fn Instruction.operands(self) -> List<Operand> {
+  match self {
+    :assign(_, expression) => expression.operands()
+    :print(operand) => [operand]
+  }
+}
+
+pub fn Ending.operands(self) -> List<Operand> {
+  match self {
+    :jump(_) => []
+    :branch(test, _, _) => [test.left, test.right]
+    :ret(results) => results
+  }
+}

@@ -2,6 +2,7 @@
 import ./bytecode {
   Block, BlockId, Ending, Expression, Function, Instruction, Operand, Register, Test,
 }
+import ./flow
 import ./word { Comparison, Op, Width }
 
 pub data SyntaxError { line: Int, message: Text }
@@ -25,7 +26,7 @@ const name_bytes = ascii_set("abcdefghijklmnopqrstuvwxyz0123456789_")
 
 pub fn parse(text: Str) -> List<Function> {
   var functions = List<Function>(), names = Set<Text>()
-  var lines = split_lines(text)
+  lines = split_lines(text)
   var start = 0
   while start < lines.size {
     header = lines[start]
@@ -39,7 +40,12 @@ pub fn parse(text: Str) -> List<Function> {
     last = lines[start + 1 + size]
     if last.word != "end" { fail header.error("this function has no `end`") }
     for line in lines[start + 1..start + 1 + size] { builder.add_line(line) }
-    functions.push(builder.finish(last))
+    function = builder.finish(last)
+    if flow.unset_register(function) is some(register) {
+      fail header.error("{function.registers[register]} might be read before it's set")
+    }
+
+    functions.push(function)
     start += size + 2
   }
 

@@ -56,3 +56,9 @@ test "a function can't run past its end" {
   body = each("; empty\n", "ret\na:", "a:\njeq n, 0, a", "ret\nprint n")
   expect error_in_body(body) == "4: the last instruction has to be `ret` or `jump`"
 }
+
+test "a register has to be set on every path to where it's read" {
+  expect error_in_body("ret typo") == "1: typo might be read before it's set"
+  expect error_in_body("jeq n, 0, a\nset x, 1\na:\nret x") == "1: x might be read before it's set"
+  expect error_in_body("set x, 0\njeq n, 0, a\nset x, 1\na:\nret x") == "no error"
+}
