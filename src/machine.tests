@@ -1,4 +1,7 @@
+import ./fuzz { Fuzzer }
 import ./parser
+import ./plain
+import ./word { Width }
 
 fn run_text(body: Str, arguments: [Int], max_steps: Int = 1000) -> (Run, List<Int>) {
   var printed = List<Int>()
@@ -36,4 +39,14 @@ test "jumps and selects follow their comparison" {
   expected = Outcome.returned([Int(comparison.holds(a, 0))])
   expect run_text("j{comparison.name} a, b, yes\nret 0\nyes:\nret 1", [a, 0]).0.outcome == expected
   expect run_text("if{comparison.name} c, a, b, 1, 0\nret c", [a, 0]).0.outcome == expected
+}
+
+test "the machine agrees with the plain interpreter" (seed: Int, width: Width) {
+  var fuzzer = Fuzzer.new(seed, width), printed = List<Int>()
+  function = fuzzer.function()
+  arguments = [fuzzer.word(), fuzzer.word()]
+  expected = plain.behavior(function, arguments, 1000)
+  if expected.outcome is :out_of_steps { return }
+  finished = run(function, arguments, 100_000, number => printed.push(number))
+  expect plain.Behavior { outcome: finished.outcome, printed } == expected
 }

@@ -1,3 +1,6 @@
+import ./fuzz { Fuzzer }
+import ./plain
+
 expect Op.add.apply(:i8, 127, 1) == -128
 expect Op.sub.apply(:i16, -32768, 1) == 32767
 expect Op.mul.apply(:i32, 65536, 65536) == 0
@@ -24,4 +27,12 @@ expect Op.bit_xor.apply(:i8, 12, -1) == -13
 test "an odd number times its inverse is 1" (width: Width, number: Int) {
   odd = width.wrap(number | 1)
   expect Op.mul.apply(width, odd, width.inverse(odd)) == 1
+}
+
+test "each operation agrees with exact arithmetic" (seed: Int, width: Width) {
+  var fuzzer = Fuzzer.new(seed, width)
+  (left, right) = (fuzzer.word(), fuzzer.word())
+  for op in Op.all {
+    expect op.apply(width, left, right) == plain.compute(op, width.bits, left, right)
+  }
 }

@@ -1,0 +1,110 @@
+// Random functions for tests. Many of their loops can be replaced, and many are traps: they wrap,
+// never end, print, leave early or jump into each other.
+import random
+import ./bytecode { Function }
+import ./parser
+import ./word { Comparison, Op, Width }
+
+pub type Fuzzer { rng: random.Rng, width: Width, lines: List<Text> = [], label_count: Int = 0 }
+
+const variables: List<Text> = ["a", "b", "w", "x", "y", "z"]
+
+pub fn Fuzzer.new(seed: Int, width: Width) -> Fuzzer { Fuzzer { rng: random.new(seed), width } }
+
+// Mostly a small number, or else one at an end of the range, or any at all.
+pub fn Fuzzer.word(edit self) -> Int {
+  match @rng.below(10) {
+    0 => @width.max - @rng.below(6)
+    1 => @width.min + @rng.below(6)
+    2 => @width.wrap(Int.wrap(@rng.next()))
+    else => @rng.between(-4, 12)
+  }
+}
+
+// The function has two parameters.
+pub fn Fuzzer.function(edit self) -> Function {
+  (@lines, @label_count) = ([], 0)
+  @lines.push("func f(a, b) {@width.name}")
+  for name in ["w", "x", "y", "z", "c0", "c1", "c2"] {
+    @lines.push("set {name}, {if @one_in(3) { @pick(["a", "b"]) } else { "{@word()}" }}")
+  }
+
+  for _ in 0..@rng.below(3) { @lines.push("{@test(@pick(["a", "b"]), "{@word()}")}, out") }
+  for _ in 0..@rng.between(1, 2) {
+    if @one_in(3) { @statement(0) }
+    @counting_loop(0)
+  }
+
+  results = ["c0", "c1", "a", "b", "w", "x", "y", "z"].filter(_ => @one_in(2))
+  @lines.push("ret {results.join(", ")}\nout:\nret 77\nend")
+  functions = parser.parse(@lines.join("\n")) catch e { panic("line {e.line}: {e.message}") }
+  functions[0]
+}
+
+fn Fuzzer.one_in(edit self, n: Int) -> Bool { @rng.below(n) == 0 }
+fn Fuzzer.pick(edit self, names: [Text]) -> Text { names[@rng.below(names.size)] }
+
+fn Fuzzer.operand(edit self) -> Text {
+  match @rng.below(4) {
+    0 => "{@word()}"
+    1 => @pick(["c0", "c0", "c1"])
+    else => @pick(variables)
+  }
+}
+
+fn Fuzzer.comparison(edit self) -> Comparison { Comparison.all[@rng.below(6)] }
+
+fn Fuzzer.test(edit self, left: Str, right: Str) -> Text { "j{@comparison().name} {left}, {right}" }
+
+fn Fuzzer.new_label(edit self) -> Text {
+  @label_count += 1
+  "l{@label_count}"
+}
+
+fn Fuzzer.statements(edit self, depth: Int) {
+  for _ in 0..@rng.below(3) { @statement(depth) }
+}
+
+fn Fuzzer.statement(edit self, depth: Int) {
+  target = @pick(variables[if @one_in(8) { 0 } else { 2 }..])
+  (left, right) = (@operand(), @operand())
+  match @rng.below(40) {
+    0 => @lines.push("print {left}")
+    1 => @lines.push("{@test(left, right)}, out")
+    2 => if @label_count > 0 {
+      @lines.push("{@test(left, right)}, l{@rng.between(1, @label_count)}")
+    }
+    3 | 4 => {
+      label = @new_label()
+      @lines.push("{@test(left, right)}, {label}")
+      @statement(depth)
+      @lines.push("{label}:")
+    }
+    5 => @lines.push("if{@comparison().name} {target}, {left}, {right}, {@operand()}, {@operand()}")
+    6..=9 => @lines.push("{Op.all[@rng.below(Op.all.size)].mnemonic} {target}, {left}, {right}")
+    10..=12 => @lines.push("set {target}, {left}")
+    13..=16 => @lines.push("mul t, {left}, {right}\nadd {target}, t, {target}")
+    17..=21 => if depth < 3 { @counting_loop(depth) }
+    else => @lines.push("{@pick(["add", "add", "sub"])} {target}, {target}, {left}")
+  }
+}
+
+fn Fuzzer.counting_loop(edit self, depth: Int) {
+  counter = "c{depth}"
+  (top, done) = (@new_label(), @new_label())
+  if not @one_in(5) { @lines.push("set {counter}, {@operand()}") }
+  step = if @one_in(3) { @operand() } else { @pick(["1", "1", "-1", "-1", "2", "-2", "3", "6"]) }
+  limit = if @one_in(2) { @pick(["a", "b"]) } else { @operand() }
+  test = if @one_in(3) { @test(limit, counter) } else { @test(counter, limit) }
+
+  // The test is at the top, in the middle or at the bottom.
+  shape = @rng.below(4)
+  @lines.push("{top}:")
+  if shape == 0 { @statements(depth + 1) }
+  if shape < 3 { @lines.push("{test}, {done}") }
+  @statements(depth + 1)
+  @lines.push("add {counter}, {counter}, {step}")
+  @statements(depth + 1)
+  @lines.push(if shape < 3 { "jump {top}" } else { "{test}, {top}" })
+  @lines.push("{done}:")
+}
