@@ -90,3 +90,29 @@ pub inline fn Comparison.holds(self, left: Int, right: Int) -> Bool {
     :ge => left >= right
   }
 }
+
+pub fn Comparison.negated(self) -> Comparison {
+  claim every left: Int, right: Int { result.holds(left, right) != @holds(left, right) }
+
+  match self {
+    :eq => :ne
+    :ne => :eq
+    :lt => :ge
+    :le => :gt
+    :gt => :le
+    :ge => :lt
+  }
+}
+
+// The same comparison, for operands that have changed places.
+pub fn Comparison.swapped(self) -> Comparison {
+  claim every left: Int, right: Int { result.holds(right, left) == @holds(left, right) }
+
+  match self {
+    :eq | :ne => self
+    :lt => :gt
+    :le => :ge
+    :gt => :lt
+    :ge => :le
+  }
+}

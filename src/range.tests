@@ -1,0 +1,41 @@
+import ./fuzz { Fuzzer }
+import ./plain
+
+fn between(low: Int, high: Int) -> Range { Range { low, high } }
+
+test "a result has tight bounds, unless it may wrap" {
+  expect apply(:add, :i8, between(0, 100), between(1, 27)) == between(1, 127)
+  expect apply(:add, :i8, between(0, 100), between(1, 28)) == Range.full(:i8)
+  expect apply(:mul, :i8, between(-3, 2), between(-5, 4)) == between(-12, 15)
+  expect apply(:bit_and, :i8, Range.full(:i8), Range.exactly(15)) == between(0, 15)
+  expect apply(:rem, :i8, Range.full(:i8), Range.exactly(10)) == between(-9, 9)
+  expect apply(:shr, :i8, Range.full(:i8), Range.exactly(2)) == between(0, 63)
+}
+
+test "a doubled word is even, however it wraps" {
+  even = Range { low: -128, high: 126, zeros: 1 }
+  expect apply(:mul, :i8, Range.full(:i8), Range.exactly(2)) == even
+  expect apply(:shl, :i8, Range.full(:i8), Range.exactly(1)) == even
+}
+
+test "a comparison narrows a range, or rules it out" {
+  expect between(0, 9).narrow(:lt, between(3, 5)) == between(0, 4)
+  expect between(0, 9).narrow(:ne, Range.exactly(0)) == between(1, 9)
+  expect Range.full(:i64).narrow(:gt, Range.exactly(Int.max_value())) is none
+  expect decide(:le, between(0, 3), between(3, 5)) == true
+  expect decide(:lt, between(0, 3), between(3, 5)) is none
+}
+
+test "a result is in its range" (seed: Int, width: Width) {
+  var fuzzer = Fuzzer.new(seed, width)
+  for round in 0..50 {
+    (a, b) = (fuzzer.word(), fuzzer.word())
+    left = Range.exactly(a).join(Range.exactly(fuzzer.word()))
+    right = Range.exactly(b).join(Range.exactly(if round % 2 == 0 { b } else { fuzzer.word() }))
+    for op in Op.all {
+      if plain.compute(op, width.bits, a, b) is some(word) {
+        expect apply(op, width, left, right).has(word)
+      }
+    }
+  }
+}
