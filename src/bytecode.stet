@@ -65,3 +65,5 @@ pub fn Ending.operands(self) -> List<Operand> {
     :ret(results) => results
   }
 }
+
+pub fn Test.negated(self) -> Test { Test { ..self, comparison: @comparison.negated() } }

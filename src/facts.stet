@@ -1,0 +1,106 @@
+// Finds the range of each register at each block. This is how a loop's counter is known to start
+// at 0, and how a test before the loop, such as `jgt n, 1000, too_big`, can show that it ends.
+import ./bytecode { BlockId, Expression, Function, Operand, Register, Test }
+import ./flow { Flow, Liveness }
+import ./range { Range }
+import ./word { Width }
+
+// The ranges at one place in the code. A register that isn't listed may hold any word.
+pub type Ranges { width: Width, known: Map<Register, Range> = Map() }
+
+pub fn Ranges.of(self, operand: Operand) -> Range {
+  match operand {
+    :register(register) => @known.get(register) else Range.full(@width)
+    :number(number) => Range.exactly(number)
+  }
+}
+
+// Returns the ranges on entering each block, leaving out the edges that lead backward. So at a
+// loop's header, they hold before the first pass.
+pub fn on_entry(function: Function, flow: Flow, liveness: Liveness) -> List<Ranges> {
+  nothing_known = Ranges { width: function.width }
+  var entering = List<Ranges?>.filled(function.blocks.size, none)
+  var at_start = List<Ranges?>.filled(function.blocks.size, none)
+  at_start[0] = nothing_known
+
+  var changed = Set<BlockId>.of([0])
+  while not changed.is_empty() {
+    for id in flow.order {
+      if not changed.swap_remove(id) { continue }
+      start = at_start[id] else panic("a block changes by getting ranges")
+      for (target, ranges) in edges_from(function, id, start) {
+        live = ranges.only(liveness.at(target))
+        is_backward = flow.is_backward(id, target)
+        if not is_backward { _ = merge(edit entering[target], live, widens: false) }
+        if merge(edit at_start[target], live, widens: is_backward) { changed.add(target) }
+      }
+    }
+  }
+
+  entering.map(ranges => ranges else nothing_known)
+}
+
+// Runs a block on ranges, and returns each edge that it may leave by.
+fn edges_from(function: Function, id: BlockId, take start: Ranges) -> List<(BlockId, Ranges)> {
+  var ranges = start
+  for instruction in function.blocks[id].body {
+    if instruction is :assign(target, expression) {
+      ranges.known[target] = ranges.evaluate(expression)
+    }
+  }
+
+  var edges = List<(BlockId, Ranges)>()
+  match function.blocks[id].ending {
+    :jump(target) => edges.push((target, ranges))
+    :branch(test, taken, otherwise) => {
+      if ranges.assuming(test) is some(narrowed) { edges.push((taken, narrowed)) }
+      if ranges.assuming(test.negated()) is some(narrowed) { edges.push((otherwise, narrowed)) }
+    }
+    :ret(_) => {}
+  }
+
+  edges
+}
+
+fn Ranges.evaluate(self, expression: Expression) -> Range {
+  match expression {
+    :operand(operand) => @of(operand)
+    :binary(op, left, right) => range.apply(op, @width, @of(left), @of(right))
+    :select(_, yes, no) => @of(yes).join(@of(no))
+  }
+}
+
+// Returns none if the test can't pass.
+fn Ranges.assuming(self, test: Test) -> Ranges? {
+  (left, right) = (@of(test.left), @of(test.right))
+  new_left = try left.narrow(test.comparison, right)
+  new_right = try right.narrow(test.comparison.swapped(), left)
+  var narrowed = self
+  if test.left is :register(register) { narrowed.known[register] = new_left }
+  if test.right is :register(register) { narrowed.known[register] = new_right }
+  narrowed
+}
+
+fn Ranges.only(self, registers: Set<Register>) -> Ranges {
+  var kept = Ranges { width: @width }
+  for register in registers { kept.known[register] = @of(:register(register)) }
+  kept
+}
+
+// Adds one edge's ranges to those of a block, and returns true if they grew.
+fn merge(edit block: Ranges?, edge: Ranges, widens: Bool) -> Bool {
+  some(ranges) = edit block else {
+    block = edge
+    return true
+  }
+
+  var has_grown = false
+  for register, edit known in ranges.known {
+    added = edge.of(:register(register))
+    merged = if widens { known.widen(edge.width, added) } else { known.join(added) }
+    if merged != known { has_grown = true }
+    known = merged
+  }
+
+  has_grown
+}
