@@ -41,6 +41,8 @@ pub fn Fuzzer.function(edit self) -> Function {
   functions[0]
 }
 
+pub fn Fuzzer.below(edit self, n: Int) -> Int { @rng.below(n) }
+
 fn Fuzzer.one_in(edit self, n: Int) -> Bool { @rng.below(n) == 0 }
 fn Fuzzer.pick(edit self, names: [Text]) -> Text { names[@rng.below(names.size)] }
 
