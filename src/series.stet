@@ -1,0 +1,132 @@
+// Values that are polynomials in K, the number of passes made, written with binomial coefficients:
+//
+//     terms[0] + terms[1] * C(K, 1) + terms[2] * C(K, 2) + ...
+//
+// In this form no term needs a fraction, so it stays exact when words wrap. And by Pascal's rule,
+// C(K + 1, j) - C(K, j) = C(K, j - 1), so what a series gains in a pass is its terms from the
+// second.
+import ./graph { Graph, NodeId }
+import ./word { Op }
+
+// The last term isn't the number 0, unless it's the only one.
+pub type Series { pub readonly terms: List<NodeId> } where terms.size > 0
+
+// Each squaring doubles a degree, so a few instructions could otherwise ask for billions of terms.
+const max_product_degree = 64
+
+pub fn Series.fixed(value: NodeId) -> Series { Series { terms: [value] } }
+
+fn Series.new(graph: Graph, take terms: List<NodeId>) -> Series {
+  var trimmed = terms
+  while trimmed.size > 1 and graph.constant(trimmed[trimmed.size - 1]) == 0 { _ = trimmed.pop() }
+  Series { terms: trimmed }
+}
+
+pub fn Series.degree(self) -> Size { @terms.size - 1 }
+pub fn Series.start(self) -> NodeId { @terms[0] }
+
+// The series of a variable that begins at `start`, and gains `step` in each pass.
+pub fn Series.growing(graph: Graph, start: NodeId, step: Series) -> Series {
+  Series.new(graph, [start] + step.terms)
+}
+
+// Returns none if the result isn't a series.
+pub fn apply(edit graph: Graph, op: Op, left: Series, right: Series) -> Series? {
+  if op is :add | :sub { return termwise(edit graph, op, left, right) }
+  if op is :mul { return product(edit graph, left, right) }
+  if left.degree() > 0 or right.degree() > 0 { return none }
+  Series.fixed(graph.binary(op, left.start(), right.start()))
+}
+
+pub fn termwise(edit graph: Graph, op: Op, left: Series, right: Series) -> Series {
+  require op is :add | :sub
+
+  var terms = left.terms
+  terms.grow_to(max(terms.size, right.terms.size), graph.number(0))
+  for j, term in right.terms { terms[j] = graph.binary(op, terms[j], term) }
+  Series.new(graph, terms)
+}
+
+// C(K, a) * C(K, b) counts the pairs of subsets of K things. Counting them by m, the size of their
+// union, gives the sum of C(m, a) * C(a, m - b) * C(K, m).
+fn product(edit graph: Graph, left: Series, right: Series) -> Series? {
+  if left.degree() == 0 { return scaled(edit graph, right, left.start()) }
+  if right.degree() == 0 { return scaled(edit graph, left, right.start()) }
+  degree = left.degree() + right.degree()
+  if degree > max_product_degree { return none }
+
+  var terms = List.filled(degree + 1, graph.number(0))
+  for a, left_term in left.terms {
+    for b, right_term in right.terms {
+      both = graph.binary(:mul, left_term, right_term)
+      for m in max(a, b)..=a + b {
+        term = graph.with_number(:mul, both, pascal[m][a] *% pascal[a][m - b])
+        terms[m] = graph.binary(:add, terms[m], term)
+      }
+    }
+  }
+
+  Series.new(graph, terms)
+}
+
+fn scaled(edit graph: Graph, series: Series, factor: NodeId) -> Series {
+  terms = series.terms.map(term => graph.binary(:mul, term, factor))
+  Series.new(graph, terms)
+}
+
+const pascal: List<List<Int>> = pascal_triangle()
+
+fn pascal_triangle() -> List<List<Int>> {
+  var rows: List<List<Int>> = [[1]]
+  for n in 1..=max_product_degree {
+    above = rows[n - 1]
+    row = List.filled_by(n + 1, j => if j == 0 or j == n { 1 } else { above[j - 1] + above[j] })
+    rows.push(row)
+  }
+
+  rows
+}
+
+// The series whose value at K is this one's at K - 1.
+pub fn Series.delayed(self, edit graph: Graph) -> Series {
+  var terms = @terms
+  for j in reverse 0..@degree() { terms[j] = graph.binary(:sub, terms[j], terms[j + 1]) }
+  Series { terms }
+}
+
+// The value after `count` passes, in a number of nodes that depends only on the degree.
+pub fn Series.at(self, edit graph: Graph, count: NodeId) -> NodeId {
+  var total = graph.number(0)
+  for j, binomial in binomials(edit graph, count, @degree()) {
+    total = graph.binary(:add, total, graph.binary(:mul, @terms[j], binomial))
+  }
+
+  total
+}
+
+// Returns C(n, 0) to C(n, last), for an unsigned n.
+//
+// C(n, j) is n(n - 1)...(n - j + 1) / j!, but that product may wrap, and then it can't be divided
+// by an even number. So the even factors are halved first. When j is 2m, they come to C(n / 2, m),
+// and what's left is the m odd factors over 1 * 3 * ... * (j - 1). An odd divisor has an inverse.
+fn binomials(edit graph: Graph, n: NodeId, last: Size) -> List<NodeId> {
+  var row: List<NodeId> = [graph.number(1), n]
+  if last < 2 { return row[..last + 1] }
+
+  of_half = binomials(edit graph, graph.with_number(:shr, n, 1), last / 2)
+  first_odd = graph.with_number(:bit_or, graph.with_number(:sub, n, 1), 1)
+  var odd_factors = graph.number(1), odd_divisor = 1
+  for j in 2..=last {
+    if j % 2 == 0 {
+      odd_factors = graph.binary(:mul, odd_factors, graph.with_number(:sub, first_odd, j - 2))
+      odd_divisor = odd_divisor *% (j - 1)
+      multiple = graph.binary(:mul, of_half[j / 2], odd_factors)
+      row.push(graph.with_number(:mul, multiple, graph.width.inverse(odd_divisor)))
+    } else {
+      multiple = graph.binary(:mul, row[j - 1], graph.with_number(:sub, n, j - 1))
+      row.push(graph.with_number(:mul, multiple, graph.width.inverse(j)))
+    }
+  }
+
+  row
+}
