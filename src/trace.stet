@@ -1,0 +1,175 @@
+// Follows one pass of a loop with symbolic values, down all of its paths at once.
+import ./bytecode { BlockId, Expression, Function, Operand, Register, Test }
+import ./facts { Ranges }
+import ./flow { Liveness }
+import ./graph { Graph, NodeId }
+import ./loops { Loop }
+import ./word { Comparison }
+
+// The values of the live registers that the loop writes.
+pub type Values = Map<Register, NodeId>
+
+// A branch that may leave the loop. The loop goes on if `left comparison right`.
+pub data Exit {
+  from: BlockId,
+  to: BlockId,
+  comparison: Comparison,
+  left: NodeId,
+  right: NodeId,
+  values: Values,
+  previous: Size?,  // The latest exit that every path to this one has passed.
+  is_on_every_pass: Bool = false,
+}
+
+pub type Effect = prints | might_divide_by_zero
+
+pub data Pass {
+  graph: Graph,
+  written: Set<Register>,
+  inputs: Values = Map(),  // What's carried into the first pass.
+  next: Values = Map(),    // What's carried from this pass to the next.
+  exits: List<Exit> = [],
+  effect: Effect? = none,
+  has_inner_loop: Bool = false,
+}
+
+// What's true on all the paths to some place in the loop.
+type State { values: Values, last_exit: Size? = none }
+
+// `inner_loops` has the registers that each inner loop writes, by its header.
+pub fn Pass.new(
+  function: Function,
+  traced: Loop,
+  liveness: Liveness,
+  entry: Ranges,
+  inner_loops: Map<BlockId, Set<Register>>,
+) -> Pass {
+  require not traced.is_tangled
+
+  var pass = Pass { graph: Graph.new(function.width), written: traced.written_registers(function) }
+  var first = State { values: Map() }
+  for register in liveness.at(traced.header).keys().sorted() {
+    if not pass.written.has(register) { continue }
+    pass.inputs[register] = pass.graph.input(register, entry.of(:register(register)))
+    first.values[register] = pass.graph.current(register)
+  }
+
+  inside = Set.of(traced.blocks)
+  var waiting = Map.of_pairs([(traced.header, first)])
+  for id in traced.blocks {
+    // Nothing leads to the old blocks of an inner loop that has been replaced.
+    var state = waiting.swap_remove(id) else continue
+    if inner_loops.get(id) is some(written) { pass.forget(edit state, written) }
+    block = function.blocks[id]
+    for instruction in block.body {
+      match instruction {
+        :print(_) => pass.effect = :prints
+        :assign(target, expression) =>
+          state.values[target] = pass.evaluate(state, entry, expression)
+      }
+    }
+
+    if block.ending is :branch(test, taken, otherwise) {
+      if not inside.has(taken) { pass.add_exit(edit state, entry, test.negated(), id, taken) }
+      if not inside.has(otherwise) { pass.add_exit(edit state, entry, test, id, otherwise) }
+    }
+
+    // A state that goes back to an inner header is never read: `forget` has allowed for it.
+    for target in block.ending.targets() {
+      if not inside.has(target) { continue }
+      arriving = state.only(liveness.at(target))
+      waiting[target] = if waiting.get(target) is some(other) {
+        pass.merge(other, arriving)
+      } else {
+        arriving
+      }
+    }
+  }
+
+  pass.finish(waiting[traced.header])
+  pass
+}
+
+fn State.only(self, live: Set<Register>) -> State {
+  State { values: @values.filter((register, _) => live.has(register)), last_exit: @last_exit }
+}
+
+fn Pass.read(edit self, state: State, entry: Ranges, operand: Operand) -> NodeId {
+  match operand {
+    :number(number) => @graph.number(number)
+    :register(register) if @written.has(register) => state.values[register]
+    :register(register) => @graph.input(register, entry.of(operand))
+  }
+}
+
+fn Pass.evaluate(edit self, state: State, entry: Ranges, expression: Expression) -> NodeId {
+  nodes = expression.operands().map(operand => @read(state, entry, operand))
+  match expression {
+    :operand(_) => nodes[0]
+    :select(test, _, _) => @graph.select(test.comparison, nodes[0], nodes[1], nodes[2], nodes[3])
+    :binary(op, _, _) => {
+      if op.can_trap and @graph.ranges[nodes[1]].has(0) {
+        @effect = @effect else :might_divide_by_zero
+      }
+
+      @graph.binary(op, nodes[0], nodes[1])
+    }
+  }
+}
+
+// Inside an inner loop and after it, nothing is known of the registers that it writes.
+fn Pass.forget(edit self, edit state: State, written: Set<Register>) {
+  @has_inner_loop = true
+  for register, edit value in state.values {
+    if written.has(register) { value = @graph.unknown() }
+  }
+}
+
+fn Pass.add_exit(
+  edit self,
+  edit state: State,
+  entry: Ranges,
+  stay: Test,
+  from: BlockId,
+  to: BlockId,
+) {
+  (left, right) = (@read(state, entry, stay.left), @read(state, entry, stay.right))
+  previous = replace(edit state.last_exit, @exits.size)
+  @exits.push(Exit {
+    from,
+    to,
+    comparison: stay.comparison,
+    left,
+    right,
+    values: state.values,
+    previous,
+  })
+}
+
+fn Pass.merge(edit self, first: State, second: State) -> State {
+  var values = first.values
+  for register, edit value in values {
+    if value != second.values[register] { value = @graph.unknown() }
+  }
+
+  State { values, last_exit: @common_exit(first.last_exit, second.last_exit) }
+}
+
+fn Pass.common_exit(self, first: Size?, second: Size?) -> Size? {
+  var a = try first, b = try second
+  while a != b {
+    if a > b { a = try @exits[a].previous } else { b = try @exits[b].previous }
+  }
+
+  a
+}
+
+// Takes the state that goes back to the header.
+fn Pass.finish(edit self, last: State) {
+  @next = last.values
+  var passed = last.last_exit
+  while passed is some(index) {
+    @exits[index].is_on_every_pass = true
+    passed = @exits[index].previous
+  }
+}
