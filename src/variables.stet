@@ -1,0 +1,100 @@
+// Turns what one pass does to each variable into a formula for its value after K passes.
+import ./bytecode { Register }
+import ./graph { Graph, NodeId }
+import ./series { Series }
+import ./trace { Pass }
+
+pub type Formula =
+  | series(Series)
+  // The variable is set afresh in each pass, so `later` only holds once there has been one.
+  | overwritten(first: NodeId, later: Series)
+
+// How a node changes from pass to pass, as far as the variables that are solved so far can tell.
+type Shape =
+  | known(Series)
+  | offset(Register, Series)  // An unsolved variable's current value, plus a series.
+  | other
+
+pub type Solution { pub readonly formulas: Map<Register, Formula> = Map(), shapes: List<Shape> }
+
+// The first round solves the variables that grow by a fixed step, the second those that grow by
+// one of them, and so on.
+pub fn solve(edit pass: Pass) -> Solution {
+  var solution = Solution { shapes: List.filled(pass.graph.nodes.size, Shape.other) }
+  loop {
+    for id in 0..solution.shapes.size {
+      if solution.shapes[id] is not :known(_) {
+        solution.shapes[id] = solution.shape_of(edit pass.graph, id)
+      }
+    }
+
+    solved_before = solution.formulas.size
+    for register, input in pass.inputs {
+      if solution.formulas.has(register) { continue }
+      next = solution.shapes[pass.next[register]]
+      solution.formulas[register] = recurrence(edit pass.graph, register, input, next) else continue
+    }
+
+    if solution.formulas.size == solved_before { return solution }
+  }
+}
+
+// Solves a variable that starts as `input`, and becomes `next` in each pass.
+fn recurrence(edit graph: Graph, register: Register, input: NodeId, next: Shape) -> Formula? {
+  match next {
+    :offset(base, step) if base == register => :series(Series.growing(graph, input, step))
+    :known(assigned) => {
+      later = assigned.delayed(edit graph)
+      if later.start() == input { :series(later) } else { :overwritten(input, later) }
+    }
+    else => none
+  }
+}
+
+fn Solution.shape_of(self, edit graph: Graph, id: NodeId) -> Shape {
+  match graph.nodes[id] {
+    :number(_) | :input(_) => :known(Series.fixed(id))
+    :unknown(_) => :other
+    :current(register) => match @formulas.get(register) {
+      some(:series(solved)) => :known(solved)
+      else => :offset(register, Series.fixed(graph.number(0)))
+    }
+    :binary(op, left, right) => match (op, @shapes[left], @shapes[right]) {
+      (_, :known(a), :known(b)) => :known(series.apply(edit graph, op, a, b) else return :other)
+      (:add | :sub, :offset(base, a), :known(b)) | (:add, :known(b), :offset(base, a)) => {
+        :offset(base, series.termwise(edit graph, op, a, b))
+      }
+      else => :other
+    }
+    :select(comparison, left, right, yes, no) => {
+      [a, b, c, d] =
+        [left, right, yes, no].filter_map(operand => @fixed_value(operand)) else return :other
+      :known(Series.fixed(graph.select(comparison, a, b, c, d)))
+    }
+  }
+}
+
+fn Solution.fixed_value(self, id: NodeId) -> NodeId? {
+  known = try @series_of(id)
+  if known.degree() == 0 { known.start() } else { none }
+}
+
+// A node's value in the pass that follows K others.
+pub fn Solution.series_of(self, id: NodeId) -> Series? {
+  if @shapes[id] is :known(known) { known } else { none }
+}
+
+// The same, where the node may also be an overwritten variable.
+pub fn Solution.formula_of(self, graph: Graph, id: NodeId) -> Formula? {
+  if graph.nodes[id] is :current(register) { return @formulas.get(register) }
+  :series(try @series_of(id))
+}
+
+pub fn Formula.at(self, edit graph: Graph, count: NodeId) -> NodeId {
+  match self {
+    :series(known) => known.at(edit graph, count)
+    :overwritten(first, later) => {
+      graph.select(:eq, count, graph.number(0), first, later.at(edit graph, count))
+    }
+  }
+}
