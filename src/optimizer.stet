@@ -1,0 +1,172 @@
+// Studies each loop of a function, from the inside out, and replaces those that it safely can.
+import ./bytecode { Block, BlockId, Function, Register }
+import ./emit { Scratch }
+import ./facts
+import ./flow { Flow, Liveness }
+import ./graph { NodeId }
+import ./loops { Loop }
+import ./trace { Pass }
+import ./trips { Trips }
+import ./variables { Formula, Solution }
+
+// Why a loop is kept.
+pub type Obstacle =
+  | prints
+  | might_divide_by_zero
+  | inner_loop
+  | no_exit
+  | several_exits
+  | might_not_end
+  | no_formula(Register)
+
+// What a loop leaves in the registers that are read afterward, as formulas in its count.
+pub data Plan { count: NodeId, results: Map<Register, Formula> }
+
+pub type Verdict = replaced(Plan, instruction_count: Size) | kept(Obstacle)
+
+pub data Study {
+  pass: Pass,
+  solution: Solution,
+  trips: List<Trips?>,  // For each of the pass's exits, unless a pass can avoid it.
+}
+
+// A tangled loop isn't studied.
+pub data Finding { header: BlockId, outcome: (Study, Verdict)? }
+
+// The findings are in the order of the source, and their blocks are the original function's.
+pub data Optimized { function: Function, findings: List<Finding> }
+
+pub fn optimize(original: Function) -> Optimized {
+  // A replacement leaves the same values in the live registers, and reads no others. So what's
+  // found here stays true as the loops are replaced.
+  flow = Flow.new(original)
+  liveness = Liveness.new(original, flow)
+  entries = facts.on_entry(original, flow, liveness)
+
+  var function = original, scratch = Scratch.new(original)
+  var findings = List<Finding>(), kept_loops = Map<BlockId, Set<Register>>()
+  for found in loops.find(flow) {
+    header = found.header
+    if found.is_tangled {
+      findings.push(Finding { header, outcome: none })
+      continue
+    }
+
+    var study = Study.new(Pass.new(function, found, liveness, entries[header], kept_loops))
+    verdict = replace_if_safe(edit function, edit scratch, found, edit study, liveness)
+    if verdict is :kept(_) { kept_loops[header] = study.pass.written }
+    findings.push(Finding { header, outcome: (study, verdict) })
+  }
+
+  if findings.any(finding => finding.outcome is some((_, :replaced(_, _)))) {
+    remove_unreachable_blocks(edit function)
+    remove_dead_assignments(edit function)
+  }
+
+  findings.sort_by(finding => finding.header)
+  Optimized { function, findings }
+}
+
+fn Study.new(take traced: Pass) -> Study {
+  var pass = traced, all_trips = List<Trips?>()
+  solution = variables.solve(edit pass)
+  for exit in pass.exits {
+    all_trips.push(match (solution.series_of(exit.left), solution.series_of(exit.right)) {
+      _ if not exit.is_on_every_pass => none
+      (some(left), some(right)) => trips.solve(edit pass.graph, exit.comparison, left, right)
+      else => Trips.unknown(:no_counter)
+    })
+  }
+
+  Study { pass, solution, trips: all_trips }
+}
+
+// This is the one place that decides whether a loop may be removed.
+fn Study.plan(self, liveness: Liveness) -> Plan fails Obstacle {
+  claim if succeeds {
+    @pass.effect is none and not @pass.has_inner_loop and @pass.exits.size == 1
+  }
+
+  claim if succeeds {
+    @trips[0] is some(:certain(count) | :certain_after_laps(count)) and count == result.count
+  }
+
+  match @pass.effect {
+    some(:prints) => fail :prints
+    some(:might_divide_by_zero) => fail :might_divide_by_zero
+    none => {}
+  }
+
+  if @pass.has_inner_loop { fail :inner_loop }
+  if @pass.exits.is_empty() { fail :no_exit }
+  [exit] = @pass.exits else fail :several_exits
+  some(:certain(count) | :certain_after_laps(count)) = @trips[0] else fail :might_not_end
+
+  var results = Map<Register, Formula>()
+  for register in liveness.at(exit.to).keys().sorted() {
+    if not @pass.written.has(register) { continue }
+    results[register] =
+      @solution.formula_of(@pass.graph, exit.values[register]) else fail :no_formula(register)
+  }
+
+  Plan { count, results }
+}
+
+// The header becomes the replacement, and nothing leads to the loop's other blocks any more.
+fn replace_if_safe(
+  edit function: Function,
+  edit scratch: Scratch,
+  replaced: Loop,
+  edit study: Study,
+  liveness: Liveness,
+) -> Verdict {
+  plan = study.plan(liveness) catch obstacle { return :kept(obstacle) }
+  var results = Map<Register, NodeId>()
+  for register, formula in plan.results {
+    results[register] = formula.at(edit study.pass.graph, plan.count)
+  }
+
+  code = emit.assignments(edit function, edit scratch, study.pass.graph, results)
+  for id in replaced.blocks { function.blocks[id].body.clear() }
+  edit header = function.blocks[replaced.header]
+  (header.body, header.ending) = (code, :jump(study.pass.exits[0].to))
+  :replaced(plan, header.body.size)
+}
+
+fn remove_unreachable_blocks(edit function: Function) {
+  reachable = Flow.new(function).order.sorted()
+  var new_ids = Map<BlockId, BlockId>()
+  for new_id, id in reachable { new_ids[id] = new_id }
+  function.blocks = reachable.map(id => {
+    block = function.blocks[id]
+    Block {
+      ..block,
+      ending: match block.ending {
+        :jump(target) => :jump(new_ids[target])
+        :branch(test, taken, otherwise) => :branch(test, new_ids[taken], new_ids[otherwise])
+        :ret(results) => :ret(results)
+      },
+    }
+  })
+}
+
+// Removes what only served a replaced loop, such as `set i, 0`. A division stays, since it may
+// trap.
+fn remove_dead_assignments(edit function: Function) {
+  liveness = Liveness.new(function, Flow.new(function))
+  for edit block in function.blocks {
+    var live = liveness.before_ending(block.ending)
+    backward = block.body.reversed().filter(instruction => {
+      is_needed = match instruction {
+        :print(_) => true
+        :assign(_, :binary(op, _, _)) if op.can_trap => true
+        :assign(target, _) => live.has(target)
+      }
+
+      if is_needed { flow.step_back(edit live, instruction) }
+      is_needed
+    })
+
+    block.body = backward.reversed()
+  }
+}

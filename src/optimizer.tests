@@ -1,0 +1,181 @@
+import ./fuzz { Fuzzer }
+import ./graph
+import ./listing
+import ./machine
+import ./parser
+import ./plain
+import ./word { Width }
+
+fn function_of(body: Str, width: Str = "i8") -> Function {
+  functions = parser.parse("func f(a, b) {width}\n{body}\nend") catch e {
+    panic("line {e.line}: {e.message}")
+  }
+
+  functions[0]
+}
+
+// Goes through the text, as a user's code would.
+fn optimized_and_reread(function: Function) -> Function {
+  text = listing.text(optimize(function).function)
+  functions = parser.parse(text) catch e { panic("line {e.line}: {e.message}") }
+  functions[0]
+}
+
+fn has_loop(function: Function) -> Bool { not loops.find(Flow.new(function)).is_empty() }
+
+fn obstacles(body: Str) -> List<Obstacle> {
+  optimize(function_of(body)).findings.filter_map(finding => {
+    if finding.outcome is some((_, :kept(obstacle))) { obstacle } else { none }
+  })
+}
+
+const sum =
+  "set s, 0\nset i, 0\ntop:\njge i, a, done\nadd s, s, i\nadd i, i, 1\njump top\ndone:\nret s"
+
+test "a sum becomes straight-line code" {
+  expect listing.text(optimize(function_of(sum)).function) == """
+    func f(a, b) i8
+        iflt t1, 0, a, a, 0
+        shr t2, t1, 1
+        add t3, t1, -1
+        or t4, t3, 1
+        mul s, t2, t4
+        ret s
+    end
+
+    """
+}
+
+test "a count that no loop could finish takes as many steps as any other" {
+  function = optimized_and_reread(function_of(sum, "i64"))
+  (n, total) = each(
+    (-5, 0),
+    (0, 0),
+    (1, 0),
+    (1_000_000, 499_999_500_000),
+    (Int.max_value(), 4611686018427387905),
+  )
+  expect machine.run(function, [n, 0], 100, _ => {})
+    == machine.Run { outcome: :returned([total]), steps: 6 }
+}
+
+const removable: List<Text> = [
+  // The test is at the bottom, and the loop makes 256 passes if a is b.
+  "set s, 0\ntop:\nadd a, a, 1\nadd s, s, a\njne a, b, top\nret s, a",
+  // The counter laps its limit.
+  "set s, 0\ntop:\njeq a, b, done\nadd s, s, a\nsub a, a, 3\njump top\ndone:\nret s",
+  // `last` must keep its value if the loop runs zero times.
+  "set last, 9\ntop:\njle a, b, done\nmul last, a, a\nsub a, a, 1\njump top\ndone:\nret last",
+  // The step is a parameter, and the guards show that it's safe.
+  "jlt b, 1, done\njgt b, 27, done\njgt a, 100, done\nset i, -128\ntop:\nadd i, i, b\njle i, a, top\nret i\ndone:\nret",
+  // Two counters meet, and the loop is entered by a jump to its test.
+  "jump test\ntop:\nadd a, a, 2\nadd b, b, 1\ntest:\njne a, b, top\nret a",
+  // The inner loop's formula is part of the outer loop's.
+  "set s, 0\nand b, b, 3\nouter:\nset j, 0\ninner:\nmul t, a, j\nadd s, s, t\nadd j, j, 1\njlt j, b, inner\nadd a, a, 1\njlt a, 9, outer\nret s",
+  // Nothing reads what has no formula.
+  "top:\nxor b, b, a\njeq b, 3, skip\nadd b, b, b\nskip:\nadd a, a, 1\njlt a, 5, top\nret a",
+]
+
+test "a replacement is exact for all 65,536 inputs" {
+  set_time_limit(120s)
+  original = function_of(removable[each(0..removable.size)])
+  replacement = optimized_and_reread(original)
+  expect not has_loop(replacement)
+  for a in -128..=127 {
+    for b in -128..=127 {
+      expected = machine.run(original, [a, b], 100_000, _ => {}).outcome
+      expect expected is :returned(_)
+      expect plain.behavior(replacement, [a, b], 10).outcome == expected
+    }
+  }
+}
+
+test "a loop is kept, for the right reason" {
+  step = "add a, a, 1\njlt a, 9, top"
+  expect obstacles("top:\nprint a\n{step}\nret") == [:prints]
+  expect obstacles("top:\ndiv t, 1, a\n{step}\nret") == [:might_divide_by_zero]
+  expect obstacles("top:\njump top") == [:no_exit]
+  expect obstacles("top:\njeq a, b, out\n{step}\nout:\nret") == [:several_exits]
+  expect obstacles("top:\nadd a, a, 2\njne a, b, top\nret") == [:might_not_end]
+  expect obstacles("top:\nadd a, a, 1\njle a, b, top\nret") == [:might_not_end]
+  expect obstacles("top:\njeq b, 0, top\n{step}\nret") == [:might_not_end]
+  expect obstacles("top:\nadd b, b, b\n{step}\nret b") == [:no_formula(1)]
+  expect obstacles("top:\nset t, 0\ninner:\njeq b, t, inner\n{step}\nret")
+    == [:inner_loop, :might_not_end]
+}
+
+test "a division outside a loop still traps, though nothing reads its result" {
+  replacement = optimized_and_reread(function_of("div t, a, b\n{sum}"))
+  expect plain.behavior(replacement, [1, 0], 10).outcome == :divided_by_zero
+}
+
+// If only the replacement is quick to finish, an 8-bit original gets long enough to finish too.
+fn expect_same_behavior(original: Function, replacement: Function, arguments: [Int]) {
+  expected = plain.behavior(original, arguments, 2000)
+  actual = plain.behavior(replacement, arguments, 2000)
+  if expected.outcome is not :out_of_steps {
+    expect actual == expected
+  } else if original.width == :i8 and actual.outcome is not :out_of_steps {
+    var printed = List<Int>()
+    outcome = machine.run(original, arguments, 1 << 32, number => printed.push(number)).outcome
+    expect actual == plain.Behavior { outcome, printed }
+  } else {
+    expect actual.printed.first_items(expected.printed.size) == expected.printed
+  }
+}
+
+test "a random function does the same once it's optimized" (seed: Int, width: Width) {
+  var fuzzer = Fuzzer.new(seed, width)
+  original = fuzzer.function()
+  replacement = optimized_and_reread(original)
+  for _ in 0..6 {
+    expect_same_behavior(original, replacement, [fuzzer.word(), fuzzer.word()])
+  }
+}
+
+test "thousands of random functions lose a loop, and still do the same" {
+  set_time_limit(120s)
+  var fuzzer = Fuzzer.new(1, each(Width.i8, Width.i64)), changed_count = 0
+  for _ in 0..10_000 {
+    original = fuzzer.function()
+    if optimize(original).function == original { continue }
+    changed_count += 1
+    replacement = optimized_and_reread(original)
+    for _ in 0..5 {
+      expect_same_behavior(original, replacement, [fuzzer.word(), fuzzer.word()])
+    }
+  }
+
+  expect changed_count > 2000
+}
+
+// Watches a run of the original, and compares a loop's first passes with what its study says.
+fn expect_true_study(function: Function, header: BlockId, study: Study, arguments: [Int]) {
+  flow = Flow.new(function)
+  var words = copy study.pass.graph, inputs = List<Int>(), passes = 0, previous: BlockId = 0
+  _ = plain.run(function, arguments, 200, (id, registers) => {
+    is_repeat = flow.is_backward(replace(edit previous, id), id)
+    if id != header { return }
+    if is_repeat { passes += 1 } else { (inputs, passes) = (copy registers, 0) }
+    if passes > 8 { return }
+    for register, formula in study.solution.formulas {
+      node = formula.at(edit words, words.number(passes))
+      expect graph.evaluate(words, inputs)[node] == registers[register]
+    }
+
+    for solved in study.trips {
+      some(:certain(count) | :certain_after_laps(count)) = solved else continue
+      most = graph.evaluate(words, inputs)[count] else panic("a count is made of inputs")
+      expect passes <= function.width.unsigned(most)
+    }
+  })
+}
+
+test "the formulas are true of kept loops too" (seed: Int, width: Width) {
+  var fuzzer = Fuzzer.new(seed, width)
+  function = fuzzer.function()
+  for finding in optimize(function).findings {
+    (study, _) = finding.outcome else continue
+    expect_true_study(function, finding.header, study, [fuzzer.word(), fuzzer.word()])
+  }
+}
