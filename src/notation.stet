@@ -1,0 +1,117 @@
+// Writes formulas for people to read.
+import ./graph { Graph, NodeId }
+import ./series { Series }
+import ./variables { Formula }
+
+// How tightly a phrase holds together, from the loosest.
+table Binding {
+  choice
+  sum
+  product
+  atom
+}
+
+type Phrase { text: Text, binding: Binding }
+
+// A long part gets a name, since a part that's shared could otherwise be repeated exponentially
+// often.
+const max_part_size = 48
+
+pub type Notation {
+  graph: read Graph,
+  input_names: List<Text>,  // By register.
+  phrases: Map<NodeId, Phrase> = Map(),
+  pub readonly definitions: List<Text> = [],  // One for each part that has been given a name.
+}
+
+pub fn Notation.new(graph: Graph, take input_names: List<Text>) -> Notation {
+  Notation { graph, input_names }
+}
+
+// `passes` is the symbol for the number of passes.
+pub fn Notation.formula(edit self, formula: Formula, passes: Str) -> Text {
+  match formula {
+    :series(series) => @series(series, passes)
+    :overwritten(first, later) => {
+      "if {passes} == 0 then {@part(first, :sum)} else {@series(later, passes)}"
+    }
+  }
+}
+
+fn Notation.series(edit self, series: Series, passes: Str) -> Text {
+  if series.degree() == 0 { return @node(series.start()) }
+  var text = if @graph.constant(series.start()) == 0 { "" } else { @part(series.start(), :sum) }
+  for j in 1..=series.degree() {
+    binomial: Text = if j == 1 { passes } else { "C({passes}, {j})" }
+    term = series.terms[j]
+    (is_negative, factor) = match @graph.nodes[term] {
+      :number(0) => continue
+      :number(1 | -1) => (@graph.constant(term) == -1, "")
+      :number(number) => (number < 0, "{i128(number).abs()} * ")
+      :binary(:sub, zero, negated) if @graph.constant(zero) == 0 =>
+        (true, "{@part(negated, :product)} * ")
+      else => (false, "{@part(term, :product)} * ")
+    }
+
+    if text.is_empty() {
+      if is_negative { text.add("-") }
+    } else {
+      text.add(if is_negative { " - " } else { " + " })
+    }
+
+    text.add("{factor}{binomial}")
+  }
+
+  text
+}
+
+pub fn Notation.node(edit self, id: NodeId) -> Text {
+  var pending: List<NodeId> = [id]
+  while pending.last() is some(next) {
+    if @graph.nodes[next].operands().first_where(operand => not @phrases.has(operand))
+        is some(operand) {
+      pending.push(operand)
+    } else {
+      if not @phrases.has(next) { @phrases[next] = @compose(next) }
+      _ = pending.pop()
+    }
+  }
+
+  @phrases[id].text
+}
+
+// Writes a node as part of a larger phrase, which needs it to bind at least this tightly.
+fn Notation.part(edit self, id: NodeId, binding: Binding) -> Text {
+  text = @node(id)
+  if text.size > max_part_size {
+    name = "T{@definitions.size + 1}"
+    @definitions.push("{name} = {text}")
+    @phrases[id] = Phrase { text: name, binding: :atom }
+    return name
+  }
+
+  if Int(@phrases[id].binding) < Int(binding) { "({text})" } else { text }
+}
+
+fn Notation.compose(edit self, id: NodeId) -> Phrase {
+  (text, binding): (Text, Binding) = match @graph.nodes[id] {
+    :number(number) => ("{number}", :atom)
+    :input(register) => (@input_names[register], :atom)
+    :binary(:add, left, right) => match @graph.constant(right) {
+      some(number) if number < 0 => ("{@part(left, :sum)} - {i128(number).abs()}", :sum)
+      else => ("{@part(left, :sum)} + {@part(right, :sum)}", :sum)
+    }
+    :binary(:sub, left, right) if @graph.constant(left) == 0 => ("-{@part(right, :product)}", :sum)
+    :binary(:sub, left, right) => ("{@part(left, :sum)} - {@part(right, :product)}", :sum)
+    :binary(:mul, left, right) => ("{@part(left, :product)} * {@part(right, :product)}", :product)
+    :binary(op, left, right) =>
+      ("{op.mnemonic}({@part(left, :choice)}, {@part(right, :choice)})", :atom)
+    :select(comparison, left, right, yes, no) => {
+      condition = "{@part(left, :sum)} {comparison.symbol} {@part(right, :sum)}"
+      ("if {condition} then {@part(yes, :sum)} else {@part(no, :sum)}", :choice)
+    }
+    :current(_) | :unknown(_) => panic("a formula is made only of numbers and inputs")
+  }
+
+  Phrase { text, binding }
+}

@@ -1,0 +1,59 @@
+import ./range { Range }
+
+fn with_inputs() -> (Graph, NodeId, NodeId) {
+  var graph = Graph.new(:i8)
+  (a, b) = (graph.input(0, Range.full(:i8)), graph.input(1, Range.full(:i8)))
+  (graph, a, b)
+}
+
+fn written(graph: Graph, id: NodeId) -> Text {
+  var notation = Notation.new(graph, ["a", "b"])
+  notation.node(id)
+}
+
+fn series_of(graph: Graph, terms: [NodeId]) -> Series {
+  var series = Series.fixed(terms[terms.size - 1])
+  for term in reverse terms[..terms.size - 1] { series = Series.growing(graph, term, series) }
+  series
+}
+
+test "parentheses go just where they're needed" {
+  var (graph, a, b) = with_inputs()
+  (sum, product) = (graph.binary(:add, a, b), graph.binary(:mul, a, b))
+  choice = graph.select(:lt, a, sum, b, graph.number(-1))
+  ids = [
+    graph.binary(:sub, product, sum),
+    graph.binary(:mul, sum, graph.negative(a)),
+    graph.negative(sum),
+    graph.with_number(:add, choice, -128),
+    graph.with_number(:udiv, sum, 3),
+  ]
+  expect ids.map(id => written(graph, id)) == [
+    "a * b - (a + b)",
+    "(a + b) * (-a)",
+    "-(a + b)",
+    "(if a < a + b then b else -1) - 128",
+    "udiv(a + b, 3)",
+  ]
+}
+
+test "a series leaves out zeros and ones, and subtracts what's negative" {
+  var (graph, a, b) = with_inputs()
+  (zero, one, minus_one) = (graph.number(0), graph.number(1), graph.number(-1))
+  long = [a, graph.negative(b), zero, graph.number(-128), one, graph.binary(:add, a, b)]
+  var notation = Notation.new(graph, ["a", "b"])
+  expect notation.formula(:series(series_of(graph, long)), "K")
+    == "a - b * K - 128 * C(K, 3) + C(K, 4) + (a + b) * C(K, 5)"
+  expect notation.formula(:overwritten(b, series_of(graph, [zero, minus_one])), "N")
+    == "if N == 0 then b else -N"
+  expect notation.formula(:series(Series.fixed(zero)), "K") == "0"
+}
+
+test "a deep formula with shared parts stays small" {
+  var (graph, power, _) = with_inputs()
+  for _ in 0..20_000 { power = graph.binary(:mul, power, power) }
+  var notation = Notation.new(graph, ["a", "b"])
+  expect notation.node(power).size < 200
+  expect notation.definitions[0] == "T1 = a{" * a".repeat(15)}"
+  expect notation.definitions.all(definition => definition.size < 200)
+}
