@@ -4,12 +4,15 @@ import io
 import system
 import ./bytecode { Function }
 import ./machine
+import ./optimizer
 import ./parser
+import ./report
 
 // Derives formulas for the loops in a bytecode, and replaces counting loops with arithmetic.
 data Options { command: Command }
 
 type Command =
+  | explain(file: cli.FileOrDash)                          // print the formulas for each loop
   | run(file: cli.FileOrDash, arguments: List<Int>, Call)  // run a function as it's written
 
 data Call {
@@ -67,6 +70,12 @@ fn run_and_show(function: Function, arguments: [Int], call: Call) -> Bool {
 
 fn perform(command: Command) -> u8 {
   match command {
+    :explain(file) => {
+      reports = read_functions(file)
+        .map(function => report.text(function, optimizer.optimize(function).findings))
+      io.write_stdout((reports + [report.legend]).join("\n"))
+      0
+    }
     :run(file, arguments, call) => {
       function = function_to_call(read_functions(file), call, arguments)
       if run_and_show(function, arguments, call) { 0 } else { 1 }

@@ -1,5 +1,6 @@
 // These tests run the real main on a simulated machine.
 import server/scenarios { CommandResult, run_command }
+import ./report
 
 const sum = """
   func sum(n) i32
@@ -49,5 +50,25 @@ test "bad files and arguments are refused" with scenarios {
     expect run_command("run sum 1 -f g") == refusal("there's no function named g")
     expect run_command("run both -f ratio 1 128") == refusal("128 isn't an i8, from -128 to 127")
     expect run_command("--help").stdout.contains("usage")
+  })
+}
+
+const sum_report = """
+  sum, loop at line 4:
+    After K passes:
+      total = C(K, 2)
+      i = K
+    It goes on while i < n.
+    Trip count: N = if 0 < n then n else 0
+    When it ends:
+      total = C(N, 2)
+    Replaced by 5 instructions.
+
+  """
+
+test "explain prints each function's formulas" with scenarios {
+  with_tool(() => {
+    expect run_command("explain both")
+      == CommandResult { stdout: "{sum_report}\nratio has no loops.\n\n{report.legend}" }
   })
 }

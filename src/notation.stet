@@ -1,4 +1,5 @@
 // Writes formulas for people to read.
+import ./bytecode { Register }
 import ./graph { Graph, NodeId }
 import ./series { Series }
 import ./variables { Formula }
@@ -19,13 +20,14 @@ const max_part_size = 48
 
 pub type Notation {
   graph: read Graph,
-  input_names: List<Text>,  // By register.
+  names: [Text],                 // By register.
+  changing: read Set<Register>,  // These registers' inputs are marked with a ₀.
   phrases: Map<NodeId, Phrase> = Map(),
   pub readonly definitions: List<Text> = [],  // One for each part that has been given a name.
 }
 
-pub fn Notation.new(graph: Graph, take input_names: List<Text>) -> Notation {
-  Notation { graph, input_names }
+pub fn Notation.new(graph: Graph, names: [Text], changing: Set<Register>) -> Notation {
+  Notation { graph, names, changing }
 }
 
 // `passes` is the symbol for the number of passes.
@@ -96,7 +98,8 @@ fn Notation.part(edit self, id: NodeId, binding: Binding) -> Text {
 fn Notation.compose(edit self, id: NodeId) -> Phrase {
   (text, binding): (Text, Binding) = match @graph.nodes[id] {
     :number(number) => ("{number}", :atom)
-    :input(register) => (@input_names[register], :atom)
+    :input(register) if @changing.has(register) => ("{@names[register]}₀", :atom)
+    :input(register) => (@names[register], :atom)
     :binary(:add, left, right) => match @graph.constant(right) {
       some(number) if number < 0 => ("{@part(left, :sum)} - {i128(number).abs()}", :sum)
       else => ("{@part(left, :sum)} + {@part(right, :sum)}", :sum)

@@ -1,5 +1,8 @@
 import ./range { Range }
 
+const names: List<Text> = ["a", "b"]
+const unchanging = Set<Register>()
+
 fn with_inputs() -> (Graph, NodeId, NodeId) {
   var graph = Graph.new(:i8)
   (a, b) = (graph.input(0, Range.full(:i8)), graph.input(1, Range.full(:i8)))
@@ -7,7 +10,7 @@ fn with_inputs() -> (Graph, NodeId, NodeId) {
 }
 
 fn written(graph: Graph, id: NodeId) -> Text {
-  var notation = Notation.new(graph, ["a", "b"])
+  var notation = Notation.new(graph, names, unchanging)
   notation.node(id)
 }
 
@@ -41,7 +44,7 @@ test "a series leaves out zeros and ones, and subtracts what's negative" {
   var (graph, a, b) = with_inputs()
   (zero, one, minus_one) = (graph.number(0), graph.number(1), graph.number(-1))
   long = [a, graph.negative(b), zero, graph.number(-128), one, graph.binary(:add, a, b)]
-  var notation = Notation.new(graph, ["a", "b"])
+  var notation = Notation.new(graph, names, unchanging)
   expect notation.formula(:series(series_of(graph, long)), "K")
     == "a - b * K - 128 * C(K, 3) + C(K, 4) + (a + b) * C(K, 5)"
   expect notation.formula(:overwritten(b, series_of(graph, [zero, minus_one])), "N")
@@ -52,7 +55,7 @@ test "a series leaves out zeros and ones, and subtracts what's negative" {
 test "a deep formula with shared parts stays small" {
   var (graph, power, _) = with_inputs()
   for _ in 0..20_000 { power = graph.binary(:mul, power, power) }
-  var notation = Notation.new(graph, ["a", "b"])
+  var notation = Notation.new(graph, names, unchanging)
   expect notation.node(power).size < 200
   expect notation.definitions[0] == "T1 = a{" * a".repeat(15)}"
   expect notation.definitions.all(definition => definition.size < 200)

@@ -24,6 +24,7 @@ pub data Exit {
 pub type Effect = prints | might_divide_by_zero
 
 pub data Pass {
+  header: BlockId,
   graph: Graph,
   written: Set<Register>,
   inputs: Values = Map(),  // What's carried into the first pass.
@@ -46,7 +47,12 @@ pub fn Pass.new(
 ) -> Pass {
   require not traced.is_tangled
 
-  var pass = Pass { graph: Graph.new(function.width), written: traced.written_registers(function) }
+  var pass = Pass {
+    header: traced.header,
+    graph: Graph.new(function.width),
+    written: traced.written_registers(function),
+  }
+
   var first = State { values: Map() }
   for register in liveness.at(traced.header).keys().sorted() {
     if not pass.written.has(register) { continue }

@@ -1,0 +1,72 @@
+import ./optimizer
+import ./parser
+
+// The report on the only function, without its first line or its indentation.
+fn explained(body: Str) -> List<Text> {
+  functions = parser.parse("func f(a, b) i8\n{body}\nend") catch e { panic("{e.message}") }
+  report = text(functions[0], optimizer.optimize(functions[0]).findings)
+  report.lines()[1..].map(line => Text(line.trim()))
+}
+
+// The lines about the trip count of a loop that adds `step` to i, and leaves by `jump`.
+fn trip_lines(step: Str, jump: Str) -> List<Text> {
+  explained("set i, 0\ntop:\n{jump}, done\nadd i, i, {step}\njump top\ndone:\nret")
+    .filter(line => line.starts_with("Trip") or line.starts_with("Warning"))
+}
+
+test "a loop with its test at the bottom makes one more pass" {
+  expect explained("set last, 0\ntop:\nprint last\nset last, a\nsub a, a, 1\njgt a, b, top\nret")
+    == [
+      "After K passes:",
+      "a = a₀ - K",
+      "last = if K == 0 then 0 else a₀ + 1 - K",
+      "It goes on while a > b.",
+      "Trip count: N + 1, where N = if a₀ - 1 > b then a₀ - 1 - b else 0",
+      "Kept: it prints.",
+    ]
+}
+
+test "a known count is unsigned" {
+  expect trip_lines("1", "jeq i, -56") == ["Trip count: N = 200"]
+}
+
+test "each way of skipping a limit is reported" {
+  skips = "Warning: i might skip past its limit"
+  expect trip_lines("2", "jle a, i") == [
+    "Trip count, unless it skips: N = if 0 < a then udiv(a - 1, 2) + 1 else 0",
+    "{skips}. If a is 127, it could wrap from 126 to -128.",
+  ]
+  expect trip_lines("-100", "jlt i, -110")[1] == "{skips}. It could wrap from -100 to 56."
+  expect trip_lines("2", "jeq i, a")
+    == ["Trip count, unless it skips: N = udiv(a, 2)", "{skips}, and never equal it."]
+  expect trip_lines("3", "jeq i, a") == [
+    "Trip count: N = a * -85",
+    "{skips}. It then wraps around until it lands on it, which N allows for.",
+  ]
+  expect trip_lines("b", "jge i, a")
+    == ["{skips}, or never reach it. Too little is known of its step."]
+  expect trip_lines("-1", "jge i, a")
+    == ["Warning: i moves away from its limit, so only wrapping could stop it."]
+  expect trip_lines("1", "mul t, i, i\njeq t, a")[0].contains("might skip past")
+}
+
+test "a skip is reported in a loop that branches, prints and has another exit" {
+  body =
+    "top:\njeq a, 9, done\njlt a, 0, skip\nprint a\njeq b, 1, done\nskip:\nadd a, a, 2\njump top"
+  expect explained("{body}\ndone:\nret")[2..] == [
+    "It goes on while a != 9.",
+    "Trip count, unless it skips, if no other exit comes first: N = udiv(9 - a₀, 2)",
+    "Warning: a might skip past its limit, and never equal it.",
+    "Only some passes test that b != 1, so a counter might skip past it.",
+    "Kept: it prints.",
+  ]
+}
+
+test "the other verdicts" {
+  expect explained("top:\nadd a, a, 1\njlt a, b, top\nret").last()
+    == "Removed, since it changes nothing that's read afterward."
+  expect explained("top:\nmul b, b, 3\nadd a, a, 1\njlt a, 9, top\nret b").last()
+    == "Kept: b is read afterward, and has no formula."
+  expect explained("jeq a, 0, y\nx:\nprint a\ny:\njeq b, 0, x\nret")
+    == ["Kept, and not studied: it has more than one way in, or a loop inside it has."]
+}
