@@ -17,6 +17,10 @@ pub fn text(function: Function) -> Text {
   out
 }
 
+pub fn comment(text: Str) -> Text {
+  text.lines().map(line => if line.is_empty() { ";\n" } else { "; {line}\n" }).join("")
+}
+
 // Names each block that's jumped to. One that used to be fallen into may have no label yet.
 fn labels_in_use(function: Function) -> Map<BlockId, Text> {
   var labels = Map<BlockId, Text>()

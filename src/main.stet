@@ -3,6 +3,7 @@ import cli
 import io
 import system
 import ./bytecode { Function }
+import ./listing
 import ./machine
 import ./optimizer
 import ./parser
@@ -13,7 +14,14 @@ data Options { command: Command }
 
 type Command =
   | explain(file: cli.FileOrDash)                          // print the formulas for each loop
+  | optimize(file: cli.FileOrDash, Output)                 // write the code with its loops replaced
   | run(file: cli.FileOrDash, arguments: List<Int>, Call)  // run a function as it's written
+  // run it optimized, and then as written
+  | compare(file: cli.FileOrDash, arguments: List<Int>, Call)
+
+data Output {
+  out: cli.File?,  // save the code here, and print only the formulas
+}
 
 data Call {
   function: Text?,   // which function to run, if it isn't the file's first
@@ -21,6 +29,7 @@ data Call {
 }
 
 Options is cli.Cli { command as "COMMAND" }
+Output is cli.Cli { out as "-o --out FILE" }
 Call is cli.Cli { function as "-f --function NAME" }
 
 // The input or the command line is at fault, as the message says.
@@ -32,6 +41,34 @@ fn read_functions(file: cli.FileOrDash) -> List<Function> {
   parser.parse(text) catch e {
     fail Refusal { message: "{file.text()}:{e.line}: {e.message}" }
   }
+}
+
+// The code has the report in its comments.
+type Solved { report: Text = "", code: Text = "" }
+
+fn solve_all(functions: [Function]) -> Solved {
+  var solved = Solved {}
+  for function in functions {
+    optimized = optimizer.optimize(function)
+    explanation = report.text(function, optimized.findings)
+    solved.report.add("{explanation}\n")
+    solved.code.add("{listing.comment(explanation)}{listing.text(optimized.function)}\n")
+  }
+
+  solved.report.add(report.legend)
+  solved.code.add(listing.comment(report.legend))
+  solved
+}
+
+fn optimize(file: cli.FileOrDash, out: cli.File?) {
+  solved = solve_all(read_functions(file))
+  target = out else return io.write_stdout(solved.code)
+  if file.path() is some(source) and io.is_same_file(source, target.path()) {
+    fail Refusal { message: "--out is the input, whose loops would be lost" }
+  }
+
+  io.save_or_print(target.path(), add => add(solved.code))
+  io.write_stdout(solved.report)
 }
 
 // Returns the function that the call names, once its arguments are known to suit it.
@@ -53,7 +90,7 @@ fn function_to_call(functions: [Function], call: Call, arguments: [Int]) -> Func
 }
 
 // Runs a function and says how it ended. Returns true if it returned.
-fn run_and_show(function: Function, arguments: [Int], call: Call) -> Bool {
+fn run_and_show(title: Str, function: Function, arguments: [Int], call: Call) -> Bool {
   max_steps = call.max_steps else Int.max_value()
   run = machine.run(function, arguments, max_steps, number => Console.print("{number}"))
   ending = match run.outcome {
@@ -64,23 +101,33 @@ fn run_and_show(function: Function, arguments: [Int], call: Call) -> Bool {
   }
 
   noun = if run.steps == 1 { "step" } else { "steps" }
-  Console.print("{function.name} {ending} after {run.steps.with_commas()} {noun}")
+  Console.print("{title} {ending} after {run.steps.with_commas()} {noun}")
   run.outcome is :returned(_)
+}
+
+// The optimized function goes first, since the original may take years.
+fn compare(function: Function, arguments: [Int], call: Call) -> Bool {
+  optimized = optimizer.optimize(function).function
+  has_optimized_returned = run_and_show("the optimized {function.name}", optimized, arguments, call)
+  _ = Stdout.flush()
+  run_and_show("the original {function.name}", function, arguments, call) and has_optimized_returned
 }
 
 fn perform(command: Command) -> u8 {
   match command {
-    :explain(file) => {
-      reports = read_functions(file)
-        .map(function => report.text(function, optimizer.optimize(function).findings))
-      io.write_stdout((reports + [report.legend]).join("\n"))
-      0
-    }
+    :explain(file) => io.write_stdout(solve_all(read_functions(file)).report)
+    :optimize(file, output) => optimize(file, output.out)
     :run(file, arguments, call) => {
       function = function_to_call(read_functions(file), call, arguments)
-      if run_and_show(function, arguments, call) { 0 } else { 1 }
+      if not run_and_show(function.name, function, arguments, call) { return 1 }
+    }
+    :compare(file, arguments, call) => {
+      function = function_to_call(read_functions(file), call, arguments)
+      if not compare(function, arguments, call) { return 1 }
     }
   }
+
+  0
 }
 
 fn main() -> u8 {

@@ -1,5 +1,5 @@
 // These tests run the real main on a simulated machine.
-import server/scenarios { CommandResult, run_command }
+import server/scenarios { CommandResult, read_file, run_command }
 import ./report
 
 const sum = """
@@ -70,5 +70,37 @@ test "explain prints each function's formulas" with scenarios {
   with_tool(() => {
     expect run_command("explain both")
       == CommandResult { stdout: "{sum_report}\nratio has no loops.\n\n{report.legend}" }
+  })
+}
+
+test "optimize writes code that runs, with the formulas as comments" with scenarios {
+  with_tool(() => {
+    code = run_command("optimize sum").stdout
+    expect code.starts_with("; sum, loop at line 4:\n;   After K passes:\n")
+    expect run_command("run - 1000", input: code)
+      == CommandResult { stdout: "sum returned 499500 after 6 steps\n" }
+    expect run_command("optimize sum -o fast")
+      == CommandResult { stdout: "{sum_report}\n{report.legend}" }
+    expect read_file("fast") == code
+  })
+}
+
+test "optimize won't overwrite its input" with scenarios {
+  with_tool(() => {
+    expect run_command("optimize sum -o ./sum")
+      == refusal("--out is the input, whose loops would be lost")
+    expect read_file("sum") == sum
+  })
+}
+
+test "compare runs both versions" with scenarios {
+  with_tool(() => {
+    optimized = "the optimized sum returned 499500 after 6 steps\n"
+    expect run_command("compare sum 1000")
+      == CommandResult { stdout: "{optimized}the original sum returned 499500 after 4,004 steps\n" }
+    expect run_command("compare sum 1000 --max-steps 50") == CommandResult {
+      exit_code: 1,
+      stdout: "{optimized}the original sum was stopped after 50 steps\n",
+    }
   })
 }

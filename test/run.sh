@@ -22,3 +22,11 @@ END
 
 "$PROGRAM" run sum.loop 1000000 > out
 expect_text out 'sum returned 499999500000 after 4,000,004 steps'
+
+# The answer is n(n - 1)/2, modulo 2^64.
+"$PROGRAM" optimize sum.loop -o fast.loop > out
+expect_text out 'total = C(N, 2)'
+"$PROGRAM" run fast.loop 1000000 > out
+expect_text out 'sum returned 499999500000 after 6 steps'
+"$PROGRAM" run fast.loop 9223372036854775807 > out
+expect_text out 'sum returned 4611686018427387905 after 6 steps'
