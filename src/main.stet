@@ -3,11 +3,13 @@ import cli
 import io
 import system
 import ./bytecode { Function }
+import ./examples
 import ./listing
 import ./machine
 import ./optimizer
 import ./parser
 import ./report
+import ./word { Width }
 
 // Derives formulas for the loops in a bytecode, and replaces counting loops with arithmetic.
 data Options { command: Command }
@@ -18,6 +20,12 @@ type Command =
   | run(file: cli.FileOrDash, arguments: List<Int>, Call)  // run a function as it's written
   // run it optimized, and then as written
   | compare(file: cli.FileOrDash, arguments: List<Int>, Call)
+  | example(kind: examples.Kind?, Variety)  // generate an example, or list the kinds
+
+data Variety {
+  seed: Int?,  // vary the example's numbers
+  width: Width = :i64,
+}
 
 data Output {
   out: cli.File?,  // save the code here, and print only the formulas
@@ -29,6 +37,7 @@ data Call {
 }
 
 Options is cli.Cli { command as "COMMAND" }
+Variety is cli.Cli { width as "--width" }
 Output is cli.Cli { out as "-o --out FILE" }
 Call is cli.Cli { function as "-f --function NAME" }
 
@@ -125,6 +134,9 @@ fn perform(command: Command) -> u8 {
       function = function_to_call(read_functions(file), call, arguments)
       if not compare(function, arguments, call) { return 1 }
     }
+    :example(some(kind), Variety { seed, width }) =>
+      io.write_stdout(examples.generate(kind, width, seed))
+    :example(none, _) => io.write_stdout(examples.menu())
   }
 
   0

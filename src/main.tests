@@ -104,3 +104,15 @@ test "compare runs both versions" with scenarios {
     }
   })
 }
+
+test "example lists the kinds, or generates one" with scenarios {
+  with_tool(() => {
+    expect run_command("example").stdout
+      .starts_with("sum         adds up the numbers as far as n\n")
+    code = run_command("example sum").stdout
+    expect run_command("run - 100", input: code).stdout == "sum returned 5050 after 409 steps\n"
+    expect run_command("example square_sum --seed 7 --width i8").stdout
+      == examples.generate(:square_sum, :i8, 7)
+    expect run_command("example nonsense").exit_code == 2
+  })
+}
