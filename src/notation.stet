@@ -106,6 +106,10 @@ fn Notation.compose(edit self, id: NodeId) -> Phrase {
     }
     :binary(:sub, left, right) if @graph.constant(left) == 0 => ("-{@part(right, :product)}", :sum)
     :binary(:sub, left, right) => ("{@part(left, :sum)} - {@part(right, :product)}", :sum)
+    :binary(:mul, left, right)
+        if (@pairs_of(left, right) else @pairs_of(right, left)) is some(n) => {
+      ("C({@part(n, :choice)}, 2)", :atom)
+    }
     :binary(:mul, left, right) => ("{@part(left, :product)} * {@part(right, :product)}", :product)
     :binary(op, left, right) =>
       ("{op.mnemonic}({@part(left, :choice)}, {@part(right, :choice)})", :atom)
@@ -117,4 +121,18 @@ fn Notation.compose(edit self, id: NodeId) -> Phrase {
   }
 
   Phrase { text, binding }
+}
+
+// An inner loop's replacement computes C(n, 2) as shr(n, 1) * or(n - 1, 1). Given those, returns n.
+fn Notation.pairs_of(self, half: NodeId, odd: NodeId) -> NodeId? {
+  :binary(:shr, n, distance) = @graph.nodes[half] else return none
+  :binary(:bit_or, less, bit) = @graph.nodes[odd] else return none
+  if @graph.constant(distance) != 1 or @graph.constant(bit) != 1 { return none }
+  if @is_sum(less, n, -1) or @is_sum(n, less, 1) { n } else { none }
+}
+
+fn Notation.is_sum(self, sum: NodeId, base: NodeId, number: Int) -> Bool {
+  @graph.nodes[sum] is :binary(:add, left, right)
+    and left == base
+    and @graph.constant(right) == number
 }

@@ -60,3 +60,16 @@ test "a deep formula with shared parts stays small" {
   expect notation.definitions[0] == "T1 = a{" * a".repeat(15)}"
   expect notation.definitions.all(definition => definition.size < 200)
 }
+
+test "the code for C(n, 2) is written as that" {
+  var (graph, a, b) = with_inputs()
+  terms = [graph.number(0), graph.number(0), graph.number(1)]
+  pairs = series_of(graph, terms)
+  half_of_a = graph.with_number(:shr, a, 1)
+  ids = [
+    pairs.at(edit graph, a),
+    pairs.at(edit graph, graph.with_number(:add, a, 1)),
+    graph.binary(:mul, half_of_a, graph.with_number(:bit_or, graph.with_number(:sub, b, 1), 1)),
+  ]
+  expect ids.map(id => written(graph, id)) == ["C(a, 2)", "C(a + 1, 2)", "shr(a, 1) * or(b - 1, 1)"]
+}
