@@ -23,22 +23,27 @@ pub fn on_entry(function: Function, flow: Flow, liveness: Liveness) -> List<Rang
   var at_start = List<Ranges?>.filled(function.blocks.size, none)
   at_start[0] = nothing_known
 
-  var changed = Set<BlockId>.of([0])
-  while not changed.is_empty() {
-    for id in flow.order {
-      if not changed.swap_remove(id) { continue }
-      start = at_start[id] else panic("a block changes by getting ranges")
-      for (target, ranges) in edges_from(function, id, start) {
-        live = ranges.only(liveness.at(target))
-        is_backward = flow.is_backward(id, target)
-        if not is_backward { _ = merge(edit entering[target], live, widens: false) }
-        if merge(edit at_start[target], live, widens: is_backward) { changed.add(target) }
+  // Taking the earliest block first settles each loop before the code that follows it.
+  var queue = Heap<Size>(), changed = Set<BlockId>.of([0])
+  queue.push(0, is_earlier)
+  while queue.pop(is_earlier) is some(position) {
+    id = flow.order[position]
+    changed.swap_remove(id)
+    start = at_start[id] else panic("a block changes by getting ranges")
+    for (target, ranges) in edges_from(function, id, start) {
+      live = ranges.only(liveness.at(target))
+      is_backward = flow.is_backward(id, target)
+      if not is_backward { _ = merge(edit entering[target], live, widens: false) }
+      if merge(edit at_start[target], live, widens: is_backward) and changed.add(target) {
+        queue.push(flow.positions[target], is_earlier)
       }
     }
   }
 
   entering.map(ranges => ranges else nothing_known)
 }
+
+fn is_earlier(a: Size, b: Size) -> Bool { a < b }
 
 // Runs a block on ranges, and returns each edge that it may leave by.
 fn edges_from(function: Function, id: BlockId, take start: Ranges) -> List<(BlockId, Ranges)> {
