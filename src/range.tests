@@ -39,3 +39,31 @@ test "a result is in its range" (seed: Int, width: Width) {
     }
   }
 }
+
+test "every 8-bit result is in its range" {
+  set_time_limit(120s)
+  op = each(Op.all)
+  ranges = [
+    Range.full(:i8),
+    Range { low: -128, high: 127, zeros: 1 },
+    Range { low: -100, high: 127, zeros: 4 },
+    between(-128, -120),
+    between(-9, -1),
+    between(-3, 11),
+    between(0, 11),
+    between(1, 12),
+    between(116, 127),
+  ] + [-128, -1, 0, 1, 3, 7, 8, 127].map(word => Range.exactly(word))
+  words = List.filled_by(256, i => i - 128)
+  for left in ranges {
+    for right in ranges {
+      result = apply(op, :i8, left, right)
+      right_words = words.filter(b => right.has(b))
+      for a in words.filter(a => left.has(a)) {
+        for b in right_words {
+          if plain.compute(op, 8, a, b) is some(word) { expect result.has(word) }
+        }
+      }
+    }
+  }
+}

@@ -121,3 +121,25 @@ fn until_equal(edit graph: Graph, left: Series, right: Series, step: NodeId) -> 
     graph.constant(distance) is some(known) and width.unsigned(known) % width.unsigned(stride) == 0
   if lands_directly { :certain(count) } else { :certain_after_laps(count) }
 }
+
+// If no overshoot is found, then no step that the test allows can wrap the counter around.
+pub proof fn no_skip_goes_unreported(
+  width: Width,
+  comparison: Comparison,
+  starts: Range,
+  steps: Range,
+  limits: Range,
+  start: Int,
+  step: Int,
+  limit: Int,
+  passes: Int,
+  counter: Int,
+) {
+  require comparison is :lt | :le and steps.low > 0 or comparison is :gt | :ge and steps.high < 0
+  require starts.has(start), steps.has(step), limits.has(limit)
+  require passes >= 0, counter == start + passes * step, width.has(counter)
+  require comparison.holds(counter, limit)
+  claim if overshoot(width, comparison, starts, steps, limits) is none {
+    width.min <= counter + step <= width.max
+  }
+}
