@@ -4,6 +4,7 @@ import ./listing
 import ./machine
 import ./parser
 import ./plain
+import ./report
 import ./word { Width }
 
 fn function_of(body: Str, width: Str = "i8") -> Function {
@@ -138,7 +139,9 @@ test "thousands of random functions lose a loop, and still do the same" {
   var fuzzer = Fuzzer.new(1, each(Width.i8, Width.i64)), changed_count = 0
   for _ in 0..10_000 {
     original = fuzzer.function()
-    if optimize(original).function == original { continue }
+    optimized = optimize(original)
+    expect report.text(original, optimized.findings).contains("loop")
+    if optimized.function == original { continue }
     changed_count += 1
     replacement = optimized_and_reread(original)
     for _ in 0..5 {

@@ -21,6 +21,7 @@ type Builder {
   is_block_open: Bool = false,  // The last block can take more instructions.
 }
 
+const byte_order_mark = "\u{feff}"
 const blanks = ascii_set(" \t")
 const name_bytes = ascii_set("abcdefghijklmnopqrstuvwxyz0123456789_")
 
@@ -55,7 +56,7 @@ pub fn parse(text: Str) -> List<Function> {
 
 fn split_lines(text: Str) -> List<Line> {
   var lines = List<Line>()
-  for index, line in text.lines() {
+  for index, line in text.trim_prefix(byte_order_mark).lines() {
     code = line.cut(';').0.trim()
     if code.is_empty() { continue }
     word_size = code.find_in(blanks) else code.size

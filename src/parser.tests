@@ -1,3 +1,8 @@
+import ./examples
+import ./listing
+import ./optimizer
+import ./report
+
 fn error_in(text: Str) -> Text {
   _ = parse(text) catch e { return "{e.line}: {e.message}" }
   "no error"
@@ -61,4 +66,22 @@ test "a register has to be set on every path to where it's read" {
   expect error_in_body("ret typo") == "1: typo might be read before it's set"
   expect error_in_body("jeq n, 0, a\nset x, 1\na:\nret x") == "1: x might be read before it's set"
   expect error_in_body("set x, 0\njeq n, 0, a\nset x, 1\na:\nret x") == "no error"
+}
+
+test "a file from a Windows editor is read" {
+  expect error_in("\u{feff}func f() i8\r\nret 1\r\nend\r\n") == "no error"
+}
+
+test "a damaged file is refused, or else is explained and written back" (
+  kind: examples.Kind,
+  position: u16,
+  new_byte: u8?,
+) {
+  var bytes = copy examples.generate(kind, :i8, none).bytes
+  index = Int(position) % bytes.size
+  if new_byte is some(byte) { bytes[index] = byte } else { _ = bytes.remove(index) }
+  functions = parse(bytes.utf8_lossy()) catch _ { return }
+  optimized = optimizer.optimize(functions[0])
+  expect report.text(functions[0], optimized.findings).starts_with(functions[0].name)
+  expect error_in(listing.text(optimized.function)) == "no error"
 }
