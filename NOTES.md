@@ -17,3 +17,20 @@
 5. A replaced loop takes the same number of steps whatever its count.
 6. The formulas that I show the class are true of the loop.
 7. The code that's written can be read back and run.
+
+## Other rules
+- A warning means that a skip couldn't be ruled out, and not that some input is sure to cause it. Only
+  each register's bounds and low zero bits are tracked, and not how two registers relate.
+- With `!=` and an odd step, a counter that skips its limit still lands on it after wrapping around.
+  That loop is reported, and replaced as well. With `<`, `<=`, `>` or `>=`, a counter that may wrap is
+  always kept, even if it would stop on a later lap.
+- A product of two changing values has no formula if its degree would pass 64. A chain of variables
+  that each grow by the last can be any length.
+- A loop with more than one way in is reported and kept, without formulas, and so is a loop around it.
+  A loop that no jump can reach isn't reported.
+- When a function loses a loop, it also loses unreachable code and unread assignments, apart from
+  divisions. The original's comments and unused labels are never copied.
+- A step is one instruction. A `jump` to the very next label is dropped, and isn't counted.
+- Numbers in code and arguments have to fit the function's width as signed words.
+- `run` and `compare` have no step limit unless one is given.
+- `optimize` refuses to save over its input.
