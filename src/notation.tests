@@ -1,4 +1,8 @@
+import ./fuzz { Fuzzer }
+import ./graph
 import ./range { Range }
+import ./reader
+import ./word { Comparison, Op, Width }
 
 const names: List<Text> = ["a", "b"]
 const unchanging = Set<Register>()
@@ -72,4 +76,53 @@ test "the code for C(n, 2) is written as that" {
     graph.binary(:mul, half_of_a, graph.with_number(:bit_or, graph.with_number(:sub, b, 1), 1)),
   ]
   expect ids.map(id => written(graph, id)) == ["C(a, 2)", "C(a + 1, 2)", "shr(a, 1) * or(b - 1, 1)"]
+}
+
+// Adds a node that's made from earlier ones. Negations, sums and C(n, 2) have notations of their
+// own, so they're drawn often.
+fn random_node(edit fuzzer: Fuzzer, edit words: Graph) -> NodeId {
+  ids = List<NodeId>.filled_by(4, _ => fuzzer.below(words.nodes.size))
+  match fuzzer.below(8) {
+    0 => words.number(fuzzer.word())
+    1 => words.negative(ids[0])
+    2 => words.select(Comparison.all[fuzzer.below(6)], ids[0], ids[1], ids[2], ids[3])
+    3 => {
+      terms = [words.number(0), words.number(0), words.number(1)]
+      series_of(words, terms).at(edit words, ids[0])
+    }
+    4 => words.binary(Op.all[fuzzer.below(Op.all.size)], ids[0], ids[1])
+    else => words.binary(Op.all[fuzzer.below(3)], ids[0], ids[1])
+  }
+}
+
+test "a formula's text has the value that its code computes" {
+  set_time_limit(120s)
+  width = each(Width.all)
+  var fuzzer = Fuzzer.new(1, width), named_count = 0
+  for _ in 0..2000 {
+    var words = Graph.new(width)
+    for register in 0..2 { _ = words.input(register, Range.full(width)) }
+    nodes = List.filled_by(12, _ => random_node(edit fuzzer, edit words))
+    series = series_of(words, nodes.last_items(1 + fuzzer.below(4)))
+    formula: Formula = if fuzzer.below(4) == 0 {
+      :overwritten(nodes[7], series)
+    } else {
+      :series(series)
+    }
+
+    changing = Set<Register>.of([1])
+    var notation = Notation.new(words, names, changing)
+    text = notation.formula(formula, "N")
+    definitions = copy notation.definitions
+    named_count += Int(not definitions.is_empty())
+
+    (a, b, count) = (fuzzer.word(), fuzzer.word(), fuzzer.word())
+    node = formula.at(edit words, words.number(count))
+    expected = graph.evaluate(words, [a, b])[node] else continue  // It divides by zero.
+    var known = reader.Names.of_pairs([("a", a), ("b₀", b), ("N", width.unsigned(count))])
+    reader.define(edit known, definitions, width.bits)
+    expect reader.value(text, width.bits, known) == expected
+  }
+
+  expect named_count > 100
 }

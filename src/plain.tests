@@ -2,7 +2,7 @@
 // exact numbers, and then brings each result into range.
 import ./bytecode { BlockId, Function, Operand, Test }
 import ./machine { Outcome }
-import ./word { Op }
+import ./word { Comparison, Op }
 
 pub data Behavior { outcome: Outcome, printed: List<Int> }
 
@@ -59,10 +59,13 @@ fn value(registers: [Int], operand: Operand) -> Int {
 }
 
 fn passes(registers: [Int], test: Test) -> Bool {
-  difference = i128(value(registers, test.left)) - value(registers, test.right)
-  if difference < 0 { return test.comparison is :ne | :lt | :le }
-  if difference > 0 { return test.comparison is :ne | :gt | :ge }
-  test.comparison is :eq | :le | :ge
+  compare(test.comparison, value(registers, test.left), value(registers, test.right))
+}
+
+pub fn compare(comparison: Comparison, left: i128, right: i128) -> Bool {
+  if left < right { return comparison is :ne | :lt | :le }
+  if left > right { return comparison is :ne | :gt | :ge }
+  comparison is :eq | :le | :ge
 }
 
 pub fn compute(op: Op, bits: Int, left: Int, right: Int) -> Int? {
@@ -83,5 +86,29 @@ pub fn compute(op: Op, bits: Int, left: Int, right: Int) -> Int? {
     :shr => a.floor_mod(modulus) / (i128(1) << right.floor_mod(bits))
   }
 
+  wrap(bits, exact)
+}
+
+pub fn wrap(bits: Int, exact: i128) -> Int {
+  modulus = i128(1) << bits
   Int((exact + modulus / 2).floor_mod(modulus) - modulus / 2)
 }
+
+// Returns the low 64 bits of C(n, 0) to C(n, last). They're the coefficients of (1 + x)^n, which is
+// found by squaring, so nothing is ever divided.
+pub fn binomials(n: u64, last: Size) -> List<Int> {
+  if n == 0 { return List.filled_by(last + 1, j => Int(j == 0)) }
+  half = binomials(n / 2, last)
+  var row = List.filled(last + 1, 0)
+  for j in 0..=last {
+    for i in 0..=j { row[j] = row[j] +% half[i] *% half[j - i] }
+  }
+
+  if n % 2 == 1 {
+    for j in reverse 1..=last { row[j] = row[j] +% row[j - 1] }
+  }
+
+  row
+}
+
+expect binomials(6, 7) == [1, 6, 15, 20, 15, 6, 1, 0]
