@@ -51,7 +51,7 @@ pub fn behavior(function: Function, arguments: [Int], max_blocks: Int) -> Behavi
   run(function, arguments, max_blocks, (_, _) => {})
 }
 
-fn value(registers: [Int], operand: Operand) -> Int {
+pub fn value(registers: [Int], operand: Operand) -> Int {
   match operand {
     :register(register) => registers[register]
     :number(number) => number

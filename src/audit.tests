@@ -1,0 +1,300 @@
+// Checks a printed report against runs of the function that it's about. All that's known of the
+// analysis here is its text, so this is what the class could check by hand.
+import ./bytecode { BlockId, Function, Test }
+import ./flow { Flow }
+import ./fuzz { Fuzzer }
+import ./loops { Loop }
+import ./optimizer
+import ./parser
+import ./plain
+import ./reader { Names }
+import ./report
+import ./word { Width }
+
+// What a report says of one loop. A formula is a line such as `total = C(K, 2)`.
+type Account {
+  formulas: List<Text> = [],
+  exits: List<ExitAccount> = [],
+  results: List<Text> = [],
+  definitions: List<Text> = [],
+}
+
+type ExitAccount { condition: Text, is_on_every_pass: Bool, trip_count: TripCount? = none }
+
+// The report says "Trip count{provisos}: {passes} = {formula}".
+type TripCount { provisos: Text, passes: Text, formula: Text }
+
+fn Account.read(text: Str) -> Account {
+  var account = Account {}, heading = ""
+  for line in text.lines() {
+    if line.strip_prefix("    ") is some(formula) {
+      match heading {
+        "After K passes:" => if not formula.ends_with(" has no formula") {
+          account.formulas.push(formula)
+        }
+        "When it ends:" => account.results.push(formula)
+        "Where:" => account.definitions.push(formula)
+        else => panic("`{formula}` is under `{heading}`")
+      }
+
+      continue
+    }
+
+    heading = line.trim()
+    if heading.strip_prefix("It goes on while ") is some(rest) {
+      account.exits.push(ExitAccount { condition: rest.trim_suffix("."), is_on_every_pass: true })
+    } else if heading.strip_prefix("Only some passes test that ") is some(rest) {
+      account.exits.push(ExitAccount { condition: rest.cut(',').0, is_on_every_pass: false })
+    } else if heading.strip_prefix("Trip count") is some(rest) {
+      (provisos, some(equation)) = rest.cut_text(": ") else panic("`{line}` has no count")
+      (passes, some(formula)) = equation.cut_text(" = ") else panic("`{line}` has no formula")
+      account.exits[account.exits.size - 1].trip_count = TripCount { provisos, passes, formula }
+    }
+  }
+
+  account
+}
+
+// A run is about to start this block.
+type Visit { id: BlockId, registers: List<Int> }
+
+// One stay in a loop. It ends with the block that the loop left for, unless the run was cut short.
+type Stay { function: read Function, header: BlockId, visits: [Visit] }
+
+// An exit's test was made after `passes` whole passes, and its outcome led to `visits[next]`.
+type Trial { passes: Int, next: Size, left: Int, right: Int, goes_on: Bool }
+
+// How often each kind of statement was compared with a run.
+type Tally = Map<Text, Int>
+
+fn stays_in(function: Function, found: Loop, visits: [Visit]) -> List<Stay> {
+  var stays = List<Stay>(), from = 0
+  while visits[from..].find_where(visit => visit.id == found.header) is some(offset) {
+    start = from + offset
+    size =
+      visits[start..].find_where(visit => not found.blocks.has(visit.id)) else visits.size - start
+    stays.push(Stay {
+      function,
+      header: found.header,
+      visits: visits[start..].first_items(size + 1),
+    })
+
+    from = start + size
+  }
+
+  stays
+}
+
+fn Stay.pass_starts(self) -> List<Visit> { @visits.filter(visit => visit.id == @header) }
+
+// A bare name has a value only if it's the same in every pass.
+fn Stay.names(self, account: Account) -> Names {
+  var names = Names()
+  starts = @pass_starts()
+  for register, name in @function.registers {
+    first = starts[0].registers[register]
+    names["{name}₀"] = first
+    if starts.all(visit => visit.registers[register] == first) { names[name] = first }
+  }
+
+  reader.define(edit names, account.definitions, @function.width.bits)
+  names
+}
+
+fn Stay.test_at(self, from: BlockId) -> Test {
+  :branch(test, _, _) = @function.blocks[from].ending else panic("an exit is a branch")
+  test
+}
+
+fn Stay.trials(self, found: Loop, from: BlockId) -> List<Trial> {
+  test = @test_at(from)
+  var trials = List<Trial>(), passes = -1
+  for next in 1..@visits.size {
+    (visit, after) = (@visits[next - 1], @visits[next])
+    if visit.id == @header { passes += 1 }
+    if visit.id != from { continue }
+    (left, right) =
+      (plain.value(after.registers, test.left), plain.value(after.registers, test.right))
+    trials.push(Trial { passes, next, left, right, goes_on: found.blocks.has(after.id) })
+  }
+
+  trials
+}
+
+// Whether a counter skipped its limit between two tests. Under `!=` it steps over the limit, and
+// under an ordering it wraps around.
+fn Stay.has_skipped(self, from: BlockId, trials: [Trial], is_unequal: Bool) -> Bool {
+  bits = @function.width.bits
+  every_pair = List.filled_by(max(trials.size - 1, 0), i => (trials[i], trials[i + 1]))
+  every_pair.any(((before, after)) => {
+    if is_unequal {
+      gap = plain.wrap(bits, i128(before.right) - before.left)
+      step = plain.wrap(bits, i128(gap) - after.right + after.left)
+      return 0 < gap < step or step < gap < 0
+    }
+
+    is_ordering = @test_at(from).comparison is not :eq | :ne
+    moves = [i128(after.left) - before.left, i128(after.right) - before.right]
+    is_ordering and moves.any(move => plain.wrap(bits, move) != move)
+  })
+}
+
+fn Stay.expect_formula(self, line: Str, names: Names, registers: [Int]) {
+  (name, some(formula)) = line.cut_text(" = ") else panic("`{line}` isn't a formula")
+  register = @function.registers.find(name) else panic("there's no register named {name}")
+  expect reader.value(formula, @function.width.bits, names) == registers[register]
+}
+
+// "N" promises that the last test comes before any work, and "N + 1" that no work follows a test.
+fn Stay.expect_passes(self, passes: Str, trials: [Trial]) {
+  for trial in trials {
+    before = @visits[..trial.next]
+    start = before.find_last_where(visit => visit.id == @header) else panic("a stay starts there")
+    after = @visits[trial.next..]
+    rest = after[..after.find_where(visit => visit.id == @header) else 0]
+    match passes {
+      "N" => expect before[start..].all(visit => @function.blocks[visit.id].body.is_empty())
+      "N + 1, where N" => expect rest.all(visit => @function.blocks[visit.id].body.is_empty())
+      else => expect passes == "N, and one more as far as the test, where N"
+    }
+  }
+}
+
+fn Stay.expect_exit(
+  self,
+  found: Loop,
+  from: BlockId,
+  account: Account,
+  exit: ExitAccount,
+  edit tally: Tally,
+) {
+  (width, trials) = (@function.width, @trials(found, from))
+  for trial in trials {
+    var now = Names()
+    for register, name in @function.registers {
+      now[name] = @visits[trial.next].registers[register]
+    }
+
+    expect reader.value("if {exit.condition} then 1 else 0", width.bits, now) == Int(trial.goes_on)
+  }
+
+  if exit.is_on_every_pass {
+    expect Set.of(trials.map(trial => trial.passes)).size >= @pass_starts().size - 1
+  }
+
+  has_skipped = @has_skipped(from, trials, is_unequal: exit.condition.contains("!="))
+  trip_count = exit.trip_count else return
+  expect trip_count.provisos.contains("if no other exit comes first") == (account.exits.size > 1)
+  @expect_passes(trip_count.passes, trials)
+
+  var names = @names(account)
+  count = i128(reader.value(trip_count.formula, width.bits, names)).floor_mod(i128(1) << width.bits)
+  is_certain = not trip_count.provisos.contains("unless it skips")
+  for trial in trials {
+    if trial.goes_on {
+      if is_certain { expect trial.passes < count }
+    } else if is_certain or not has_skipped {
+      expect trial.passes == count
+      tally.increment(if is_certain { trip_count.passes } else { "unless it skips" })
+      names["N"] = count
+      for line in account.results { @expect_formula(line, names, @visits[trial.next].registers) }
+    }
+  }
+}
+
+fn Stay.expect_account(self, found: Loop, account: Account, edit tally: Tally) {
+  var names = @names(account)
+  for passes, visit in @pass_starts() {
+    names["K"] = passes
+    for line in account.formulas { @expect_formula(line, names, visit.registers) }
+  }
+
+  if not account.definitions.is_empty() { tally.increment("Where:") }
+  exits = found.blocks.filter(id => {
+    @function.blocks[id].ending.targets().any(target => not found.blocks.has(target))
+  })
+
+  expect account.exits.size == exits.size
+  for index, from in exits {
+    @expect_exit(found, from, account, account.exits[index], edit tally)
+  }
+}
+
+fn expect_true_report(function: Function, calls: [List<Int>], edit tally: Tally) {
+  paragraphs = report.text(function, optimizer.optimize(function).findings).split_text("\n\n")
+  all_loops = loops.find(Flow.new(function))
+  for arguments in calls {
+    var visits = List<Visit>()
+    _ = plain.run(function, arguments, 120, (id, registers) => visits.push(Visit { id, registers }))
+    for found in all_loops {
+      title = "{function.name}, loop at line {function.blocks[found.header].line}:"
+      text = paragraphs.first_where(text => text.starts_with(title)) else panic("no `{title}`")
+      if found.is_tangled { continue }
+      account = Account.read(text)
+      for stay in stays_in(function, found, visits) {
+        stay.expect_account(found, account, edit tally)
+      }
+    }
+  }
+}
+
+test "a report is true of a random function" (seed: Int, width: Width) {
+  var fuzzer = Fuzzer.new(seed, width), tally = Tally()
+  function = fuzzer.function()
+  expect_true_report(function, [[fuzzer.word(), fuzzer.word()]], edit tally)
+}
+
+test "thousands of reports are true, and each kind of statement is checked" {
+  set_time_limit(120s)
+  var fuzzer = Fuzzer.new(2, each(Width.all)), tally = Tally()
+  for _ in 0..6000 {
+    function = fuzzer.function()
+    expect_true_report(function, [[fuzzer.word(), fuzzer.word()]], edit tally)
+  }
+
+  kinds = [
+    "N",
+    "N + 1, where N",
+    "N, and one more as far as the test, where N",
+    "unless it skips",
+    "Where:",
+  ]
+  for kind in kinds { expect (tally.get(kind) else 0) >= 10 }
+}
+
+test "a report is true of each small counting loop" {
+  set_time_limit(120s)
+  step = each(-6, -3, -2, -1, 1, 2, 3, 6)
+  var tally = Tally()
+  for comparison in ["eq", "ne", "lt", "le", "gt", "ge"] {
+    test = "j{comparison} a, b"
+    work = "add t, b, n\nsub s, s, t\nadd a, a, {step}"
+    more = "add u, u, a"
+    for body in [
+      "{test}, done\n{work}\n{more}\njump top",
+      "{work}\n{test}, done\n{more}\njump top",
+      "{more}\nadd s, s, u\n{test}, done\n{work}\njump top",
+      "{work}\n{more}\n{test}, top",
+    ] {
+      source = "func f(a, b, n) i8\nset s, 0\nset u, 1\ntop:\n{body}\ndone:\nret a, s, u\nend"
+      calls: List<List<Int>> = [
+        [0, 12, 5],
+        [12, 0, 5],
+        [3, 3, 1],
+        [-7, 0, 2],
+        [100, 127, 9],
+        [-100, -128, 9],
+      ]
+      expect_true_report(parser.parse(source)[0], calls, edit tally)
+    }
+  }
+}
+
+test "a report defines the names that it gives to long parts" {
+  long = "set t, b\n{"mul t, t, t\nxor t, t, n\n".repeat(6)}"
+  body = "top:\n{long}sub s, s, t\nadd a, a, 1\njlt a, t, top"
+  var tally = Tally()
+  function = parser.parse("func f(a, b, n, s) i8\n{body}\nret s\nend")[0]
+  expect_true_report(function, [[-9, 3, 5, 1], [-100, 2, -7, 0]], edit tally)
+  expect tally.get("Where:") == 2 and tally.get("N + 1, where N") == 1
+}
