@@ -27,7 +27,8 @@
 - A product of two changing values has no formula if its degree would pass 64. A chain of variables
   that each grow by the last can be any length.
 - A loop with more than one way in is reported and kept, without formulas, and so is a loop around it.
-  A loop that no jump can reach isn't reported.
+  It isn't studied, so it always has a warning that a counter might skip. A loop that no jump can
+  reach isn't reported.
 - When a function loses a loop, it also loses unreachable code and unread assignments, apart from
   divisions. The original's comments and unused labels are never copied.
 - A step is one instruction. A `jump` to the very next label is dropped, and isn't counted.

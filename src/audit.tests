@@ -1,5 +1,6 @@
 // Checks a printed report against runs of the function that it's about. All that's known of the
-// analysis here is its text, so this is what the class could check by hand.
+// analysis here is its text, so this is what the class could check by hand: each formula and trip
+// count has to be true, and each skip that really happens has to have a warning.
 import ./bytecode { BlockId, Function, Test }
 import ./flow { Flow }
 import ./fuzz { Fuzzer }
@@ -19,7 +20,12 @@ type Account {
   definitions: List<Text> = [],
 }
 
-type ExitAccount { condition: Text, is_on_every_pass: Bool, trip_count: TripCount? = none }
+type ExitAccount {
+  condition: Text,
+  is_on_every_pass: Bool,
+  trip_count: TripCount? = none,
+  warning: Text? = none,
+}
 
 // The report says "Trip count{provisos}: {passes} = {formula}".
 type TripCount { provisos: Text, passes: Text, formula: Text }
@@ -44,7 +50,10 @@ fn Account.read(text: Str) -> Account {
     if heading.strip_prefix("It goes on while ") is some(rest) {
       account.exits.push(ExitAccount { condition: rest.trim_suffix("."), is_on_every_pass: true })
     } else if heading.strip_prefix("Only some passes test that ") is some(rest) {
-      account.exits.push(ExitAccount { condition: rest.cut(',').0, is_on_every_pass: false })
+      (condition, warning) = rest.cut(',')
+      account.exits.push(ExitAccount { condition, is_on_every_pass: false, warning })
+    } else if heading.strip_prefix("Warning: ") is some(warning) {
+      account.exits[account.exits.size - 1].warning = warning
     } else if heading.strip_prefix("Trip count") is some(rest) {
       (provisos, some(equation)) = rest.cut_text(": ") else panic("`{line}` has no count")
       (passes, some(formula)) = equation.cut_text(" = ") else panic("`{line}` has no formula")
@@ -183,6 +192,12 @@ fn Stay.expect_exit(
   }
 
   has_skipped = @has_skipped(from, trials, is_unequal: exit.condition.contains("!="))
+  if has_skipped {
+    expect exit.warning is some(warning)
+      and (warning.contains("might skip past") or warning.contains("only wrapping could stop it"))
+    tally.increment(if exit.condition.contains("!=") { "steps over" } else { "wraps" })
+  }
+
   trip_count = exit.trip_count else return
   expect trip_count.provisos.contains("if no other exit comes first") == (account.exits.size > 1)
   @expect_passes(trip_count.passes, trials)
@@ -229,7 +244,11 @@ fn expect_true_report(function: Function, calls: [List<Int>], edit tally: Tally)
     for found in all_loops {
       title = "{function.name}, loop at line {function.blocks[found.header].line}:"
       text = paragraphs.first_where(text => text.starts_with(title)) else panic("no `{title}`")
-      if found.is_tangled { continue }
+      if found.is_tangled {
+        expect text.contains("might skip past")  // Nothing has ruled that out.
+        continue
+      }
+
       account = Account.read(text)
       for stay in stays_in(function, found, visits) {
         stay.expect_account(found, account, edit tally)
@@ -258,6 +277,8 @@ test "thousands of reports are true, and each kind of statement is checked" {
     "N, and one more as far as the test, where N",
     "unless it skips",
     "Where:",
+    "steps over",
+    "wraps",
   ]
   for kind in kinds { expect (tally.get(kind) else 0) >= 10 }
 }
@@ -297,4 +318,11 @@ test "a report defines the names that it gives to long parts" {
   function = parser.parse("func f(a, b, n, s) i8\n{body}\nret s\nend")[0]
   expect_true_report(function, [[-9, 3, 5, 1], [-100, 2, -7, 0]], edit tally)
   expect tally.get("Where:") == 2 and tally.get("N + 1, where N") == 1
+}
+
+test "a counter that skips is reported, even if its loop has two ways in" {
+  body = "jeq b, 0, step\ntop:\njeq a, 9, done\nstep:\nadd a, a, 2\njump top\ndone:\nret"
+  function = parser.parse("func f(a, b) i8\n{body}\nend")[0]
+  expect plain.behavior(function, [0, 0], 1000).outcome == :out_of_steps
+  expect report.text(function, optimizer.optimize(function).findings).contains("might skip past")
 }

@@ -21,7 +21,10 @@ pub fn text(function: Function, findings: [Finding]) -> Text {
 fn loop_text(function: Function, finding: Finding) -> Text {
   lines: List<Text> = match finding.outcome {
     some((study, verdict)) => study_lines(function, study, verdict)
-    none => ["Kept, and not studied: it has more than one way in, or a loop inside it has."]
+    none => [
+      "Warning: if it has a counter, that might skip past its limit.",
+      "Kept, and not studied: it has more than one way in, or a loop inside it has.",
+    ]
   }
 
   var out = "{function.name}, loop at line {function.blocks[finding.header].line}:\n"

@@ -67,6 +67,8 @@ test "the other verdicts" {
     == "Removed, since it changes nothing that's read afterward."
   expect explained("top:\nmul b, b, 3\nadd a, a, 1\njlt a, 9, top\nret b").last()
     == "Kept: b is read afterward, and has no formula."
-  expect explained("jeq a, 0, y\nx:\nprint a\ny:\njeq b, 0, x\nret")
-    == ["Kept, and not studied: it has more than one way in, or a loop inside it has."]
+  expect explained("jeq a, 0, y\nx:\nprint a\ny:\njeq b, 0, x\nret") == [
+    "Warning: if it has a counter, that might skip past its limit.",
+    "Kept, and not studied: it has more than one way in, or a loop inside it has.",
+  ]
 }
