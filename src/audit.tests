@@ -326,3 +326,14 @@ test "a counter that skips is reported, even if its loop has two ways in" {
   expect plain.behavior(function, [0, 0], 1000).outcome == :out_of_steps
   expect report.text(function, optimizer.optimize(function).findings).contains("might skip past")
 }
+
+// Read as signed, C(-1, 2) would be 1. The inner loop adds up 0 to 254, which comes to -127.
+test "the legend says how to read the C(x, 2) that an inner loop leaves" {
+  inner = "set j, 0\ninner:\njeq j, a, next\nadd s, s, j\nadd j, j, 1\njump inner\nnext:"
+  body = "set s, 0\nouter:\n{inner}\nadd b, b, 1\njlt b, 1, outer\nret s"
+  function = parser.parse("func f(a, b) i8\n{body}\nend")[0]
+  expect report.text(function, optimizer.optimize(function).findings).contains("s = C(a, 2) * K")
+  expect plain.behavior(function, [-1, 0], 1000).outcome == :returned([-127])
+  expect reader.value("C(a, 2)", 8, Names.of_pairs([("a", -1)])) == -127
+  expect report.legend.contains("unsigned, and so is the x in any C(x, j)")
+}

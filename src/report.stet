@@ -8,7 +8,7 @@ import ./trips { Trips }
 
 pub const legend = """
   C(K, j) is K choose j, so C(K, 2) is K(K - 1)/2. x₀ is the value of x on entry to a loop.
-  Arithmetic wraps around, and N is read as unsigned.
+  Arithmetic wraps around. N is read as unsigned, and so is the x in any C(x, j).
 
   """
 
