@@ -1,5 +1,6 @@
 import ./fuzz { Fuzzer }
 import ./graph
+import ./leap
 import ./listing
 import ./machine
 import ./parser
@@ -110,19 +111,43 @@ test "a division outside a loop still traps, though nothing reads its result" {
   expect plain.behavior(replacement, [1, 0], 10).outcome == :divided_by_zero
 }
 
-// If only the replacement is quick to finish, an 8-bit original gets long enough to finish too.
+// If only the replacement is quick to finish, the original has to end in the same way once its
+// replaced loops are leapt. An 8-bit one is also run in full, which checks the leaping.
 fn expect_same_behavior(original: Function, replacement: Function, arguments: [Int]) {
   expected = plain.behavior(original, arguments, 2000)
   actual = plain.behavior(replacement, arguments, 2000)
   if expected.outcome is not :out_of_steps {
     expect actual == expected
-  } else if original.width == :i8 and actual.outcome is not :out_of_steps {
+    return
+  }
+
+  findings = optimize(original).findings
+  if actual.outcome is :out_of_steps {
+    expect actual.printed.first_items(expected.printed.size) == expected.printed
+    expect leap.behavior(original, findings, arguments, 2000) succeeds
+    return
+  }
+
+  expect leap.behavior(original, findings, arguments, 10_000_000) == actual
+  if original.width == :i8 {
     var printed = List<Int>()
     outcome = machine.run(original, arguments, 1 << 32, number => printed.push(number)).outcome
     expect actual == plain.Behavior { outcome, printed }
-  } else {
-    expect actual.printed.first_items(expected.printed.size) == expected.printed
   }
+}
+
+test "leaping gives a long loop's result, and notices one that never ends" {
+  function = function_of(sum, "i64")
+  findings = optimize(function).findings
+  expect leap.behavior(function, findings, [Int.max_value(), 0], 100).outcome
+    == :returned([4611686018427387905])
+
+  // These have the same blocks as `sum`, so its findings say to leap them.
+  endless = function_of(
+    each(sum.replace("jge", "jgt"), sum.replace("jge", "jeq").replace("i, 1", "i, 2")),
+    "i64",
+  )
+  expect leap.behavior(endless, findings, [Int.max_value(), 0], 100) fails leap.Runaway { .. }
 }
 
 test "a random function does the same once it's optimized" (seed: Int, width: Width) {
@@ -136,7 +161,7 @@ test "a random function does the same once it's optimized" (seed: Int, width: Wi
 
 test "thousands of random functions lose a loop, and still do the same" {
   set_time_limit(120s)
-  var fuzzer = Fuzzer.new(1, each(Width.i8, Width.i64)), changed_count = 0
+  var fuzzer = Fuzzer.new(1, each(Width.all)), changed_count = 0
   for _ in 0..10_000 {
     original = fuzzer.function()
     optimized = optimize(original)

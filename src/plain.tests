@@ -13,6 +13,17 @@ pub fn run(
   max_blocks: Int,
   visit: fn(BlockId, [Int]),
 ) -> Behavior {
+  steer(function, arguments, max_blocks, visit, (_, to, edit _registers) => to)
+}
+
+// The same, but after each branch, `choose` is told where it leads, and returns where to go.
+pub fn steer<E>(
+  function: Function,
+  arguments: [Int],
+  max_blocks: Int,
+  visit: fn(BlockId, [Int]),
+  choose: fn(BlockId, BlockId, edit List<Int>) -> BlockId fails E,
+) -> Behavior {
   var registers = copy arguments, printed = List<Int>(), id: BlockId = 0
   registers.grow_to(function.registers.size, 0)
   for _ in 0..max_blocks {
@@ -37,7 +48,10 @@ pub fn run(
 
     id = match function.blocks[id].ending {
       :jump(target) => target
-      :branch(test, taken, otherwise) => if passes(registers, test) { taken } else { otherwise }
+      :branch(test, taken, otherwise) => {
+        to = if passes(registers, test) { taken } else { otherwise }
+        choose(id, to, edit registers)
+      }
       :ret(results) => {
         return Behavior { outcome: :returned(results.map(r => value(registers, r))), printed }
       }
