@@ -23,18 +23,32 @@ pub fn Fuzzer.word(edit self) -> Int {
 
 // The function has two parameters.
 pub fn Fuzzer.function(edit self) -> Function {
-  (@lines, @label_count) = ([], 0)
-  @lines.push("func f(a, b) {@width.name}")
-  for name in ["w", "x", "y", "z", "c0", "c1", "c2"] {
-    @lines.push("set {name}, {if @one_in(3) { @pick(["a", "b"]) } else { "{@word()}" }}")
-  }
-
+  @begin()
   for _ in 0..@rng.below(3) { @lines.push("{@test(@pick(["a", "b"]), "{@word()}")}, out") }
   for _ in 0..@rng.between(1, 2) {
     if @one_in(3) { @statement(0) }
     @counting_loop(0)
   }
 
+  @finish()
+}
+
+// The same, but with no branch outside its one outermost loop.
+pub fn Fuzzer.lone_loop(edit self) -> Function {
+  @begin()
+  @counting_loop(0)
+  @finish()
+}
+
+fn Fuzzer.begin(edit self) {
+  (@lines, @label_count) = ([], 0)
+  @lines.push("func f(a, b) {@width.name}")
+  for name in ["w", "x", "y", "z", "c0", "c1", "c2"] {
+    @lines.push("set {name}, {if @one_in(3) { @pick(["a", "b"]) } else { "{@word()}" }}")
+  }
+}
+
+fn Fuzzer.finish(edit self) -> Function {
   results = ["c0", "c1", "a", "b", "w", "x", "y", "z"].filter(_ => @one_in(2))
   @lines.push("ret {results.join(", ")}\nout:\nret 77\nend")
   functions = parser.parse(@lines.join("\n")) catch e { panic("line {e.line}: {e.message}") }

@@ -177,6 +177,59 @@ test "thousands of random functions lose a loop, and still do the same" {
   expect changed_count > 2000
 }
 
+// The lines where a function's loops begin. A block keeps its line through optimizing.
+fn loop_lines(function: Function) -> Set<Int> {
+  Set.of(loops.find(Flow.new(function)).map(found => function.blocks[found.header].line))
+}
+
+test "a replaced loop of a random function becomes one block, which leads nowhere but out" {
+  set_time_limit(120s)
+  var fuzzer = Fuzzer.new(3, each(Width.all)), replaced_count = 0
+  for _ in 0..2000 {
+    original = fuzzer.function()
+    Optimized { function, findings } = optimize(original)
+    var kept_lines = loop_lines(original)
+    for finding in findings {
+      some((study, :replaced(_, instruction_count))) = finding.outcome else continue
+      line = original.blocks[finding.header].line
+      kept_lines.swap_remove(line)
+
+      // An inner loop's block is gone if the outer loop was replaced too.
+      block = function.blocks.first_where(block => block.line == line) else continue
+      replaced_count += 1
+      expect block.body.size <= instruction_count
+      expect block.ending is :jump(target)
+        and function.blocks[target].line == original.blocks[study.pass.exits[0].to].line
+    }
+
+    expect loop_lines(function) == kept_lines
+  }
+
+  expect replaced_count > 400
+}
+
+test "a random loop that's replaced takes the same number of steps for every input" {
+  set_time_limit(120s)
+  var fuzzer = Fuzzer.new(4, each(Width.all)), varied_count = 0
+  for _ in 0..3000 {
+    original = fuzzer.lone_loop()
+    if optimize(original).findings
+        .any(finding => finding.outcome is not some((_, :replaced(_, _)))) {
+      continue
+    }
+
+    replacement = optimized_and_reread(original)
+    calls = List.filled_by(6, _ => [fuzzer.word(), fuzzer.word()])
+    steps = calls.map(arguments => machine.run(replacement, arguments, 10_000, _ => {}).steps)
+    expect Set.of(steps).size == 1 and steps[0] < 10_000
+
+    steps_before = calls.map(arguments => machine.run(original, arguments, 1000, _ => {}).steps)
+    varied_count += Int(Set.of(steps_before).size > 1)
+  }
+
+  expect varied_count > 100
+}
+
 // Watches a run of the original, and compares a loop's first passes with what its study says.
 fn expect_true_study(function: Function, header: BlockId, study: Study, arguments: [Int]) {
   flow = Flow.new(function)
