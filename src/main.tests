@@ -1,5 +1,6 @@
 // These tests run the real main on a simulated machine.
 import server/scenarios { CommandResult, read_file, run_command }
+import ./fuzz { Fuzzer }
 import ./report
 
 const sum = """
@@ -83,6 +84,17 @@ test "optimize writes code that runs, with the formulas as comments" with scenar
       == CommandResult { stdout: "{sum_report}\n{report.legend}" }
     expect read_file("fast") == code
   })
+}
+
+test "a file of random functions is written back whole, comments and all" (
+  seed: Int,
+  width: Width,
+) {
+  var fuzzer = Fuzzer.new(seed, width)
+  functions = List.filled_by(3, index => Function { ..fuzzer.function(), name: "f{index}" })
+  reread = parser.parse(solve_all(functions).code)
+  expect reread.map(function => listing.text(function))
+    == functions.map(function => listing.text(optimizer.optimize(function).function))
 }
 
 test "optimize won't overwrite its input" with scenarios {
