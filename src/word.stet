@@ -1,4 +1,5 @@
 // The machine's arithmetic. A word is kept in an Int, sign-extended from its function's width.
+part proofs/word
 
 pub table Width | bits: Bits | min: Int               | max: Int {
   i8            | 8          | -0x80                  | 0x7f
@@ -11,10 +12,41 @@ pub type Bits = Int where 8 <= it <= 64
 
 pub fn Width.has(self, number: i128) -> Bool { @min <= number <= @max }
 
+// How many words there are.
+pub spec fn Width.modulus(self) -> Int {
+  opaque
+
+  claim result == @max - @min + 1 and result == 2 * (@max + 1) and result >= 256
+
+  1 << @bits
+}
+
+// The word that an exact number wraps around to.
+pub spec fn Width.word_for(self, exact: Int) -> Int {
+  opaque
+
+  claim @min <= result <= @max
+  claim if @min <= exact <= @max { result == exact }
+  claim if @max < exact <= @max + @modulus() { result == exact - @modulus() }
+  claim if @min - @modulus() <= exact < @min { result == exact + @modulus() }
+
+  (exact - @min).floor_mod(@modulus()) + @min
+}
+
+// What a word stands for when it's read as unsigned.
+pub spec fn Width.magnitude(self, word: Int) -> Int {
+  if word < 0 { word + @modulus() } else { word }
+}
+
 // Keeps the low bits of a number.
 pub inline fn Width.wrap(self, number: Int) -> Int {
   claim @has(result)
   claim (result - number) % (1 << @bits) == 0
+  claim result == @word_for(number) by {
+    cases self
+    unfold @word_for(number)
+    unfold @modulus()
+  }
 
   spare_bits = 64 - @bits
   (number <<% spare_bits) >> spare_bits
@@ -22,6 +54,8 @@ pub inline fn Width.wrap(self, number: Int) -> Int {
 
 // Reads the same bits as a number that isn't negative.
 pub inline fn Width.unsigned(self, word: Int) -> u64 {
+  claim if @has(word) { result == @magnitude(word) } by { cases self }
+
   u64.wrap(word) & (u64.max_value() >> (64 - @bits))
 }
 
@@ -29,10 +63,19 @@ pub inline fn Width.unsigned(self, word: Int) -> u64 {
 // multiple of `odd` exactly, even one that has wrapped around.
 pub fn Width.inverse(self, odd: Int) -> Int {
   require odd % 2 != 0
+  claim @has(result) and @word_for(odd * result) == 1
 
   // An odd number is its own inverse in the lowest 3 bits, and each Newton step doubles that.
   var inverse = odd
-  for _ in 0..5 { inverse = inverse *% (2 -% odd *% inverse) }
+  proof odd_square(odd)
+  for _round in 0..5 {
+    invariant (1 - odd * inverse) % newton_unit(_round) == 0
+
+    proof newton_step(odd, inverse, _round)
+    inverse = inverse *% (2 -% odd *% inverse)
+  }
+
+  proof inverse_wraps(self, odd, inverse)
   @wrap(inverse)
 }
 
@@ -50,10 +93,38 @@ pub table Op | mnemonic: Str | can_trap: Bool {
   shr        | "shr"         | false
 }
 
+// What an operation makes of two words, before that wraps. A division by zero has no result, and
+// its 0 is only here so that proofs needn't make a case of it.
+pub spec fn Op.exact(self, width: Width, left: Int, right: Int) -> Int {
+  match self {
+    :add => left + right
+    :sub => left - right
+    :mul => left * right
+    :div => if right == 0 { 0 } else { left / right }
+    :rem => if right == 0 { 0 } else { left % right }
+    :udiv => if width.magnitude(right) <= 0 {
+      0
+    } else {
+      width.magnitude(left) / width.magnitude(right)
+    }
+    :bit_and => left & right
+    :bit_or => left | right
+    :bit_xor => left ^ right
+    :shl => left * (1 << right.floor_mod(width.bits))
+    :shr => width.magnitude(left) / (1 << right.floor_mod(width.bits))
+  }
+}
+
 // Returns none for a division by zero.
 pub inline fn Op.apply(self, width: Width, left: Int, right: Int) -> Int? {
   claim (result is none) == (@can_trap and right == 0)
+  claim if width.has(left) and width.has(right) and result is some(word) {
+    word == width.word_for(@exact(width, left, right))
+  } by {
+    cases self
+  }
 
+  proof machine_arithmetic_wraps(width, left, right)
   if @can_trap and right == 0 { return none }
   width.wrap(match self {
     :add => left +% right
