@@ -1,5 +1,7 @@
 // What's known of a word without running the code: its bounds, and how many of its low bits are 0.
 // A range may hold values that the word never has, but never leaves one out.
+part proofs/range
+
 import ./word { Comparison, Op, Width }
 
 pub type Zeros = Int where 0 <= it <= 64
@@ -79,6 +81,18 @@ pub fn decide(comparison: Comparison, left: Range, right: Range) -> Bool? {
 
 // The range of an operation's result, when it has one.
 pub fn apply(op: Op, width: Width, left: Range, right: Range) -> Range {
+  // No operation has a result that its range leaves out.
+  claim every a: Int, b: Int {
+    if width.has(a) and width.has(b) and left.has(a) and right.has(b) {
+      result.has(width.word_for(op.exact(width, a, b)))
+    }
+  } by {
+    cases op
+    if left.low >= 0 and right.low > 0 { quotient_bounds(left, right, a, b) }
+    word.product_wraps(width, a, 1 << b.floor_mod(width.bits))
+    word.machine_arithmetic_wraps(width, 1, b)
+  }
+
   if left.constant() is some(a) and right.constant() is some(b) {
     if op.apply(width, a, b) is some(word) { return Range.exactly(word) }
   }
@@ -112,16 +126,40 @@ fn wrapped(width: Width, low: i128, high: i128, zeros: Zeros) -> Range {
 }
 
 fn sum(width: Width, left: Range, right: Range) -> Range {
+  claim every a: Int, b: Int {
+    if left.has(a) and right.has(b) { result.has(width.word_for(a + b)) }
+  } by {
+    sum_keeps_zeros(a, b, min(left.zeros, right.zeros))
+    wrapped_word(width, a + b, min(left.zeros, right.zeros))
+  }
+
   zeros = min(left.zeros, right.zeros)
   wrapped(width, i128(left.low) + right.low, i128(left.high) + right.high, zeros)
 }
 
 fn difference(width: Width, left: Range, right: Range) -> Range {
+  claim every a: Int, b: Int {
+    if left.has(a) and right.has(b) { result.has(width.word_for(a - b)) }
+  } by {
+    sum_keeps_zeros(a, b, min(left.zeros, right.zeros))
+    wrapped_word(width, a - b, min(left.zeros, right.zeros))
+  }
+
   zeros = min(left.zeros, right.zeros)
   wrapped(width, i128(left.low) - right.high, i128(left.high) - right.low, zeros)
 }
 
 fn product(width: Width, left: Range, right: Range) -> Range {
+  claim every a: Int, b: Int {
+    if left.has(a) and right.has(b) { result.has(width.word_for(a * b)) }
+  } by {
+    scaled_bounds(left.low, a, left.high, b)
+    scaled_bounds(right.low, b, right.high, left.low)
+    scaled_bounds(right.low, b, right.high, left.high)
+    product_adds_zeros(a, b, left.zeros, right.zeros)
+    wrapped_word(width, a * b, min(left.zeros + right.zeros, 64))
+  }
+
   (a, b) = (i128(left.low) * right.low, i128(left.low) * right.high)
   (c, d) = (i128(left.high) * right.low, i128(left.high) * right.high)
   zeros = min(left.zeros + right.zeros, 64)
@@ -129,6 +167,14 @@ fn product(width: Width, left: Range, right: Range) -> Range {
 }
 
 fn masked(width: Width, left: Range, right: Range) -> Range {
+  claim every a: Int, b: Int {
+    if width.has(a) and width.has(b) and left.has(a) and right.has(b) {
+      width.has(a & b) and result.has(a & b)
+    }
+  } by {
+    mask_facts(width, a, b)
+  }
+
   var bounds = Range { ..Range.full(width), zeros: max(left.zeros, right.zeros) }
   if left.low >= 0 { (bounds.low, bounds.high) = (0, left.high) }
   if right.low >= 0 {
@@ -140,6 +186,13 @@ fn masked(width: Width, left: Range, right: Range) -> Range {
 
 fn shifted_right(width: Width, range: Range, distance: Int) -> Range {
   require 0 <= distance < width.bits
+  claim every a: Int {
+    if width.has(a) and range.has(a) {
+      result.has(width.word_for(width.magnitude(a) / (1 << distance)))
+    }
+  } by {
+    shift_facts(width, range, a, distance)
+  }
 
   if distance == 0 { return range }
   if range.low >= 0 {
@@ -149,8 +202,8 @@ fn shifted_right(width: Width, range: Range, distance: Int) -> Range {
   Range { low: 0, high: width.max >> (distance - 1) }
 }
 
-// No operation has a result that its range leaves out.
+// The same rule, in terms of the machine's own operation.
 pub proof fn apply_is_sound(op: Op, width: Width, left: Range, right: Range, a: Int, b: Int) {
   require width.has(a), width.has(b), left.has(a), right.has(b)
-  tested claim if op.apply(width, a, b) is some(word) { apply(op, width, left, right).has(word) }
+  claim if op.apply(width, a, b) is some(word) { apply(op, width, left, right).has(word) }
 }
