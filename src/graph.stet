@@ -1,5 +1,7 @@
 // Symbolic words. Equal expressions share one node, and each is simplified as it's made. A node's
 // operands always come before it, so a pass over a graph is a loop and never a deep recursion.
+part proofs/graph
+
 import ./bytecode { Register }
 import ./range { Range }
 import ./word { Comparison, Op, Width }
@@ -20,6 +22,83 @@ pub type Graph {
   pub readonly ranges: List<Range> = [],
   ids: Map<Node, NodeId> = Map(),
 }
+  claim @ranges.size == @nodes.size
+  claim every node, id in @ids { id < @nodes.size and @nodes[id] == node }
+  claim every id, node in @nodes { node.is_built_below(id) }
+  // If the leaves are in their ranges, so is every node.
+  claim ranges_hold(@width, @nodes, @ranges)
+
+// For claims: a word for each node. The claims here and in the modules that build on this one are
+// about every such list that a graph allows, and so about every run of a loop.
+pub data Words { by_node: List<Int> }
+
+pub spec fn Words.of(self, id: Int) -> Int { @by_node.get(id) else 0 }
+
+// A leaf isn't computed from anything, so it may be any word in its range.
+spec fn Node.is_leaf(self) -> Bool { self is :input(_) | :current(_) | :unknown(_) }
+
+spec fn Node.is_built_below(self, id: Int) -> Bool {
+  match self {
+    :binary(_, left, right) => left < id and right < id
+    :select(_, left, right, yes, no) => left < id and right < id and yes < id and no < id
+    else => true
+  }
+}
+
+// What the machine would compute for a node that isn't a leaf.
+spec fn Node.computed(self, width: Width, words: Words) -> Int {
+  match self {
+    :number(number) => number
+    :binary(op, left, right) => width.word_for(op.exact(width, words.of(left), words.of(right)))
+    :select(comparison, left, right, yes, no) => {
+      words.of(if comparison.holds(words.of(left), words.of(right)) { yes } else { no })
+    }
+    else => 0
+  }
+}
+
+spec fn is_within(width: Width, range: Range, word: Int) -> Bool {
+  width.min <= word <= width.max and range.has(word)
+}
+
+spec fn is_allowed(width: Width, nodes: [Node], ranges: [Range], words: Words) -> Bool {
+  opaque
+
+  nodes.size == ranges.size and every id, node in nodes {
+    if node.is_leaf() {
+      is_within(width, ranges[id], words.of(id))
+    } else {
+      words.of(id) == node.computed(width, words)
+    }
+  }
+}
+
+spec fn ranges_hold(width: Width, nodes: [Node], ranges: [Range]) -> Bool {
+  opaque
+
+  every words: Words {
+    if is_allowed(width, nodes, ranges, words) {
+      every id, range in ranges { is_within(width, range, words.of(id)) }
+    }
+  }
+}
+
+// Each leaf has a word in its range, and each other node has what the machine would compute.
+pub spec fn Graph.allows(self, words: Words) -> Bool { is_allowed(@width, @nodes, @ranges, words) }
+
+// Nodes have only been added, and none is a leaf, so no input has been ruled out.
+pub spec fn Graph.extends(self, earlier: Graph) -> Bool {
+  opaque
+
+  claim if result {
+    @width == earlier.width and @nodes.size >= earlier.nodes.size
+  }
+
+  @width == earlier.width
+    and earlier.nodes.is_prefix_of(@nodes)
+    and earlier.ranges.is_prefix_of(@ranges)
+    and every id in earlier.nodes.size..@nodes.size { not @nodes[id].is_leaf() }
+}
 
 pub fn Graph.new(width: Width) -> Graph { Graph { width } }
 
@@ -31,12 +110,37 @@ pub fn Node.operands(self) -> List<NodeId> {
   }
 }
 
-pub fn Graph.constant(self, id: NodeId) -> Int? { @ranges[id].constant() }
+pub fn Graph.constant(self, id: NodeId) -> Int? {
+  claim id < @nodes.size
+  claim every words: Words {
+    if @allows(words) and result is some(word) { words.of(id) == word and @width.has(word) }
+  } by {
+    word_is_in_range(self, words, id)
+  }
+
+  @ranges[id].constant()
+}
 
 // A node whose range has just one word becomes that number, which is how constants are folded.
 fn Graph.intern(edit self, node: Node, range: Range) -> NodeId {
+  proved require node.is_built_below(@nodes.size)
+  proved require every words: Words {
+    if @allows(words) and not node.is_leaf() {
+      is_within(@width, range, node.computed(@width, words))
+    }
+  }
+
+  claim result < @nodes.size
+  claim if not node.is_leaf() { @extends(old self) }
+  claim every words: Words {
+    if @allows(words) {
+      if not node.is_leaf() { words.of(result) == node.computed(@width, words) }
+    }
+  }
+
   if node is not :number(_) and range.constant() is some(word) { return @number(word) }
   if @ids.get(node) is some(id) { return id }
+  proof adding_keeps_ranges(self, node, range)
   @ids[node] = @nodes.size
   @nodes.push(node)
   @ranges.push(range)
@@ -44,6 +148,11 @@ fn Graph.intern(edit self, node: Node, range: Range) -> NodeId {
 }
 
 pub fn Graph.number(edit self, number: Int) -> NodeId {
+  claim @extends(old self) and result < @nodes.size
+  claim every words: Words {
+    if @allows(words) { words.of(result) == @width.word_for(number) }
+  }
+
   word = @width.wrap(number)
   @intern(:number(word), Range.exactly(word))
 }
@@ -59,17 +168,62 @@ pub fn Graph.current(edit self, register: Register) -> NodeId {
 pub fn Graph.unknown(edit self) -> NodeId { @intern(:unknown(@nodes.size), Range.full(@width)) }
 
 pub fn Graph.binary(edit self, op: Op, left: NodeId, right: NodeId) -> NodeId {
+  require left < @nodes.size, right < @nodes.size
+
+  // However it's simplified, the node has the operation's result.
+  claim @extends(old self) and result < @nodes.size
+  claim every words: Words {
+    if @allows(words) {
+      words.of(result) == @width.word_for(op.exact(@width, words.of(left), words.of(right)))
+    }
+  }
+
   if @simplified(op, left, right) is some(id) { return id }
+  proof words_are_in_ranges(self, left)
+  proof words_are_in_ranges(self, right)
   @intern(:binary(op, left, right), range.apply(op, @width, @ranges[left], @ranges[right]))
 }
 
 pub fn Graph.with_number(edit self, op: Op, left: NodeId, number: Int) -> NodeId {
+  require left < @nodes.size
+  claim @extends(old self) and result < @nodes.size
+  claim every words: Words {
+    if @allows(words) {
+      words.of(result) == @width.word_for(op.exact(@width, words.of(left), @width.word_for(number)))
+    }
+  }
+
   @binary(op, left, @number(number))
 }
 
-pub fn Graph.negative(edit self, id: NodeId) -> NodeId { @binary(:sub, @number(0), id) }
+pub fn Graph.negative(edit self, id: NodeId) -> NodeId {
+  require id < @nodes.size
+  claim @extends(old self) and result < @nodes.size
+  claim every words: Words {
+    if @allows(words) { words.of(result) == @width.word_for(-words.of(id)) }
+  }
+
+  @binary(:sub, @number(0), id)
+}
 
 fn Graph.simplified(edit self, op: Op, left: NodeId, right: NodeId) -> NodeId? {
+  require left < @nodes.size, right < @nodes.size
+  claim @extends(old self)
+  claim if result is some(id) { id < @nodes.size }
+  claim every words: Words {
+    if @allows(words) and result is some(id) {
+      words.of(id) == @width.word_for(op.exact(@width, words.of(left), words.of(right)))
+    }
+  } by {
+    cases op
+    word_is_in_range(old self, words, left)
+    word_is_in_range(old self, words, right)
+    if (old self).nodes[right] is :binary(_, _, negated) {
+      word.sum_wraps(@width, words.of(left), -words.of(negated))
+      word.difference_wraps(@width, words.of(left), -words.of(negated))
+    }
+  }
+
   if @constant(right) is some(number) { return @simplified_with_number(op, left, number) }
   match (op, @nodes[right]) {
     (:add | :mul, _) if @constant(left) is not none => @binary(op, right, left)
@@ -82,6 +236,25 @@ fn Graph.simplified(edit self, op: Op, left: NodeId, right: NodeId) -> NodeId? {
 }
 
 fn Graph.simplified_with_number(edit self, op: Op, left: NodeId, number: Int) -> NodeId? {
+  require left < @nodes.size
+  claim @extends(old self)
+  claim if result is some(id) { id < @nodes.size }
+  claim every words: Words {
+    if @allows(words) and @width.has(number) and result is some(id) {
+      words.of(id) == @width.word_for(op.exact(@width, words.of(left), number))
+    }
+  } by {
+    cases op
+    word_is_in_range(old self, words, left)
+    word.machine_arithmetic_wraps(@width, number, 0)
+    word.machine_arithmetic_wraps(@width, 1, number)
+    word.sum_wraps(@width, words.of(left), -number)
+    word.product_wraps(@width, words.of(left), 1 << number.floor_mod(@width.bits))
+    if (old self).nodes[left] is :binary(_, inner, right) {
+      word.regroups(@width, words.of(inner), words.of(right), number)
+    }
+  }
+
   match (op, number) {
     (:add | :shr, 0) | (:mul | :udiv, 1) | (:bit_and, -1) => return left
     (:mul, -1) => return @negative(left)
@@ -99,6 +272,16 @@ fn Graph.simplified_with_number(edit self, op: Op, left: NodeId, number: Int) ->
 
 // Returns the answer to a comparison, if the ranges settle it.
 pub fn Graph.decide(self, comparison: Comparison, left: NodeId, right: NodeId) -> Bool? {
+  require left < @nodes.size, right < @nodes.size
+  claim every words: Words {
+    if @allows(words) and result is some(answer) {
+      answer == comparison.holds(words.of(left), words.of(right))
+    }
+  } by {
+    word_is_in_range(self, words, left)
+    word_is_in_range(self, words, right)
+  }
+
   if left == right { return comparison.holds(0, 0) }
   range.decide(comparison, @ranges[left], @ranges[right])
 }
@@ -111,11 +294,22 @@ pub fn Graph.select(
   yes: NodeId,
   no: NodeId,
 ) -> NodeId {
+  require left < @nodes.size, right < @nodes.size, yes < @nodes.size, no < @nodes.size
+  claim @extends(old self) and result < @nodes.size
+  claim every words: Words {
+    if @allows(words) {
+      words.of(result)
+        == words.of(if comparison.holds(words.of(left), words.of(right)) { yes } else { no })
+    }
+  }
+
   if yes == no { return yes }
   if @decide(comparison, left, right) is some(holds) {
     return if holds { yes } else { no }
   }
 
+  proof words_are_in_ranges(self, yes)
+  proof words_are_in_ranges(self, no)
   @intern(:select(comparison, left, right, yes, no), @ranges[yes].join(@ranges[no]))
 }
 

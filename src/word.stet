@@ -54,7 +54,10 @@ pub inline fn Width.wrap(self, number: Int) -> Int {
 
 // Reads the same bits as a number that isn't negative.
 pub inline fn Width.unsigned(self, word: Int) -> u64 {
-  claim if @has(word) { result == @magnitude(word) } by { cases self }
+  claim result == @magnitude(@word_for(word)) by {
+    cases self
+    unfold @word_for(word)
+  }
 
   u64.wrap(word) & (u64.max_value() >> (64 - @bits))
 }
@@ -122,6 +125,11 @@ pub inline fn Op.apply(self, width: Width, left: Int, right: Int) -> Int? {
     word == width.word_for(@exact(width, left, right))
   } by {
     cases self
+    if right != 0 and width.has(right) {
+      unsigned_wraps(width, width.unsigned(left) / width.unsigned(right))
+    }
+
+    unsigned_shift(width, width.unsigned(left), right.floor_mod(width.bits))
   }
 
   proof machine_arithmetic_wraps(width, left, right)

@@ -58,6 +58,16 @@ pub proof fn product_wraps(width: Width, a: Int, b: Int) {
   factor_wraps(width, a, width.word_for(b))
 }
 
+pub proof fn regroups(width: Width, a: Int, b: Int, c: Int) {
+  claim width.word_for(width.word_for(a + b) + c) == width.word_for(a + width.word_for(b + c))
+  claim width.word_for(width.word_for(a * b) * c) == width.word_for(a * width.word_for(b * c))
+
+  sum_wraps(width, a + b, c)
+  sum_wraps(width, a, b + c)
+  product_wraps(width, a * b, c)
+  product_wraps(width, a, b * c)
+}
+
 // Wrapping at 64 bits first makes no difference to any width.
 pub proof fn wraps_twice(width: Width, exact: Int) {
   claim width.word_for(Width.i64.word_for(exact)) == width.word_for(exact)
@@ -108,6 +118,22 @@ pub proof fn machine_arithmetic_wraps(width: Width, a: Int, b: Int) {
   wraps_twice(width, -a)
   wraps_twice(width, a * b)
   wraps_twice(width, a * (1 << b.floor_mod(width.bits)))
+}
+
+pub proof fn unsigned_wraps(width: Width, number: u64) {
+  claim width.word_for(Int.wrap(number)) == width.word_for(number)
+
+  prove Int.wrap(number) == Width.i64.word_for(number)
+
+  wraps_twice(width, number)
+}
+
+pub proof fn unsigned_shift(width: Width, number: u64, distance: Int) {
+  require 0 <= distance < 64
+  claim number >> distance == number / (1 << distance)
+  claim width.word_for(Int.wrap(number >> distance)) == width.word_for(number >> distance)
+
+  unsigned_wraps(width, number >> distance)
 }
 
 // After this many of Newton's steps, an inverse is right up to multiples of this.
