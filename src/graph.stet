@@ -94,6 +94,13 @@ pub spec fn Graph.extends(self, earlier: Graph) -> Bool {
     @width == earlier.width and @nodes.size >= earlier.nodes.size
   }
 
+  claim every words: Words {
+    if result and @allows(words) { earlier.allows(words) }
+  } by {
+    unfold is_allowed(@width, @nodes, @ranges, words)
+    unfold is_allowed(earlier.width, earlier.nodes, earlier.ranges, words)
+  }
+
   @width == earlier.width
     and earlier.nodes.is_prefix_of(@nodes)
     and earlier.ranges.is_prefix_of(@ranges)

@@ -5,11 +5,34 @@
 // In this form no term needs a fraction, so it stays exact when words wrap. And by Pascal's rule,
 // C(K + 1, j) - C(K, j) = C(K, j - 1), so what a series gains in a pass is its terms from the
 // second.
-import ./graph { Graph, NodeId }
-import ./word { Op }
+part proofs/series
+
+import ./graph { Graph, NodeId, Words, word_is_in_range }
+import ./word { Op, Width }
 
 // The last term isn't the number 0, unless it's the only one.
 pub type Series { pub readonly terms: List<NodeId> } where terms.size > 0
+
+// C(n, j), by Pascal's rule.
+pub spec fn choose(n: Int, j: Int) -> Int {
+  if j == 0 { 1 } else if n <= 0 or j < 0 { 0 } else { choose(n - 1, j - 1) + choose(n - 1, j) }
+}
+
+// The exact sum of the first `count` terms, each times its binomial. A missing term is 0.
+pub spec fn sum_of(terms: [NodeId], words: Words, passes: Int, count: Int) -> Int {
+  if count <= 0 { return 0 }
+  sum_of(terms, words, passes, count - 1)
+    + term_at(terms, words, count - 1) * choose(passes, count - 1)
+}
+
+pub spec fn term_at(terms: [NodeId], words: Words, j: Int) -> Int {
+  if 0 <= j < terms.size { words.of(terms[j]) } else { 0 }
+}
+
+// The word that a series stands for after some passes.
+pub spec fn Series.after(self, passes: Int, width: Width, words: Words) -> Int {
+  width.word_for(sum_of(@terms, words, passes, @terms.size))
+}
 
 // Each squaring doubles a degree, so a few instructions could otherwise ask for billions of terms.
 const max_product_degree = 64
@@ -96,12 +119,39 @@ pub fn Series.delayed(self, edit graph: Graph) -> Series {
 
 // The value after `count` passes, in a number of nodes that depends only on the degree.
 pub fn Series.at(self, edit graph: Graph, count: NodeId) -> NodeId {
+  claim graph.extends(old graph)
+  claim every words: Words {
+    if graph.allows(words) {
+      words.of(result) == @after(graph.width.magnitude(words.of(count)), graph.width, words)
+    }
+  }
+
   var total = graph.number(0)
-  for j, binomial in binomials(edit graph, count, @degree()) {
+  row = binomials(edit graph, count, @degree())
+  spec start = graph
+  for j, binomial in row {
+    invariant graph.extends(start)
+    invariant every words: Words {
+      if graph.allows(words) {
+        words.of(total)
+          == graph.width.word_for(sum_of(@terms, words, graph.width.magnitude(words.of(count)), j))
+      }
+    }
+
+    proof adds_a_term(graph.width, @terms, count, j)
     total = graph.binary(:add, total, graph.binary(:mul, @terms[j], binomial))
   }
 
   total
+}
+
+// C(n, j) as a word, where n is a word that's read as unsigned.
+spec fn binomial_word(width: Width, n: Int, j: Int) -> Int {
+  width.word_for(choose(width.magnitude(n), j))
+}
+
+spec fn are_binomials(row: [NodeId], width: Width, words: Words, n: NodeId) -> Bool {
+  every j, id in row { words.of(id) == binomial_word(width, words.of(n), j) }
 }
 
 // Returns C(n, 0) to C(n, last), for an unsigned n.
@@ -110,21 +160,88 @@ pub fn Series.at(self, edit graph: Graph, count: NodeId) -> NodeId {
 // by an even number. So the even factors are halved first. When j is 2m, they come to C(n / 2, m),
 // and what's left is the m odd factors over 1 * 3 * ... * (j - 1). An odd divisor has an inverse.
 fn binomials(edit graph: Graph, n: NodeId, last: Size) -> List<NodeId> {
+  require n < graph.nodes.size
+  claim graph.extends(old graph) and result.size == last + 1
+  claim every words: Words {
+    if graph.allows(words) { are_binomials(result, graph.width, words, n) }
+  }
+
   var row: List<NodeId> = [graph.number(1), n]
+  prove every words: Words {
+    if graph.allows(words) { are_binomials(row, graph.width, words, n) }
+  } by {
+    word_is_in_range(old graph, words, n)
+  }
+
   if last < 2 { return row[..last + 1] }
 
-  of_half = binomials(edit graph, graph.with_number(:shr, n, 1), last / 2)
+  half = graph.with_number(:shr, n, 1)
+  of_half = binomials(edit graph, half, last / 2)
   first_odd = graph.with_number(:bit_or, graph.with_number(:sub, n, 1), 1)
   var odd_factors = graph.number(1), odd_divisor = 1
-  for j in 2..=last {
+  spec start = graph
+  prove every words: Words {
+    if graph.allows(words) {
+      are_binomials(of_half, graph.width, words, half)
+        and graph.width.magnitude(words.of(half)) == graph.width.magnitude(words.of(n)) / 2
+        and words.of(first_odd)
+          == graph.width.word_for(largest_odd(graph.width.magnitude(words.of(n))))
+    }
+  } by {
+    word_is_in_range(old graph, words, n)
+    first_odd_factor(graph.width, words.of(n))
+  }
+
+  for j in 2..last + 1 {
+    invariant graph.extends(start) and row.size == j
+    invariant every words: Words {
+      if graph.allows(words) {
+        are_binomials(row, graph.width, words, n)
+          and has_odd_parts(
+            graph.width,
+            words.of(n),
+            (j - 1) / 2,
+            words.of(odd_factors),
+            odd_divisor,
+          )
+      }
+    }
+
     if j % 2 == 0 {
+      spec (factors_before, divisor_before) = (odd_factors, odd_divisor)
       odd_factors = graph.binary(:mul, odd_factors, graph.with_number(:sub, first_odd, j - 2))
       odd_divisor = odd_divisor *% (j - 1)
       multiple = graph.binary(:mul, of_half[j / 2], odd_factors)
       row.push(graph.with_number(:mul, multiple, graph.width.inverse(odd_divisor)))
+      prove every words: Words {
+        if graph.allows(words) {
+          has_odd_parts(graph.width, words.of(n), j / 2, words.of(odd_factors), odd_divisor)
+            and words.of(row[j]) == binomial_word(graph.width, words.of(n), j)
+        }
+      } by {
+        word_is_in_range(old graph, words, n)
+        odd_parts_grow(graph.width, words.of(n), j, words.of(factors_before), divisor_before)
+        even_binomial(
+          graph.width,
+          words.of(n),
+          j,
+          words.of(half),
+          words.of(odd_factors),
+          odd_divisor,
+          graph.width.inverse(odd_divisor),
+        )
+      }
     } else {
       multiple = graph.binary(:mul, row[j - 1], graph.with_number(:sub, n, j - 1))
       row.push(graph.with_number(:mul, multiple, graph.width.inverse(j)))
+      prove every words: Words {
+        if graph.allows(words) {
+          words.of(row[j]) == binomial_word(graph.width, words.of(n), j)
+        }
+      } by {
+        word_is_in_range(old graph, words, n)
+        odd_binomial(graph.width, words.of(n), j, graph.width.inverse(j))
+      }
     }
   }
 

@@ -15,15 +15,6 @@ pub proof fn extending_is_transitive(first: Graph, second: Graph, third: Graph) 
   }
 }
 
-pub proof fn earlier_graph_allows(earlier: Graph, later: Graph, words: Words) {
-  about later.extends(earlier), is_allowed(later.width, later.nodes, later.ranges, words)
-  claim if later.extends(earlier) and later.allows(words) { earlier.allows(words) } by {
-    unfold later.extends(earlier)
-    unfold is_allowed(later.width, later.nodes, later.ranges, words)
-    unfold is_allowed(earlier.width, earlier.nodes, earlier.ranges, words)
-  }
-}
-
 pub proof fn earlier_range_stays(earlier: Graph, later: Graph, id: NodeId) {
   require later.extends(earlier), id < earlier.nodes.size
   claim later.ranges[id] == earlier.ranges[id] and later.nodes[id] == earlier.nodes[id]

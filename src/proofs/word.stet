@@ -68,6 +68,15 @@ pub proof fn regroups(width: Width, a: Int, b: Int, c: Int) {
   product_wraps(width, a, b * c)
 }
 
+// Multiplying by an inverse divides a multiple exactly, even if that has wrapped.
+pub proof fn inverse_divides(width: Width, quotient: Int, divisor: Int, inverse: Int) {
+  require width.word_for(divisor * inverse) == 1
+  claim width.word_for(width.word_for(quotient * divisor) * inverse) == width.word_for(quotient)
+
+  product_wraps(width, quotient * divisor, inverse)
+  product_wraps(width, quotient, divisor * inverse)
+}
+
 // Wrapping at 64 bits first makes no difference to any width.
 pub proof fn wraps_twice(width: Width, exact: Int) {
   claim width.word_for(Width.i64.word_for(exact)) == width.word_for(exact)
