@@ -40,8 +40,25 @@ const max_product_degree = 64
 pub fn Series.fixed(value: NodeId) -> Series { Series { terms: [value] } }
 
 fn Series.new(graph: Graph, take terms: List<NodeId>) -> Series {
+  claim result.terms.is_prefix_of(terms)
+  claim every words: Words {
+    if graph.allows(words) {
+      every j in result.terms.size..terms.size { words.of(terms[j]) == 0 }
+    }
+  }
+
   var trimmed = terms
-  while trimmed.size > 1 and graph.constant(trimmed[trimmed.size - 1]) == 0 { _ = trimmed.pop() }
+  while trimmed.size > 1 and graph.constant(trimmed[trimmed.size - 1]) == 0 {
+    invariant trimmed.is_prefix_of(old terms)
+    invariant every words: Words {
+      if graph.allows(words) {
+        every j in trimmed.size..(old terms).size { words.of((old terms)[j]) == 0 }
+      }
+    }
+
+    _ = trimmed.pop()
+  }
+
   Series { terms: trimmed }
 }
 
@@ -50,6 +67,32 @@ pub fn Series.start(self) -> NodeId { @terms[0] }
 
 // The series of a variable that begins at `start`, and gains `step` in each pass.
 pub fn Series.growing(graph: Graph, start: NodeId, step: Series) -> Series {
+  claim every words: Words {
+    if graph.allows(words) {
+      result.after(0, graph.width, words) == graph.width.word_for(words.of(start))
+    }
+  } by {
+    starts_at_first_term(result.terms, words, result.terms.size)
+  }
+
+  claim every words: Words, passes: u64 {
+    if graph.allows(words) {
+      (before, gain) =
+        (result.after(passes, graph.width, words), step.after(passes, graph.width, words))
+      result.after(passes + 1, graph.width, words) == graph.width.word_for(before + gain)
+    }
+  } by {
+    count = step.terms.size
+    zeros_add_nothing(result.terms, words, passes, count + 1)
+    zeros_add_nothing(result.terms, words, passes + 1, count + 1)
+    gains_later_terms(result.terms, step.terms, words, passes, count)
+    word.sum_wraps(
+      graph.width,
+      sum_of(result.terms, words, passes, count + 1),
+      sum_of(step.terms, words, passes, count),
+    )
+  }
+
   Series.new(graph, [start] + step.terms)
 }
 
@@ -63,10 +106,43 @@ pub fn apply(edit graph: Graph, op: Op, left: Series, right: Series) -> Series? 
 
 pub fn termwise(edit graph: Graph, op: Op, left: Series, right: Series) -> Series {
   require op is :add | :sub
+  claim graph.extends(old graph)
+  claim every words: Words, passes: u64 {
+    if graph.allows(words) {
+      (a, b) = (left.after(passes, graph.width, words), right.after(passes, graph.width, words))
+      result.after(passes, graph.width, words) == graph.width.word_for(op.exact(graph.width, a, b))
+    }
+  } by {
+    count = max(left.terms.size, right.terms.size)
+    sums_combine(graph.width, op, left.terms, right.terms, result.terms, words, passes, count)
+    zeros_add_nothing(left.terms, words, passes, count)
+    zeros_add_nothing(right.terms, words, passes, count)
+    zeros_add_nothing(result.terms, words, passes, count)
+    (a, b) = (sum_of(left.terms, words, passes, count), sum_of(right.terms, words, passes, count))
+    word.sum_wraps(graph.width, a, b)
+    word.difference_wraps(graph.width, a, b)
+  }
 
   var terms = left.terms
   terms.grow_to(max(terms.size, right.terms.size), graph.number(0))
-  for j, term in right.terms { terms[j] = graph.binary(op, terms[j], term) }
+  spec (start, padded) = (graph, terms)
+  for j, term in right.terms {
+    invariant graph.extends(start) and terms.size == padded.size and terms[j..] == padded[j..]
+    invariant every words: Words {
+      if graph.allows(words) {
+        are_combined(graph.width, op, left.terms, right.terms, terms, words, j)
+      }
+    }
+
+    terms[j] = graph.binary(op, terms[j], term)
+  }
+
+  prove every words: Words {
+    if graph.allows(words) {
+      are_combined(graph.width, op, left.terms, right.terms, terms, words, terms.size)
+    }
+  }
+
   Series.new(graph, terms)
 }
 

@@ -162,3 +162,101 @@ proof fn adds_a_term(width: Width, terms: [NodeId], count: NodeId, j: Int) {
     word.sum_wraps(width, sum_of(terms, words, passes, j), words.of(terms[j]) * choose(passes, j))
   }
 }
+
+pub proof fn starts_at_first_term(terms: [NodeId], words: Words, count: Int) {
+  require count >= 1
+  claim sum_of(terms, words, 0, count) == term_at(terms, words, 0)
+}
+
+proof fn zeros_add_nothing(terms: [NodeId], words: Words, passes: Int, count: Int) {
+  require count >= terms.size
+  claim sum_of(terms, words, passes, count) == sum_of(terms, words, passes, terms.size)
+}
+
+// Pascal's rule, applied to each term.
+proof fn gains_later_terms(
+  terms: [NodeId],
+  later: [NodeId],
+  words: Words,
+  passes: Int,
+  count: Int,
+) {
+  require passes >= 0, count >= 0
+  require every j in 0..count { term_at(terms, words, j + 1) == term_at(later, words, j) }
+  decreases count
+  claim sum_of(terms, words, passes + 1, count + 1)
+    == sum_of(terms, words, passes, count + 1) + sum_of(later, words, passes, count)
+
+  if count > 0 {
+    gains_later_terms(terms, later, words, passes, count - 1)
+    multiply_both_sides(
+      choose(passes + 1, count),
+      choose(passes, count) + choose(passes, count - 1),
+      term_at(terms, words, count),
+    )
+    multiply_both_sides(
+      term_at(terms, words, count),
+      term_at(later, words, count - 1),
+      choose(passes, count - 1),
+    )
+  }
+}
+
+// Each of the first `count` terms is the sum or the difference of the left's and the right's.
+spec fn are_combined(
+  width: Width,
+  op: Op,
+  left: [NodeId],
+  right: [NodeId],
+  terms: [NodeId],
+  words: Words,
+  count: Int,
+) -> Bool {
+  every j in 0..count {
+    (a, b) = (term_at(left, words, j), term_at(right, words, j))
+    width.word_for(term_at(terms, words, j))
+      == width.word_for(if op is :add { a + b } else { a - b })
+  }
+}
+
+proof fn sums_combine(
+  width: Width,
+  op: Op,
+  left: [NodeId],
+  right: [NodeId],
+  terms: [NodeId],
+  words: Words,
+  passes: Int,
+  count: Int,
+) {
+  require count >= 0, are_combined(width, op, left, right, terms, words, count)
+  decreases count
+
+  spec a = sum_of(left, words, passes, count)
+  spec b = sum_of(right, words, passes, count)
+  claim width.word_for(sum_of(terms, words, passes, count))
+    == width.word_for(if op is :add { a + b } else { a - b })
+
+  if count > 0 {
+    j = count - 1
+    sums_combine(width, op, left, right, terms, words, passes, j)
+    (x, y, binomial) = (term_at(left, words, j), term_at(right, words, j), choose(passes, j))
+    (before_a, before_b) = (sum_of(left, words, passes, j), sum_of(right, words, passes, j))
+    (before, term) = (sum_of(terms, words, passes, j), term_at(terms, words, j))
+    if op is :add {
+      same_words_add_up(width, before, before_a + before_b, term, x + y, binomial)
+    } else {
+      same_words_add_up(width, before, before_a - before_b, term, x - y, binomial)
+    }
+  }
+}
+
+proof fn same_words_add_up(width: Width, a: Int, other_a: Int, b: Int, other_b: Int, factor: Int) {
+  require width.word_for(a) == width.word_for(other_a), width.word_for(b) == width.word_for(other_b)
+  claim width.word_for(a + b * factor) == width.word_for(other_a + other_b * factor)
+
+  word.product_wraps(width, b, factor)
+  word.product_wraps(width, other_b, factor)
+  word.sum_wraps(width, a, b * factor)
+  word.sum_wraps(width, other_a, other_b * factor)
+}
