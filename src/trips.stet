@@ -1,5 +1,7 @@
 // Solves for when an exit is taken, and decides whether it surely is.
-import ./graph { Graph, NodeId }
+part proofs/trips
+
+import ./graph { Graph, NodeId, Words, word_is_in_range }
 import ./range { Range }
 import ./series { Series }
 import ./word { Comparison, Width }
@@ -20,25 +22,133 @@ pub type Doubt = no_counter | unsure_step | wrong_way
 // With this limit, the counter goes on at `from`, and its next step wraps around to `to`.
 pub data Overshoot { limit: Int, from: Int, to: Int }
 
+// For claims: a loop's test, as it really goes in one run.
+spec data Course { width: Width, words: Words, comparison: Comparison, left: Series, right: Series }
+
+spec fn Course.left_after(self, passes: Int) -> Int { @left.after(passes, @width, @words) }
+spec fn Course.right_after(self, passes: Int) -> Int { @right.after(passes, @width, @words) }
+
+spec fn Course.goes_on(self, passes: Int) -> Bool {
+  @comparison.holds(@left_after(passes), @right_after(passes))
+}
+
+// The test lets the loop go on exactly this many times, and then stops it.
+spec fn Course.ends_after(self, count: Int) -> Bool {
+  not @goes_on(count) and every passes in 0..count { @goes_on(passes) }
+}
+
+// How far the left side is ahead of the right.
+spec fn Course.lead(self, passes: Int) -> Int {
+  @width.word_for(@left_after(passes) - @right_after(passes))
+}
+
+// Between this test and the next, a counter steps over a `!=` limit, or wraps around under an
+// ordering, which makes it jump further than any step could.
+spec fn Course.skips(self, passes: Int) -> Bool {
+  match @comparison {
+    :eq => false
+    :ne => {
+      (lead, step) = (@lead(passes), @width.word_for(@lead(passes + 1) - @lead(passes)))
+      lead < 0 < lead + step or lead + step < 0 < lead
+    }
+    else => not (@width.min <= @left_after(passes + 1) - @left_after(passes) <= @width.max
+      and @width.min <= @right_after(passes + 1) - @right_after(passes) <= @width.max)
+  }
+}
+
+spec fn Course.never_skips_in(self, count: Int) -> Bool {
+  every passes in 0..count { not @skips(passes) }
+}
+
+// What each answer promises. `certain` is the only one that has no warning.
+spec fn Course.agrees_with(self, trips: Trips) -> Bool {
+  opaque
+
+  claim if trips is :unknown(_) { result }
+
+  match trips {
+    :certain(count) => @ends_after(@unsigned(count)) and @never_skips_in(@unsigned(count))
+    :certain_after_laps(count) => @ends_after(@unsigned(count))
+    :might_skip(count, _) => every real: u64 {
+      if @ends_after(real) and @never_skips_in(real) { real == @unsigned(count) }
+    }
+    :unknown(_) => true
+  }
+}
+
+spec fn Course.unsigned(self, id: NodeId) -> Int { @width.magnitude(@words.of(id)) }
+
 // The loop goes on while `left comparison right`.
 pub fn solve(edit graph: Graph, comparison: Comparison, left: Series, right: Series) -> Trips {
+  // A certain count is the pass at which the loop ends, whatever the inputs are.
+  claim graph.extends(old graph)
+  claim every words: Words {
+    if graph.allows(words) {
+      Course { width: graph.width, words, comparison, left, right }.agrees_with(result)
+    }
+  } by {
+    course = Course { width: graph.width, words, comparison, left, right }
+    word_is_in_range(old graph, words, left.start())
+    word_is_in_range(old graph, words, right.start())
+    at_the_start(course)
+    if (old graph).decide(comparison, left.start(), right.start()) == false {
+      unfold course.agrees_with(result)
+    } else if comparison is not :eq | :ne and left.terms.size + right.terms.size == 3 {
+      ordering_agrees(course, result)
+    }
+  }
+
   if graph.decide(comparison, left.start(), right.start()) == false {
     return :certain(graph.number(0))
   }
 
-  if comparison is :eq | :ne {
-    [gap, step] =
-      series.termwise(edit graph, :sub, left, right).terms else return :unknown(:no_counter)
-    if comparison is :ne { return until_equal(edit graph, left, right, step) }
-    if graph.ranges[step].has(0) { return :unknown(:unsure_step) }
-    return :certain(graph.select(:eq, gap, graph.number(0), graph.number(1), graph.number(0)))
-  }
-
+  if comparison is :eq | :ne { return until_changed(edit graph, comparison, left, right) }
   match (left.terms[..], right.terms[..]) {
     ([start, step], [limit]) => until_past(edit graph, comparison, start, step, limit)
     ([limit], [start, step]) => until_past(edit graph, comparison.swapped(), start, step, limit)
     else => :unknown(:no_counter)
   }
+}
+
+// The loop goes on while left == right, or while left != right.
+fn until_changed(edit graph: Graph, comparison: Comparison, left: Series, right: Series) -> Trips {
+  require comparison is :eq | :ne
+  claim graph.extends(old graph)
+  claim every words: Words {
+    if graph.allows(words) {
+      Course { width: graph.width, words, comparison, left, right }.agrees_with(result)
+    }
+  }
+
+  lead = series.termwise(edit graph, :sub, left, right)
+  [gap, step] = lead.terms else return :unknown(:no_counter)
+  spec before = graph
+  trips: Trips = if comparison is :ne {
+    until_equal(edit graph, left, right, step)
+  } else if graph.ranges[step].has(0) {
+    :unknown(:unsure_step)
+  } else {
+    :certain(graph.select(:eq, gap, graph.number(0), graph.number(1), graph.number(0)))
+  }
+
+  prove every words: Words {
+    if graph.allows(words) {
+      Course { width: graph.width, words, comparison, left, right }.agrees_with(trips)
+    }
+  } by {
+    course = Course { width: graph.width, words, comparison, left, right }
+    chase = Chase.of(graph.width, words, left, right, step)
+    lead_is_a_chase(course, lead)
+    if comparison is :ne {
+      chase_agrees(course, chase, trips)
+    } else if trips is :certain(count) {
+      word_is_in_range(before, words, step)
+      word_is_in_range(graph, words, gap)
+      parting_agrees(course, chase, count)
+    }
+  }
+
+  trips
 }
 
 // The loop goes on while `counter comparison limit`, for one of <, <=, > and >=.
@@ -49,6 +159,25 @@ fn until_past(
   step: NodeId,
   limit: NodeId,
 ) -> Trips {
+  require comparison is not :eq | :ne
+  claim graph.extends(old graph)
+  claim every words: Words {
+    if graph.allows(words) {
+      Climb.of(graph.width, words, comparison, start, step, limit).agrees_with(result, words)
+    }
+  } by {
+    climb = Climb.of(graph.width, words, comparison, start, step, limit)
+    word_is_in_range(old graph, words, step)
+    if result is not :unknown(_) {
+      word_is_in_range(graph, words, start)
+      word_is_in_range(graph, words, limit)
+      count_is_computed(climb)
+      if result is :certain(_) {
+        top_is_in_reach(climb, graph.ranges[start], (old graph).ranges[step], graph.ranges[limit])
+      }
+    }
+  }
+
   is_rising = comparison is :lt | :le
   steps = graph.ranges[step]
   if (if is_rising { steps.high < 0 } else { steps.low > 0 }) { return :unknown(:wrong_way) }
@@ -98,10 +227,26 @@ fn overshoot(
 // The loop goes on while left != right, and left gains `step` on right in each pass. So the count
 // solves count * step = right - left, in wrapping arithmetic.
 fn until_equal(edit graph: Graph, left: Series, right: Series, step: NodeId) -> Trips {
+  claim graph.extends(old graph)
+  claim every words: Words {
+    if graph.allows(words) {
+      Chase.of(graph.width, words, left, right, step).agrees_with(result, words)
+    }
+  }
+
   signed_step = graph.constant(step) else return :unknown(:unsure_step)
   (low, high) = if signed_step > 0 { (left, right) } else { (right, left) }
   distance = graph.binary(:sub, high.start(), low.start())
   stride = if signed_step > 0 { signed_step } else { 0 -% signed_step }
+
+  prove every words: Words {
+    if graph.allows(words) {
+      chase = Chase.of(graph.width, words, left, right, step)
+      chase.step == signed_step and chase.is_measured_by(words.of(distance), stride)
+    }
+  } by {
+    stride_is_a_size(graph.width, signed_step)
+  }
 
   // Multiples of the stride all end in its zero bits, so they never equal a distance that doesn't.
   zeros = stride.trailing_zeros()
@@ -110,8 +255,24 @@ fn until_equal(edit graph: Graph, left: Series, right: Series, step: NodeId) -> 
   }
 
   width = graph.width
+  spec measured = graph
   halved = graph.with_number(:shr, distance, zeros)
   odd = Int(width.unsigned(stride) >> zeros)
+  prove every words: Words {
+    if graph.allows(words) {
+      chase = Chase.of(width, words, left, right, step)
+      chase.splits_into(odd, zeros)
+        and words.of(halved) == width.word_for(chase.distance(0) / (1 << zeros))
+        and (odd != 1 or chase.agrees_with(:certain(halved), words))
+    }
+  } by {
+    chase = Chase.of(width, words, left, right, step)
+    word_is_in_range(measured, words, distance)
+    chase_splits(chase, words.of(distance), stride)
+    word.unsigned_shift(width, width.unsigned(stride), zeros)
+    if odd == 1 { power_of_two_solution(chase, zeros) }
+  }
+
   if odd == 1 { return :certain(halved) }
 
   // The counter repeats after 2^(bits - zeros) passes, and the mask picks the first solution.
@@ -119,6 +280,18 @@ fn until_equal(edit graph: Graph, left: Series, right: Series, step: NodeId) -> 
   count = graph.with_number(:bit_and, solution, Int.wrap(width.unsigned(-1) >> zeros))
   lands_directly =
     graph.constant(distance) is some(known) and width.unsigned(known) % width.unsigned(stride) == 0
+  prove every words: Words {
+    if graph.allows(words) {
+      Chase.of(width, words, left, right, step).agrees_with(
+        if lands_directly { :certain(count) } else { :certain_after_laps(count) },
+        words,
+      )
+    }
+  } by {
+    word.unsigned_shift(width, width.unsigned(-1), zeros)
+    masked_solution(Chase.of(width, words, left, right, step), odd, zeros, width.inverse(odd))
+  }
+
   if lands_directly { :certain(count) } else { :certain_after_laps(count) }
 }
 

@@ -25,7 +25,7 @@ proof fn multiple_has_factor(times: Int, zeros: Int, fewer: Int) {
   prove times * (1 << zeros) == times * (1 << (zeros - fewer)) * (1 << fewer)
 }
 
-proof fn wrapping_keeps_zeros(width: Width, exact: Int, zeros: Int) {
+pub proof fn wrapping_keeps_zeros(width: Width, exact: Int, zeros: Int) {
   require 0 <= zeros <= 64, exact % (1 << zeros) == 0
   claim width.word_for(exact) % (1 << zeros) == 0
 

@@ -260,3 +260,17 @@ proof fn same_words_add_up(width: Width, a: Int, other_a: Int, b: Int, other_b: 
   word.sum_wraps(width, a, b * factor)
   word.sum_wraps(width, other_a, other_b * factor)
 }
+
+pub proof fn short_series(series: Series, width: Width, words: Words, passes: Int) {
+  require passes >= 0
+
+  spec start = words.of(series.terms[0])
+  claim if series.terms.size == 1 { series.after(passes, width, words) == width.word_for(start) }
+  claim if series.terms.size == 2 {
+    series.after(passes, width, words) == width.word_for(start + passes * words.of(series.terms[1]))
+  }
+
+  choose_one(passes)
+  unfold sum_of(series.terms, words, passes, 2) 3
+  unfold sum_of(series.terms, words, passes, 1) 2
+}
