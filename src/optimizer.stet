@@ -120,6 +120,14 @@ fn replace_if_safe(
   edit study: Study,
   liveness: Liveness,
 ) -> Verdict {
+  // The code only changes if the loop has a plan, and then its header leads straight out.
+  claim if result is :kept(_) { function == old function }
+  claim if result is :replaced(plan, _) {
+    (old study).plan(liveness) returns planned
+      and planned.count == plan.count
+      and function.blocks[replaced.header].ending == :jump(study.pass.exits[0].to)
+  }
+
   plan = study.plan(liveness) catch obstacle { return :kept(obstacle) }
   var results = Map<Register, NodeId>()
   for register, formula in plan.results {

@@ -112,6 +112,9 @@ fn passes_text(function: Function, study: Study, exit: Exit) -> Str {
 }
 
 fn warning(function: Function, trips: Trips, counter: Str, limit: Operand) -> Text? {
+  // Only a count that's proved to have no skip goes without a warning.
+  claim (result is none) == (trips is :certain(_))
+
   skips = "{counter} might skip past its limit"
   match trips {
     :certain(_) => none

@@ -2,9 +2,9 @@
 import ./bytecode { BlockId, Expression, Function, Operand, Register, Test }
 import ./facts { Ranges }
 import ./flow { Liveness }
-import ./graph { Graph, NodeId }
+import ./graph { Graph, NodeId, Words, word_is_in_range }
 import ./loops { Loop }
-import ./word { Comparison }
+import ./word { Comparison, Op }
 
 // The values of the live registers that the loop writes.
 pub type Values = Map<Register, NodeId>
@@ -113,14 +113,24 @@ fn Pass.evaluate(edit self, state: State, entry: Ranges, expression: Expression)
   match expression {
     :operand(_) => nodes[0]
     :select(test, _, _) => @graph.select(test.comparison, nodes[0], nodes[1], nodes[2], nodes[3])
-    :binary(op, _, _) => {
-      if op.can_trap and @graph.ranges[nodes[1]].has(0) {
-        @effect = @effect else :might_divide_by_zero
-      }
-
-      @graph.binary(op, nodes[0], nodes[1])
-    }
+    :binary(op, _, _) => @compute(op, nodes[0], nodes[1])
   }
+}
+
+fn Pass.compute(edit self, op: Op, left: NodeId, right: NodeId) -> NodeId {
+  // If the pass still has no effect, then it had none before, and this operation can't trap.
+  claim if @effect is none { old @effect is none }
+  claim every words: Words {
+    if @effect is none and @graph.allows(words) {
+      op.apply(@graph.width, words.of(left), words.of(right)) == words.of(result)
+    }
+  } by {
+    word_is_in_range(old @graph, words, left)
+    word_is_in_range(old @graph, words, right)
+  }
+
+  if op.can_trap and @graph.ranges[right].has(0) { @effect = @effect else :might_divide_by_zero }
+  @graph.binary(op, left, right)
 }
 
 // Inside an inner loop and after it, nothing is known of the registers that it writes.

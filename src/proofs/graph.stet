@@ -64,3 +64,61 @@ proof fn adding_keeps_ranges(graph: Graph, node: Node, range: Range) {
 
   unfold ranges_hold(graph.width, nodes, ranges)
 }
+
+// Adds the words that the machine would compute for the next nodes.
+spec fn completed(graph: Graph, leaves: Words, count: Int) -> List<Int> {
+  require 0 <= count <= graph.nodes.size
+  claim result.size == count and every word in result { Width.i64.min <= word <= Width.i64.max }
+
+  if count == 0 { return [] }
+  (before, node) = (completed(graph, leaves, count - 1), graph.nodes[count - 1])
+  before + [
+    if node.is_leaf() {
+      leaves.of(count - 1)
+    } else {
+      node.computed(graph.width, Words { by_node: before })
+    },
+  ]
+}
+
+spec fn is_completed(graph: Graph, leaves: Words, words: Words, count: Int) -> Bool {
+  require 0 <= count <= graph.nodes.size
+
+  every id in 0..count {
+    node = graph.nodes[id]
+    words.of(id) == if node.is_leaf() { leaves.of(id) } else { node.computed(graph.width, words) }
+  }
+}
+
+proof fn completes(graph: Graph, leaves: Words, count: Int) {
+  require 0 <= count <= graph.nodes.size
+  decreases count
+  claim is_completed(graph, leaves, Words { by_node: completed(graph, leaves, count) }, count)
+
+  if count > 0 {
+    completes(graph, leaves, count - 1)
+    before = Words { by_node: completed(graph, leaves, count - 1) }
+    words = Words { by_node: completed(graph, leaves, count) }
+    prove every id in 0..count - 1 { words.of(id) == before.of(id) }
+    prove every id in 0..count {
+      graph.nodes[id].computed(graph.width, words) == graph.nodes[id].computed(graph.width, before)
+    }
+  }
+}
+
+// The claims about what a graph allows leave no run out: its leaves may be any words in their
+// ranges.
+pub proof fn any_leaves_are_allowed(graph: Graph, leaves: Words) {
+  require every id, node in graph.nodes {
+    if node.is_leaf() { is_within(graph.width, graph.ranges[id], leaves.of(id)) }
+  }
+
+  spec words = Words { by_node: completed(graph, leaves, graph.nodes.size) }
+  claim graph.allows(words)
+  claim every id, node in graph.nodes {
+    if node.is_leaf() { words.of(id) == leaves.of(id) }
+  }
+
+  completes(graph, leaves, graph.nodes.size)
+  unfold is_allowed(graph.width, graph.nodes, graph.ranges, words)
+}
