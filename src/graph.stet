@@ -121,8 +121,6 @@ pub fn Graph.constant(self, id: NodeId) -> Int? {
   claim id < @nodes.size
   claim every words: Words {
     if @allows(words) and result is some(word) { words.of(id) == word and @width.has(word) }
-  } by {
-    word_is_in_range(self, words, id)
   }
 
   @ranges[id].constant()
@@ -147,7 +145,6 @@ fn Graph.intern(edit self, node: Node, range: Range) -> NodeId {
 
   if node is not :number(_) and range.constant() is some(word) { return @number(word) }
   if @ids.get(node) is some(id) { return id }
-  proof adding_keeps_ranges(self, node, range)
   @ids[node] = @nodes.size
   @nodes.push(node)
   @ranges.push(range)
@@ -186,8 +183,6 @@ pub fn Graph.binary(edit self, op: Op, left: NodeId, right: NodeId) -> NodeId {
   }
 
   if @simplified(op, left, right) is some(id) { return id }
-  proof words_are_in_ranges(self, left)
-  proof words_are_in_ranges(self, right)
   @intern(:binary(op, left, right), range.apply(op, @width, @ranges[left], @ranges[right]))
 }
 
@@ -221,14 +216,6 @@ fn Graph.simplified(edit self, op: Op, left: NodeId, right: NodeId) -> NodeId? {
     if @allows(words) and result is some(id) {
       words.of(id) == @width.word_for(op.exact(@width, words.of(left), words.of(right)))
     }
-  } by {
-    cases op
-    word_is_in_range(old self, words, left)
-    word_is_in_range(old self, words, right)
-    if (old self).nodes[right] is :binary(_, _, negated) {
-      word.sum_wraps(@width, words.of(left), -words.of(negated))
-      word.difference_wraps(@width, words.of(left), -words.of(negated))
-    }
   }
 
   if @constant(right) is some(number) { return @simplified_with_number(op, left, number) }
@@ -251,11 +238,8 @@ fn Graph.simplified_with_number(edit self, op: Op, left: NodeId, number: Int) ->
       words.of(id) == @width.word_for(op.exact(@width, words.of(left), number))
     }
   } by {
-    cases op
     word_is_in_range(old self, words, left)
-    word.machine_arithmetic_wraps(@width, number, 0)
     word.machine_arithmetic_wraps(@width, 1, number)
-    word.sum_wraps(@width, words.of(left), -number)
     word.product_wraps(@width, words.of(left), 1 << number.floor_mod(@width.bits))
     if (old self).nodes[left] is :binary(_, inner, right) {
       word.regroups(@width, words.of(inner), words.of(right), number)
@@ -316,7 +300,6 @@ pub fn Graph.select(
   }
 
   proof words_are_in_ranges(self, yes)
-  proof words_are_in_ranges(self, no)
   @intern(:select(comparison, left, right, yes, no), @ranges[yes].join(@ranges[no]))
 }
 

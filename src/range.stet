@@ -87,7 +87,6 @@ pub fn apply(op: Op, width: Width, left: Range, right: Range) -> Range {
       result.has(width.word_for(op.exact(width, a, b)))
     }
   } by {
-    cases op
     if left.low >= 0 and right.low > 0 { quotient_bounds(left, right, a, b) }
     word.product_wraps(width, a, 1 << b.floor_mod(width.bits))
     word.machine_arithmetic_wraps(width, 1, b)
@@ -190,8 +189,6 @@ fn shifted_right(width: Width, range: Range, distance: Int) -> Range {
     if width.has(a) and range.has(a) {
       result.has(width.word_for(width.magnitude(a) / (1 << distance)))
     }
-  } by {
-    shift_facts(width, range, a, distance)
   }
 
   if distance == 0 { return range }

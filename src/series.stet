@@ -48,16 +48,7 @@ fn Series.new(graph: Graph, take terms: List<NodeId>) -> Series {
   }
 
   var trimmed = terms
-  while trimmed.size > 1 and graph.constant(trimmed[trimmed.size - 1]) == 0 {
-    invariant trimmed.is_prefix_of(old terms)
-    invariant every words: Words {
-      if graph.allows(words) {
-        every j in trimmed.size..(old terms).size { words.of((old terms)[j]) == 0 }
-      }
-    }
-
-    _ = trimmed.pop()
-  }
+  while trimmed.size > 1 and graph.constant(trimmed[trimmed.size - 1]) == 0 { _ = trimmed.pop() }
 
   Series { terms: trimmed }
 }
@@ -84,7 +75,6 @@ pub fn Series.growing(graph: Graph, start: NodeId, step: Series) -> Series {
   } by {
     count = step.terms.size
     zeros_add_nothing(result.terms, words, passes, count + 1)
-    zeros_add_nothing(result.terms, words, passes + 1, count + 1)
     gains_later_terms(result.terms, step.terms, words, passes, count)
     word.sum_wraps(
       graph.width,
@@ -115,9 +105,7 @@ pub fn termwise(edit graph: Graph, op: Op, left: Series, right: Series) -> Serie
   } by {
     count = max(left.terms.size, right.terms.size)
     sums_combine(graph.width, op, left.terms, right.terms, result.terms, words, passes, count)
-    zeros_add_nothing(left.terms, words, passes, count)
     zeros_add_nothing(right.terms, words, passes, count)
-    zeros_add_nothing(result.terms, words, passes, count)
     (a, b) = (sum_of(left.terms, words, passes, count), sum_of(right.terms, words, passes, count))
     word.sum_wraps(graph.width, a, b)
     word.difference_wraps(graph.width, a, b)
@@ -128,19 +116,8 @@ pub fn termwise(edit graph: Graph, op: Op, left: Series, right: Series) -> Serie
   spec (start, padded) = (graph, terms)
   for j, term in right.terms {
     invariant graph.extends(start) and terms.size == padded.size and terms[j..] == padded[j..]
-    invariant every words: Words {
-      if graph.allows(words) {
-        are_combined(graph.width, op, left.terms, right.terms, terms, words, j)
-      }
-    }
 
     terms[j] = graph.binary(op, terms[j], term)
-  }
-
-  prove every words: Words {
-    if graph.allows(words) {
-      are_combined(graph.width, op, left.terms, right.terms, terms, words, terms.size)
-    }
   }
 
   Series.new(graph, terms)

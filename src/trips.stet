@@ -88,12 +88,9 @@ pub fn solve(edit graph: Graph, comparison: Comparison, left: Series, right: Ser
     }
   } by {
     course = Course { width: graph.width, words, comparison, left, right }
-    word_is_in_range(old graph, words, left.start())
-    word_is_in_range(old graph, words, right.start())
     at_the_start(course)
-    if (old graph).decide(comparison, left.start(), right.start()) == false {
-      unfold course.agrees_with(result)
-    } else if comparison is not :eq | :ne and left.terms.size + right.terms.size == 3 {
+    may_run = (old graph).decide(comparison, left.start(), right.start()) != false
+    if may_run and comparison is not :eq | :ne and left.terms.size + right.terms.size == 3 {
       ordering_agrees(course, result)
     }
   }

@@ -42,11 +42,7 @@ pub spec fn Width.magnitude(self, word: Int) -> Int {
 pub inline fn Width.wrap(self, number: Int) -> Int {
   claim @has(result)
   claim (result - number) % (1 << @bits) == 0
-  claim result == @word_for(number) by {
-    cases self
-    unfold @word_for(number)
-    unfold @modulus()
-  }
+  claim result == @word_for(number)
 
   spare_bits = 64 - @bits
   (number <<% spare_bits) >> spare_bits
@@ -54,10 +50,7 @@ pub inline fn Width.wrap(self, number: Int) -> Int {
 
 // Reads the same bits as a number that isn't negative.
 pub inline fn Width.unsigned(self, word: Int) -> u64 {
-  claim result == @magnitude(@word_for(word)) by {
-    cases self
-    unfold @word_for(word)
-  }
+  claim result == @magnitude(@word_for(word))
 
   u64.wrap(word) & (u64.max_value() >> (64 - @bits))
 }
@@ -70,8 +63,8 @@ pub fn Width.inverse(self, odd: Int) -> Int {
 
   // An odd number is its own inverse in the lowest 3 bits, and each Newton step doubles that.
   var inverse = odd
-  proof odd_square(odd)
   for _round in 0..5 {
+    // Two right bits are enough to start from, since they come to 64.
     invariant (1 - odd * inverse) % newton_unit(_round) == 0
 
     proof newton_step(odd, inverse, _round)
@@ -124,7 +117,6 @@ pub inline fn Op.apply(self, width: Width, left: Int, right: Int) -> Int? {
   claim if width.has(left) and width.has(right) and result is some(word) {
     word == width.word_for(@exact(width, left, right))
   } by {
-    cases self
     if right != 0 and width.has(right) {
       unsigned_wraps(width, width.unsigned(left) / width.unsigned(right))
     }

@@ -3,7 +3,7 @@ part of range
 
 pub proof fn zeros_are_a_factor(word: Int, zeros: Int) {
   require Width.i64.min <= word <= Width.i64.max, 0 <= zeros <= 64
-  claim (word.trailing_zeros() >= zeros) == (word % (1 << zeros) == 0) by { cases zeros }
+  claim (word.trailing_zeros() >= zeros) == (word % (1 << zeros) == 0)
 }
 
 // Returns `number` over 2^zeros.
@@ -19,36 +19,16 @@ spec fn cofactor(number: Int, zeros: Int) -> Int {
 proof fn multiple_has_factor(times: Int, zeros: Int, fewer: Int) {
   require 0 <= fewer <= zeros
   claim (times * (1 << zeros)) % (1 << fewer) == 0
-
-  shift_of_sum(zeros - fewer, fewer)
-  multiply_both_sides(1 << zeros, (1 << (zeros - fewer)) * (1 << fewer), times)
-  prove times * (1 << zeros) == times * (1 << (zeros - fewer)) * (1 << fewer)
 }
 
 pub proof fn wrapping_keeps_zeros(width: Width, exact: Int, zeros: Int) {
   require 0 <= zeros <= 64, exact % (1 << zeros) == 0
   claim width.word_for(exact) % (1 << zeros) == 0
 
-  prove width.modulus() == 1 << width.bits by { cases width }
-
   if zeros >= width.bits {
     multiple_has_factor(cofactor(exact, zeros), zeros, width.bits)
-    word.laps_are_lost(width, 0, cofactor(exact, width.bits))
   } else {
     multiple_has_factor(width.laps(exact), width.bits, zeros)
-    multiple_has_factor(
-      cofactor(exact, zeros) - cofactor(width.laps(exact) * width.modulus(), zeros),
-      zeros,
-      zeros,
-    )
-  }
-}
-
-proof fn top_multiple(width: Width, word: Int, spare: Int) {
-  require width.min <= word <= width.max, 0 <= spare < width.bits, word.trailing_zeros() >= spare
-  claim word <= (width.max >> spare) << spare by {
-    cases width
-    cases spare
   }
 }
 
@@ -61,7 +41,6 @@ proof fn wrapped_word(width: Width, exact: Int, zeros: Int) {
 
   wrapping_keeps_zeros(width, exact, zeros)
   zeros_are_a_factor(width.word_for(exact), zeros)
-  top_multiple(width, width.word_for(exact), spare)
 }
 
 proof fn sum_keeps_zeros(a: Int, b: Int, zeros: Int) {
@@ -71,8 +50,6 @@ proof fn sum_keeps_zeros(a: Int, b: Int, zeros: Int) {
 
   zeros_are_a_factor(a, zeros)
   zeros_are_a_factor(b, zeros)
-  multiple_has_factor(cofactor(a, zeros) + cofactor(b, zeros), zeros, zeros)
-  multiple_has_factor(cofactor(a, zeros) - cofactor(b, zeros), zeros, zeros)
 }
 
 proof fn product_adds_zeros(a: Int, b: Int, left: Int, right: Int) {
@@ -83,11 +60,6 @@ proof fn product_adds_zeros(a: Int, b: Int, left: Int, right: Int) {
   zeros_are_a_factor(a, left)
   zeros_are_a_factor(b, right)
   (x, y) = (cofactor(a, left), cofactor(b, right))
-  shift_of_sum(left, right)
-  multiply_both_sides(a, x * (1 << left), b)
-  multiply_both_sides(b, y * (1 << right), x * (1 << left))
-  multiply_both_sides(1 << (left + right), (1 << left) * (1 << right), x * y)
-  prove a * b == x * y * (1 << (left + right))
   multiple_has_factor(x * y, left + right, min(left + right, 64))
 }
 
@@ -98,27 +70,10 @@ proof fn scaled_bounds(low: Int, a: Int, high: Int, factor: Int) {
 
 proof fn mask_facts(width: Width, a: Int, b: Int) {
   require width.min <= a <= width.max, width.min <= b <= width.max
-  claim width.min <= a & b <= width.max by { cases width }
+  claim width.min <= a & b <= width.max
   claim (a & b).trailing_zeros() >= max(a.trailing_zeros(), b.trailing_zeros())
   claim if a >= 0 { 0 <= a & b <= a }
   claim if b >= 0 { 0 <= a & b <= b }
-}
-
-proof fn shift_facts(width: Width, range: Range, a: Int, distance: Int) {
-  require width.min <= a <= width.max, range.has(a), 0 <= distance < width.bits
-  claim if range.low >= 0 {
-    0 <= range.low >> distance <= a / (1 << distance) <= range.high >> distance
-      and a / (1 << distance) <= a
-  } by {
-    cases distance
-  }
-
-  claim if distance > 0 {
-    0 <= width.magnitude(a) / (1 << distance) <= width.max >> (distance - 1) <= width.max
-  } by {
-    cases width
-    cases distance
-  }
 }
 
 proof fn quotient_bounds(left: Range, right: Range, a: Int, b: Int) {

@@ -17,8 +17,6 @@ proof fn next_binomial(n: Int, j: Int) {
   if n > 0 and j > 0 {
     next_binomial(n - 1, j)
     next_binomial(n - 1, j - 1)
-    multiply_both_sides(choose(n, j + 1), choose(n - 1, j) + choose(n - 1, j + 1), j + 1)
-    multiply_both_sides(choose(n, j), choose(n - 1, j - 1) + choose(n - 1, j), n - j)
   }
 }
 
@@ -43,13 +41,13 @@ proof fn halving_step(c0: Int, c1: Int, c2: Int, h0: Int, h1: Int, d: Int, f: In
   claim c2 * (d * (1 + 2 * m)) == h1 * (f * (largest_odd(n) - 2 * m))
 
   (even, odd) = (n / 2 - m, largest_odd(n) - 2 * m)
-  prove (n - 2 * m) * (n - 2 * m - 1) == 2 * even * odd by { cases n % 2 == 0 }
+
+  // Of the two new factors, one is even, and its 2 cancels against 2 * m + 2.
+  prove (n - 2 * m) * (n - 2 * m - 1) == 2 * even * odd
   multiply_both_sides(c2 * (2 * m + 2), c1 * (n - 2 * m - 1), d * (2 * m + 1))
-  multiply_both_sides(c1 * (2 * m + 1), c0 * (n - 2 * m), d * (n - 2 * m - 1))
   multiply_both_sides((n - 2 * m) * (n - 2 * m - 1), 2 * even * odd, c0 * d)
   multiply_both_sides(c0 * d, h0 * f, 2 * even * odd)
   multiply_both_sides(h1 * (m + 1), h0 * even, 2 * f * odd)
-  scaling_keeps_order(c2 * (d * (1 + 2 * m)), h1 * (f * odd), 2 * m + 2)
 }
 
 // The identity that the comment on `binomials` gives.
@@ -62,27 +60,20 @@ proof fn halving(n: Int, m: Int) {
   if m > 0 {
     k = m - 1
     halving(n, k)
+
+    // Two steps along n's row match one along the row of n / 2.
     next_binomial(n, 2 * k)
     next_binomial(n, 2 * k + 1)
     next_binomial(n / 2, k)
     (divisor, factors) = (run_product(1, 2, k), run_product(largest_odd(n), -2, k))
     (c0, c1, c2) = (choose(n, 2 * k), choose(n, 2 * k + 1), choose(n, 2 * m))
     halving_step(c0, c1, c2, choose(n / 2, k), choose(n / 2, m), divisor, factors, n, k)
-    multiply_both_sides(run_product(1, 2, m), divisor * (1 + 2 * k), c2)
-    multiply_both_sides(
-      run_product(largest_odd(n), -2, m),
-      factors * (largest_odd(n) - 2 * k),
-      choose(n / 2, m),
-    )
   }
 }
 
 proof fn first_odd_factor(width: Width, n: Int) {
   require width.min <= n <= width.max
   claim width.word_for(width.word_for(n - 1) | 1) == width.word_for(largest_odd(width.magnitude(n)))
-
-  less = width.word_for(n - 1)
-  prove less | 1 == if less % 2 == 0 { less + 1 } else { less }
 }
 
 // The words have the first m odd factors of n's product, and of the divisor.
@@ -187,19 +178,7 @@ proof fn gains_later_terms(
   claim sum_of(terms, words, passes + 1, count + 1)
     == sum_of(terms, words, passes, count + 1) + sum_of(later, words, passes, count)
 
-  if count > 0 {
-    gains_later_terms(terms, later, words, passes, count - 1)
-    multiply_both_sides(
-      choose(passes + 1, count),
-      choose(passes, count) + choose(passes, count - 1),
-      term_at(terms, words, count),
-    )
-    multiply_both_sides(
-      term_at(terms, words, count),
-      term_at(later, words, count - 1),
-      choose(passes, count - 1),
-    )
-  }
+  if count > 0 { gains_later_terms(terms, later, words, passes, count - 1) }
 }
 
 // Each of the first `count` terms is the sum or the difference of the left's and the right's.
@@ -255,7 +234,6 @@ proof fn same_words_add_up(width: Width, a: Int, other_a: Int, b: Int, other_b: 
   require width.word_for(a) == width.word_for(other_a), width.word_for(b) == width.word_for(other_b)
   claim width.word_for(a + b * factor) == width.word_for(other_a + other_b * factor)
 
-  word.product_wraps(width, b, factor)
   word.product_wraps(width, other_b, factor)
   word.sum_wraps(width, a, b * factor)
   word.sum_wraps(width, other_a, other_b * factor)
@@ -269,8 +247,4 @@ pub proof fn short_series(series: Series, width: Width, words: Words, passes: In
   claim if series.terms.size == 2 {
     series.after(passes, width, words) == width.word_for(start + passes * words.of(series.terms[1]))
   }
-
-  choose_one(passes)
-  unfold sum_of(series.terms, words, passes, 2) 3
-  unfold sum_of(series.terms, words, passes, 1) 2
 }

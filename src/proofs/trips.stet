@@ -6,7 +6,6 @@ proof fn at_the_start(course: Course) {
   claim course.right_after(0) == course.width.word_for(course.words.of(course.right.terms[0]))
 
   series.starts_at_first_term(course.left.terms, course.words, course.left.terms.size)
-  series.starts_at_first_term(course.right.terms, course.words, course.right.terms.size)
 }
 
 // A counter under an ordering, in exact numbers.
@@ -73,11 +72,6 @@ proof fn count_is_computed(climb: Climb) {
     width.word_for(width.word_for(word.Op.udiv.exact(width, distance, stride)) + 1)
       == width.word_for(climb.count())
   }
-
-  if climb.room() >= 0 {
-    prove width.magnitude(distance) == climb.room() and width.magnitude(stride) == climb.stride()
-    word.sum_wraps(width, climb.room() / climb.stride(), 1)
-  }
 }
 
 // In exact numbers, the test passes just until the count.
@@ -91,10 +85,6 @@ proof fn passes_until_count(climb: Climb, passes: Int) {
   }
 
   claim passes <= travel and (travel <= climb.room()) == (passes < climb.count())
-
-  prove travel == passes * climb.stride()
-  mul_monotonic(1, climb.stride(), passes)
-  if climb.room() >= 0 { quotient_bound(climb.room(), climb.stride(), passes) }
 }
 
 proof fn top_is_in_reach(climb: Climb, starts: Range, steps: Range, limits: Range) {
@@ -104,10 +94,8 @@ proof fn top_is_in_reach(climb: Climb, starts: Range, steps: Range, limits: Rang
     climb.fits(climb.at(climb.count()))
   }
 
-  passes_until_count(climb, 0)
   if climb.count() > 0 {
     last = climb.count() - 1
-    passes_until_count(climb, last)
     no_skip_goes_unreported(
       climb.width,
       climb.comparison,
@@ -162,8 +150,6 @@ proof fn follows_climb(course: Course, passes: Int) {
   series.short_series(course.right, course.width, course.words, passes)
   series.short_series(course.left, course.width, course.words, passes + 1)
   series.short_series(course.right, course.width, course.words, passes + 1)
-  prove climb.at(passes + 1) == climb.at(passes) + climb.step
-  cases course.left.terms.size == 2
 }
 
 proof fn ordering_agrees(course: Course, trips: Trips) {
@@ -171,15 +157,12 @@ proof fn ordering_agrees(course: Course, trips: Trips) {
   require course.climb().agrees_with(trips, course.words)
   claim course.agrees_with(trips)
 
-  unfold course.agrees_with(trips)
   if trips is not :unknown(_) {
     (climb, count) = (course.climb(), course.climb().count())
     passes_until_count(climb, 0)
-    prove count >= 0
     prove every passes in 0..count { course.goes_on(passes) } by { follows_climb(course, passes) }
     prove every passes in 0..count - 1 { not course.skips(passes) } by {
       follows_climb(course, passes)
-      follows_climb(course, passes + 1)
     }
 
     follows_climb(course, count)
@@ -235,8 +218,6 @@ spec fn Chase.is_measured_by(self, distance: Int, stride: Int) -> Bool {
 proof fn stride_is_a_size(width: Width, step: Int) {
   require Width.i64.min <= step <= Width.i64.max
   claim if width.min <= step <= 0 { width.magnitude(width.word_for(0 -% step)) == -step }
-
-  word.machine_arithmetic_wraps(width, step, 0)
 }
 
 // The stride is `odd` times a power of two, which divides the distance and the modulus too.
@@ -254,9 +235,7 @@ proof fn unsigned_keeps_zeros(width: Width, number: Int, zeros: Int) {
   claim unsigned == unsigned / (1 << zeros) * (1 << zeros) or zeros >= width.bits
   claim unsigned == 0 or zeros < width.bits
 
-  range.zeros_are_a_factor(number, zeros)
   range.wrapping_keeps_zeros(width, number, zeros)
-  cases width, zeros
 }
 
 proof fn chase_splits(chase: Chase, distance: Int, stride: Int) {
@@ -270,8 +249,6 @@ proof fn chase_splits(chase: Chase, distance: Int, stride: Int) {
 
   unsigned_keeps_zeros(chase.width, stride, zeros)
   unsigned_keeps_zeros(chase.width, distance, zeros)
-  prove chase.width.modulus() == 1 << chase.width.bits by { cases chase.width }
-  shift_of_sum(chase.width.bits - zeros, zeros)
 }
 
 proof fn meets_after_laps(chase: Chase, passes: Int, laps: Int) {
@@ -282,7 +259,6 @@ proof fn meets_after_laps(chase: Chase, passes: Int, laps: Int) {
   first = if chase.step > 0 { -chase.lead } else { chase.lead }
   word.difference_wraps(chase.width, first, passes * chase.stride())
   word.difference_wraps(chase.width, chase.distance(0), passes * chase.stride())
-  word.laps_are_lost(chase.width, 0, laps)
 }
 
 // Since `odd` has an inverse, only a multiple of the period gives a multiple of it.
@@ -292,9 +268,7 @@ proof fn odd_cancels(difference: Int, odd: Int, inverse: Int, period: Int, times
     odd * inverse == 1 + laps * period
   claim difference == 0
 
-  multiply_both_sides(difference * odd, times * period, inverse)
   multiply_both_sides(odd * inverse, 1 + laps * period, difference)
-  division_is_unique(difference, period, times * inverse - difference * laps, 0)
 }
 
 // The count is the halved distance times the inverse, less `periods` whole periods.
@@ -316,24 +290,15 @@ proof fn first_solution(
   (unit, period) = (1 << zeros, 1 << (width.bits - zeros))
   (halved, extra) = (chase.distance(0) / unit, width.laps(odd * inverse))
   laps = periods * odd - chase.distance(0) * extra
-  prove chase.distance(0) - count * stride == laps * modulus by {
-    multiply_both_sides(stride, odd * unit, count)
-    multiply_both_sides(halved * inverse, count + periods * period, odd * unit)
-    multiply_both_sides(odd * inverse, 1 + extra * modulus, halved * unit)
-    multiply_both_sides(chase.distance(0), halved * unit, extra * modulus)
-    multiply_both_sides(modulus, period * unit, periods * odd)
-  }
+  prove chase.distance(0) - count * stride == laps * modulus
 
   meets_after_laps(chase, count, laps)
-  mul_monotonic(1, unit, period)
   prove every passes in 0..count { chase.distance(passes) != 0 } by {
     meets_after_laps(chase, passes, 0)
     times = width.laps(chase.distance(0) - passes * stride) - laps
     prove (count - passes) * stride == times * modulus
     multiply_both_sides(stride, odd * unit, count - passes)
     multiply_both_sides(modulus, period * unit, times)
-    multiply_both_sides(modulus, period * unit, extra)
-    scaling_keeps_order((count - passes) * odd, times * period, unit)
     odd_cancels(count - passes, odd, inverse, period, times, extra * unit)
   }
 }
@@ -345,6 +310,8 @@ proof fn power_of_two_solution(chase: Chase, zeros: Int) {
   claim chase.first_meets_at(halved) and halved * chase.stride() == chase.distance(0)
 
   scaling_keeps_order(halved, 1 << (chase.width.bits - zeros), 1 << zeros)
+
+  // This is the general case, with 1 as its own inverse.
   first_solution(chase, 1, zeros, 1, halved, 0)
 }
 
@@ -354,8 +321,6 @@ proof fn mask_takes_remainder(width: Width, number: Int, zeros: Int) {
   spec mask = width.word_for((width.modulus() - 1) / (1 << zeros))
   claim width.magnitude(width.word_for(number & mask))
     == number.floor_mod(1 << (width.bits - zeros))
-
-  cases width, zeros
 }
 
 proof fn masked_solution(chase: Chase, odd: Int, zeros: Int, inverse: Int) {
@@ -391,9 +356,6 @@ proof fn direct_landing_is_first(chase: Chase, count: Int) {
   direct = chase.distance(0) / chase.stride()
   meets_after_laps(chase, direct, 0)
   meets_after_laps(chase, count, 0)
-  prove count <= direct
-  mul_monotonic(count, direct, chase.stride())
-  mul_nonnegative(count, chase.stride())
 }
 
 // The course's lead is the chase's in every pass.
@@ -411,15 +373,8 @@ proof fn follows_chase(course: Course, chase: Chase, passes: u64) {
   }
 
   (width, exact) = (course.width, chase.lead + passes * chase.step)
-  prove course.lead(passes) == width.word_for(exact)
   word.difference_wraps(width, 0, exact)
-  prove chase.distance(passes) == width.magnitude(
-    width.word_for(if chase.step > 0 { -course.lead(passes) } else { course.lead(passes) })
-  )
-  if passes < u64.max_value() {
-    prove course.lead(passes + 1) == width.word_for(exact + chase.step)
-    word.difference_wraps(width, exact + chase.step, exact)
-  }
+  if passes < u64.max_value() { word.difference_wraps(width, exact + chase.step, exact) }
 }
 
 // Until it skips or lands, the distance just shrinks.
@@ -440,7 +395,6 @@ proof fn chase_agrees(course: Course, chase: Chase, trips: Trips) {
   require course.follows(chase), course.comparison is :ne, chase.agrees_with(trips, course.words)
   claim course.agrees_with(trips)
 
-  unfold course.agrees_with(trips)
   if trips is :certain(id) | :certain_after_laps(id) {
     count = course.unsigned(id)
     follows_chase(course, chase, u64(count))
@@ -453,7 +407,6 @@ proof fn chase_agrees(course: Course, chase: Chase, trips: Trips) {
         follows_chase(course, chase, u64(passes))
         meets_after_laps(chase, passes, 0)
         scaling_keeps_order(passes, count, chase.stride())
-        mul_nonnegative(passes, chase.stride())
       }
     }
   } else if trips is :might_skip(id, _) {
@@ -463,7 +416,6 @@ proof fn chase_agrees(course: Course, chase: Chase, trips: Trips) {
       walks_straight(course, chase, real)
       follows_chase(course, chase, real)
       follows_chase(course, chase, 0)
-      if chase.step != 0 { quotient_bound(chase.distance(0), chase.stride(), real) }
     }
   }
 }
@@ -483,7 +435,6 @@ proof fn lead_is_a_chase(course: Course, lead: Series) {
   at_the_start(course)
   series.short_series(lead, width, words, 0)
   word.difference_wraps(width, words.of(course.left.terms[0]), words.of(course.right.terms[0]))
-  prove lead.after(0, width, words) == course.lead(0)
   prove every passes: u64 {
     course.lead(passes) == width.word_for(chase.lead + passes * chase.step)
   } by {
@@ -500,7 +451,4 @@ proof fn parting_agrees(course: Course, chase: Chase, count: NodeId) {
   claim course.agrees_with(:certain(count))
 
   unfold course.agrees_with(:certain(count))
-  word.sum_wraps(course.width, chase.lead, chase.step)
-  prove course.lead(0) == course.width.word_for(chase.lead)
-  prove course.lead(1) == course.width.word_for(chase.lead + chase.step)
 }

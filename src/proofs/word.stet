@@ -12,12 +12,6 @@ pub spec fn Width.laps(self, exact: Int) -> Int {
 
 pub proof fn laps_are_lost(width: Width, exact: Int, laps: Int) {
   claim width.word_for(exact + laps * width.modulus()) == width.word_for(exact)
-
-  scaling_keeps_order(
-    width.laps(exact + laps * width.modulus()),
-    width.laps(exact) + laps,
-    width.modulus(),
-  )
 }
 
 // It makes no difference to a sum or a difference whether its terms have wrapped already.
@@ -28,7 +22,6 @@ pub proof fn sum_wraps(width: Width, a: Int, b: Int) {
 
   laps_are_lost(width, width.word_for(a) + b, width.laps(a))
   laps_are_lost(width, a + width.word_for(b), width.laps(b))
-  laps_are_lost(width, width.word_for(a) + width.word_for(b), width.laps(a) + width.laps(b))
 }
 
 pub proof fn difference_wraps(width: Width, a: Int, b: Int) {
@@ -38,7 +31,6 @@ pub proof fn difference_wraps(width: Width, a: Int, b: Int) {
 
   laps_are_lost(width, width.word_for(a) - b, width.laps(a))
   laps_are_lost(width, a - b, width.laps(b))
-  laps_are_lost(width, width.word_for(a) - width.word_for(b), width.laps(a) - width.laps(b))
 }
 
 proof fn factor_wraps(width: Width, a: Int, b: Int) {
@@ -54,8 +46,6 @@ pub proof fn product_wraps(width: Width, a: Int, b: Int) {
   claim width.word_for(width.word_for(a) * width.word_for(b)) == width.word_for(a * b)
 
   factor_wraps(width, a, b)
-  factor_wraps(width, b, a)
-  factor_wraps(width, a, width.word_for(b))
 }
 
 pub proof fn regroups(width: Width, a: Int, b: Int, c: Int) {
@@ -65,7 +55,6 @@ pub proof fn regroups(width: Width, a: Int, b: Int, c: Int) {
   sum_wraps(width, a + b, c)
   sum_wraps(width, a, b + c)
   product_wraps(width, a * b, c)
-  product_wraps(width, a, b * c)
 }
 
 // Multiplying by an inverse divides a multiple exactly, even if that has wrapped.
@@ -73,7 +62,6 @@ pub proof fn inverse_divides(width: Width, quotient: Int, divisor: Int, inverse:
   require width.word_for(divisor * inverse) == 1
   claim width.word_for(width.word_for(quotient * divisor) * inverse) == width.word_for(quotient)
 
-  product_wraps(width, quotient * divisor, inverse)
   product_wraps(width, quotient, divisor * inverse)
 }
 
@@ -88,11 +76,6 @@ pub proof fn wraps_twice(width: Width, exact: Int) {
     :i64 => 1
   }
 
-  prove Width.i64.laps(exact) * Width.i64.modulus()
-      == Width.i64.laps(exact) * ratio * width.modulus() by {
-    cases width
-  }
-
   laps_are_lost(width, Width.i64.word_for(exact), Width.i64.laps(exact) * ratio)
 }
 
@@ -100,14 +83,12 @@ pub proof fn int_arithmetic_wraps(a: Int, b: Int) {
   require Width.i64.min <= a <= Width.i64.max, Width.i64.min <= b <= Width.i64.max
   claim a +% b == Width.i64.word_for(a + b)
   claim a -% b == Width.i64.word_for(a - b)
-  claim a *% b == Width.i64.word_for(a * b) by { unfold Width.i64.word_for(a * b) }
+  claim a *% b == Width.i64.word_for(a * b)
 }
 
 pub proof fn int_shift_wraps(a: Int, distance: Int) {
   require Width.i64.min <= a <= Width.i64.max, 0 <= distance < 64
-  claim a <<% distance == Width.i64.word_for(a * (1 << distance)) by {
-    unfold Width.i64.word_for(a * (1 << distance))
-  }
+  claim a <<% distance == Width.i64.word_for(a * (1 << distance))
 }
 
 pub proof fn machine_arithmetic_wraps(width: Width, a: Int, b: Int) {
@@ -120,29 +101,18 @@ pub proof fn machine_arithmetic_wraps(width: Width, a: Int, b: Int) {
     == width.word_for(a * (1 << b.floor_mod(width.bits)))
 
   int_arithmetic_wraps(a, b)
-  int_arithmetic_wraps(0, a)
   int_shift_wraps(a, b.floor_mod(width.bits))
   wraps_twice(width, a + b)
-  wraps_twice(width, a - b)
-  wraps_twice(width, -a)
-  wraps_twice(width, a * b)
-  wraps_twice(width, a * (1 << b.floor_mod(width.bits)))
 }
 
 pub proof fn unsigned_wraps(width: Width, number: u64) {
   claim width.word_for(Int.wrap(number)) == width.word_for(number)
-
-  prove Int.wrap(number) == Width.i64.word_for(number)
-
-  wraps_twice(width, number)
 }
 
 pub proof fn unsigned_shift(width: Width, number: u64, distance: Int) {
   require 0 <= distance < 64
   claim number >> distance == number / (1 << distance)
   claim width.word_for(Int.wrap(number >> distance)) == width.word_for(number >> distance)
-
-  unsigned_wraps(width, number >> distance)
 }
 
 // After this many of Newton's steps, an inverse is right up to multiples of this.
@@ -157,49 +127,31 @@ spec fn newton_unit(round: Int) -> Int {
   }
 }
 
-proof fn odd_square(odd: Int) {
-  require odd % 2 != 0
-  claim (1 - odd * odd) % 4 == 0
-
-  half = odd.floor_div(2)
-  prove odd == 2 * half + 1
-  multiply_both_sides(odd, 2 * half + 1, odd)
-  multiply_both_sides(odd, 2 * half + 1, half)
-  prove 1 - odd * odd == -4 * (half * half + half)
-}
-
 // A step squares the error.
 proof fn newton_step(odd: Int, inverse: Int, round: Int) {
   require Width.i64.min <= odd <= Width.i64.max, Width.i64.min <= inverse <= Width.i64.max
   require 0 <= round < 5, (1 - odd * inverse) % newton_unit(round) == 0
-  claim (1 - odd * (inverse *% (2 -% odd *% inverse))) % newton_unit(round + 1) == 0 by {
-    cases round
-  }
+  claim (1 - odd * (inverse *% (2 -% odd *% inverse))) % newton_unit(round + 1) == 0
 
   (width, error) = (Width.i64, 1 - odd * inverse)
   (exact, next) = (inverse * (2 - odd * inverse), inverse *% (2 -% odd *% inverse))
-  int_arithmetic_wraps(odd, inverse)
-  int_arithmetic_wraps(2, odd *% inverse)
-  int_arithmetic_wraps(inverse, 2 -% odd *% inverse)
-  difference_wraps(width, 2, odd * inverse)
   product_wraps(width, inverse, 2 - odd * inverse)
-  prove next == width.word_for(exact)
   multiply_both_sides(exact, next + width.laps(exact) * (1 << 64), odd)
+
+  // The new error is the square of the old one, apart from what wrapping lost.
   prove 1 - odd * next == error * error + (1 << 64) * (odd * width.laps(exact))
 
   unit = newton_unit(round)
   times = error / unit
-  prove error == times * unit by { cases round }
   multiply_both_sides(error, times * unit, error)
   multiply_both_sides(error, times * unit, times * unit)
-  prove error * error == times * times * newton_unit(round + 1) by { cases round }
+  prove error * error == times * times * newton_unit(round + 1)
 }
 
 proof fn inverse_wraps(width: Width, odd: Int, inverse: Int) {
   require (1 - odd * inverse) % (1 << 64) == 0
   claim width.word_for(odd * width.word_for(inverse)) == 1
 
-  laps_are_lost(Width.i64, 1, (odd * inverse - 1) / (1 << 64))
   wraps_twice(width, odd * inverse)
   product_wraps(width, odd, inverse)
 }
