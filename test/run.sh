@@ -30,3 +30,22 @@ expect_text out 'total = C(N, 2)'
 expect_text out 'sum returned 499999500000 after 6 steps'
 "$PROGRAM" run fast.loop 9223372036854775807 > out
 expect_text out 'sum returned 4611686018427387905 after 6 steps'
+
+# The input is never saved over, however it's reached.
+cp sum.loop before
+ln -s sum.loop link.loop
+ln sum.loop twin.loop
+for input in sum.loop link.loop twin.loop /dev/stdin -; do
+  for output in sum.loop link.loop twin.loop; do
+    status=0
+    "$PROGRAM" optimize "$input" -o "$output" < sum.loop > out 2>&1 || status=$?
+    cmp before "$output"
+    [ "$status" -eq 2 ]
+    expect_text out '--out is the input'
+  done
+done
+
+# A copy of it may be.
+cp sum.loop copy.loop
+"$PROGRAM" optimize - -o copy.loop < sum.loop > out
+cmp fast.loop copy.loop
