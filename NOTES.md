@@ -34,4 +34,5 @@
 - A step is one instruction. A `jump` to the very next label is dropped, and isn't counted.
 - Numbers in code and arguments have to fit the function's width as signed words.
 - `run` and `compare` have no step limit unless one is given.
-- `optimize` refuses to save over its input.
+- `optimize` refuses to save over its input, even by a link or by `< FILE`. It can't tell where a pipe's
+  text came from.

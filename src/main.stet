@@ -44,12 +44,24 @@ Call is cli.Cli { function as "-f --function NAME" }
 // The input or the command line is at fault, as the message says.
 type Refusal { message: Text }
 
-fn read_functions(file: cli.FileOrDash) -> List<Function> {
-  bytes = io.reader_or_stdin(file.path()).read_all()
+// `stat` says which file it was, even if that came as standard input. A pipe doesn't tell.
+type Source { functions: List<Function>, stat: io.Stat? }
+
+fn read_source(file: cli.FileOrDash) -> Source {
+  (bytes, stat): (List<u8>, io.Stat?) = if file.path() is some(path) {
+    (io.reader(path).read_all(), io.stat(path))
+  } else if io.open_stdin() is some(redirected) {
+    (redirected.read_all(), redirected.stat())
+  } else {
+    (io.read_stdin(), none)
+  }
+
   text = bytes.utf8() else fail Refusal { message: "{file.text()}: the text isn't UTF-8" }
-  parser.parse(text) catch e {
+  functions = parser.parse(text) catch e {
     fail Refusal { message: "{file.text()}:{e.line}: {e.message}" }
   }
+
+  Source { functions, stat }
 }
 
 // The code has the report in its comments.
@@ -70,9 +82,10 @@ fn solve_all(functions: [Function]) -> Solved {
 }
 
 fn optimize(file: cli.FileOrDash, out: cli.File?) {
-  solved = solve_all(read_functions(file))
+  source = read_source(file)
+  solved = solve_all(source.functions)
   target = out else return io.write_stdout(solved.code)
-  if file.path() is some(source) and io.is_same_file(source, target.path()) {
+  if source.stat is some(input) and io.stat(target.path())?.is_same_file(input) == true {
     fail Refusal { message: "--out is the input, whose loops would be lost" }
   }
 
@@ -124,14 +137,14 @@ fn compare(function: Function, arguments: [Int], call: Call) -> Bool {
 
 fn perform(command: Command) -> u8 {
   match command {
-    :explain(file) => io.write_stdout(solve_all(read_functions(file)).report)
+    :explain(file) => io.write_stdout(solve_all(read_source(file).functions).report)
     :optimize(file, output) => optimize(file, output.out)
     :run(file, arguments, call) => {
-      function = function_to_call(read_functions(file), call, arguments)
+      function = function_to_call(read_source(file).functions, call, arguments)
       if not run_and_show(function.name, function, arguments, call) { return 1 }
     }
     :compare(file, arguments, call) => {
-      function = function_to_call(read_functions(file), call, arguments)
+      function = function_to_call(read_source(file).functions, call, arguments)
       if not compare(function, arguments, call) { return 1 }
     }
     :example(some(kind), Variety { seed, width }) =>
