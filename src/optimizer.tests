@@ -106,6 +106,12 @@ test "a loop is kept, for the right reason" {
     == [:inner_loop, :might_not_end]
 }
 
+test "a mask that clears low bits shows that a loop ends" {
+  (mask, test, step) = each((-4, "jge", 4), (-2, "jgt", 1))
+  body = "and b, a, {mask}\nset i, 0\ntop:\n{test} i, b, done\nadd i, i, {step}\njump top"
+  expect obstacles("{body}\ndone:\nret i") == []
+}
+
 test "a division outside a loop still traps, though nothing reads its result" {
   replacement = optimized_and_reread(function_of("div t, a, b\n{sum}"))
   expect plain.behavior(replacement, [1, 0], 10).outcome == :divided_by_zero
