@@ -40,6 +40,24 @@ test "a result is in its range" (seed: Int, width: Width) {
   }
 }
 
+// A bound that the range itself rules out would end up in a warning, as a value that can't occur.
+test "however a range is made, it has its own bounds" (seed: Int, width: Width) {
+  var fuzzer = Fuzzer.new(seed, width), made: List<Range> = [Range.full(width)]
+  for _ in 0..200 {
+    (left, right) = (made[fuzzer.below(made.size)], made[fuzzer.below(made.size)])
+    range = match fuzzer.below(8) {
+      0 => Range.exactly(width.wrap(fuzzer.word() <<% fuzzer.below(width.bits)))
+      1 => left.join(right)
+      2 => left.widen(width, right)
+      3 => left.narrow(Comparison.all[fuzzer.below(6)], right) else continue
+      else => apply(Op.all[fuzzer.below(Op.all.size)], width, left, right)
+    }
+
+    expect range.has(range.low) and range.has(range.high)
+    made.push(range)
+  }
+}
+
 test "every 8-bit result is in its range" {
   set_time_limit(120s)
   op = each(Op.all)

@@ -1,5 +1,7 @@
 import ./optimizer
 import ./parser
+import ./plain
+import ./word { Comparison }
 
 // The report on the only function, without its first line or its indentation.
 fn explained(body: Str) -> List<Text> {
@@ -71,4 +73,66 @@ test "the other verdicts" {
     "Warning: if it has a counter, that might skip past its limit.",
     "Kept, and not studied: it has more than one way in, or a loop inside it has.",
   ]
+}
+
+// Code that leaves one of these words in a register, and goes to `done` for any other.
+type Setup { code: Text, words: List<Int> }
+
+const all_words: List<Int> = List.filled_by(256, i => i - 128)
+
+// Each of these is told exactly by its bounds and its low zero bits.
+fn setups(name: Str) -> List<Setup> {
+  var all = [-128, -127, -1, 0, 2, 119, 127].map(word => {
+    Setup { code: "set {name}, {word}", words: [word] }
+  })
+
+  for unit in [1, 2, 4] {
+    words = all_words.filter(word => word % unit == 0)
+    all.push(Setup { code: "and {name}, {name}, {-unit}", words })
+    all.push(Setup { code: "mul {name}, {name}, {unit}", words })
+  }
+
+  all
+}
+
+fn guarded(setup: Setup, name: Str, bound: Int) -> Setup {
+  Setup {
+    code: "{setup.code}\njgt {name}, {bound}, done\njlt {name}, {-bound}, done",
+    words: setup.words.filter(word => word.abs() <= bound),
+  }
+}
+
+// The last value that a counter has before it wraps.
+fn before_wrapping(start: Int, step: Int) -> Int {
+  var value = start
+  while -128 <= value + step <= 127 { value += step }
+  value
+}
+
+test "a loop is said to wrap just if it can, and its example really happens" {
+  set_time_limit(120s)
+  (comparison, sign) = each((Comparison.lt, 1), (:le, 1), (:gt, -1), (:ge, -1))
+  limits = setups("b").flat_map(setup => [setup, guarded(setup, "b", 125)])
+  for step in [1, 2, 3, 4, 10].map(stride => sign * stride) {
+    for start in setups("a") {
+      edges = Set.of(start.words.map(word => before_wrapping(word, step)))
+      for limit in limits.filter(setup => not setup.words.is_empty()) {
+        var examples = Set<Text>()
+        for from in edges {
+          for word in limit.words.filter(word => plain.compare(comparison, from, word)) {
+            examples.add("If b is {word}, it could wrap from {from} to {i8.wrap(from + step)}.")
+          }
+        }
+
+        test = "j{comparison.negated().name} a, b, done"
+        body = "top:\n{test}\nadd a, a, {step}\njump top"
+        lines = explained("{start.code}\n{limit.code}\n{body}\ndone:\nret")
+        match lines.first_where(line => line.starts_with("Warning")) {
+          some(warning) =>
+            expect examples.has(warning.trim_prefix("Warning: a might skip past its limit. "))
+          none => expect examples.is_empty()
+        }
+      }
+    }
+  }
 }
