@@ -20,7 +20,8 @@
 
 ## Other rules
 - A warning means that a skip couldn't be ruled out, and not that some input is sure to cause it. Only
-  each register's bounds and low zero bits are tracked, and not how two registers relate.
+  each register's bounds and low zero bits are tracked, and not how two registers relate. Its example
+  is the worst case that those allow, which the counter may never really reach.
 - With `!=` and an odd step, a counter that skips its limit still lands on it after wrapping around.
   That loop is reported, and replaced as well. With `<`, `<=`, `>` or `>=`, a counter that may wrap is
   always kept, even if it would stop on a later lap.

@@ -271,6 +271,7 @@ pub fn Graph.decide(self, comparison: Comparison, left: NodeId, right: NodeId) -
   } by {
     word_is_in_range(self, words, left)
     word_is_in_range(self, words, right)
+    range.decision_holds(comparison, @ranges[left], @ranges[right], words.of(left), words.of(right))
   }
 
   if left == right { return comparison.holds(0, 0) }

@@ -1,5 +1,6 @@
 // What's known of a word without running the code: its bounds, and how many of its low bits are 0.
-// A range may hold values that the word never has, but never leaves one out.
+// A range may hold values that the word never has, but never leaves one out. Its bounds end in
+// its zeros too, so a warning that quotes one names a value that hasn't been ruled out.
 part proofs/range
 
 import ./word { Comparison, Op, Width }
@@ -17,6 +18,37 @@ pub fn Range.exactly(word: Int) -> Range {
 }
 
 pub fn Range.full(width: Width) -> Range { Range { low: width.min, high: width.max } }
+
+// The words from `low` to `high` that end in these zeros. Returns none if there aren't any.
+fn aligned(low: i128, high: i128, zeros: Zeros) -> Range? {
+  claim if result is some(range) {
+    low <= range.low <= range.high <= high and range.zeros == zeros
+  }
+
+  claim every word: Int {
+    if low <= word <= high and word.trailing_zeros() >= zeros {
+      result is some(range) and range.has(word)
+    }
+  } by {
+    zeros_are_a_factor(word, zeros)
+    rounding_passes_no_multiple(word, high, 1 << zeros)
+    rounding_passes_no_multiple(-word, -low, 1 << zeros)
+  }
+
+  unit = i128(1) << zeros
+  (first, last) = (low + (-low).floor_mod(unit), high - high.floor_mod(unit))
+  if first > last { return none }
+  Range { low: Int(first), high: Int(last), zeros }
+}
+
+// All the words that end in these zeros.
+pub fn Range.multiples(width: Width, zeros: Zeros) -> Range {
+  claim every word: Int {
+    if width.has(word) and word.trailing_zeros() >= zeros { result.has(word) }
+  }
+
+  aligned(width.min, width.max, zeros) else panic("0 is one of them")
+}
 
 pub fn Range.constant(self) -> Int? {
   if @low == @high { @low } else { none }
@@ -36,10 +68,11 @@ pub fn Range.widen(self, width: Width, other: Range) -> Range {
     if width.has(word) and (@has(word) or other.has(word)) { result.has(word) }
   }
 
+  widest = Range.multiples(width, min(@zeros, other.zeros))
   Range {
-    low: if other.low < @low { width.min } else { @low },
-    high: if other.high > @high { width.max } else { @high },
-    zeros: min(@zeros, other.zeros),
+    low: if other.low < @low { widest.low } else { @low },
+    high: if other.high > @high { widest.high } else { @high },
+    zeros: widest.zeros,
   }
 }
 
@@ -64,8 +97,7 @@ pub fn Range.narrow(self, comparison: Comparison, other: Range) -> Range? {
     :ge => low = max(low, other.low)
   }
 
-  if low > high { return none }
-  Range { low: Int(low), high: Int(high), zeros: @zeros }
+  aligned(low, high, @zeros)
 }
 
 // Returns the answer to a comparison, if it's the same for all the words of both ranges.
@@ -120,8 +152,7 @@ pub fn apply(op: Op, width: Width, left: Range, right: Range) -> Range {
 // The range of a word whose exact value, before it wraps, is from `low` to `high`.
 fn wrapped(width: Width, low: i128, high: i128, zeros: Zeros) -> Range {
   if width.has(low) and width.has(high) { return Range { low: Int(low), high: Int(high), zeros } }
-  spare = min(zeros, width.bits - 1)
-  Range { low: width.min, high: (width.max >> spare) << spare, zeros }
+  Range.multiples(width, zeros)
 }
 
 fn sum(width: Width, left: Range, right: Range) -> Range {
@@ -174,13 +205,10 @@ fn masked(width: Width, left: Range, right: Range) -> Range {
     mask_facts(width, a, b)
   }
 
-  var bounds = Range { ..Range.full(width), zeros: max(left.zeros, right.zeros) }
-  if left.low >= 0 { (bounds.low, bounds.high) = (0, left.high) }
-  if right.low >= 0 {
-    (bounds.low, bounds.high) = (0, min(bounds.high, right.high))
-  }
-
-  bounds
+  var low = width.min, high = width.max
+  if left.low >= 0 { (low, high) = (0, left.high) }
+  if right.low >= 0 { (low, high) = (0, min(high, right.high)) }
+  aligned(low, high, max(left.zeros, right.zeros)) else panic("0 is one of them")
 }
 
 fn shifted_right(width: Width, range: Range, distance: Int) -> Range {

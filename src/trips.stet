@@ -203,12 +203,15 @@ fn overshoot(
   require comparison is :lt | :le and steps.low > 0 or comparison is :gt | :ge and steps.high < 0
   require steps.low <= steps.high
 
+  // The counter keeps the low zero bits that its start and its step share.
+  values = Range.multiples(width, min(starts.zeros, steps.zeros))
+  allowed = try values.narrow(comparison, limits)
+
   // The worst case has the furthest limit and the longest step.
-  (limit, step, last_allowed) = match comparison {
-    :lt => (limits.high, steps.high, i128(limits.high) - 1)
-    :le => (limits.high, steps.high, i128(limits.high))
-    :gt => (limits.low, steps.low, i128(limits.low) + 1)
-    else => (limits.low, steps.low, i128(limits.low))
+  (limit, step, last_allowed) = if comparison is :lt | :le {
+    (limits.high, steps.high, i128(allowed.high))
+  } else {
+    (limits.low, steps.low, i128(allowed.low))
   }
 
   // With a known start and step, the counter only has some of the values before that.
@@ -312,4 +315,10 @@ pub proof fn no_skip_goes_unreported(
   claim if overshoot(width, comparison, starts, steps, limits) is none {
     width.min <= counter + step <= width.max
   }
+
+  zeros = min(starts.zeros, steps.zeros)
+  range.steps_keep_zeros(start, step, passes, counter, zeros)
+  prove Range.multiples(width, zeros).has(counter)
+  prove Range.multiples(width, zeros).narrow(comparison, limits) is some(allowed)
+    and allowed.has(counter)
 }

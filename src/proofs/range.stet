@@ -21,6 +21,11 @@ proof fn multiple_has_factor(times: Int, zeros: Int, fewer: Int) {
   claim (times * (1 << zeros)) % (1 << fewer) == 0
 }
 
+proof fn rounding_passes_no_multiple(multiple: Int, bound: Int, unit: Int) {
+  require unit > 0, multiple % unit == 0, multiple <= bound
+  claim multiple <= bound - bound.floor_mod(unit)
+}
+
 pub proof fn wrapping_keeps_zeros(width: Width, exact: Int, zeros: Int) {
   require 0 <= zeros <= 64, exact % (1 << zeros) == 0
   claim width.word_for(exact) % (1 << zeros) == 0
@@ -34,10 +39,8 @@ pub proof fn wrapping_keeps_zeros(width: Width, exact: Int, zeros: Int) {
 
 proof fn wrapped_word(width: Width, exact: Int, zeros: Int) {
   require 0 <= zeros <= 64, exact % (1 << zeros) == 0
-
-  spec spare = min(zeros, width.bits - 1)
   claim width.word_for(exact).trailing_zeros() >= zeros
-  claim width.word_for(exact) <= (width.max >> spare) << spare
+  claim Range.multiples(width, zeros).has(width.word_for(exact))
 
   wrapping_keeps_zeros(width, exact, zeros)
   zeros_are_a_factor(width.word_for(exact), zeros)
@@ -50,6 +53,18 @@ proof fn sum_keeps_zeros(a: Int, b: Int, zeros: Int) {
 
   zeros_are_a_factor(a, zeros)
   zeros_are_a_factor(b, zeros)
+}
+
+pub proof fn steps_keep_zeros(start: Int, step: Int, passes: Int, word: Int, zeros: Int) {
+  require Width.i64.min <= start <= Width.i64.max, Width.i64.min <= step <= Width.i64.max
+  require word == start + passes * step, Width.i64.min <= word <= Width.i64.max
+  require 0 <= zeros <= 64, start.trailing_zeros() >= zeros, step.trailing_zeros() >= zeros
+  claim word.trailing_zeros() >= zeros
+
+  zeros_are_a_factor(start, zeros)
+  zeros_are_a_factor(step, zeros)
+  multiple_has_factor(cofactor(start, zeros) + passes * cofactor(step, zeros), zeros, zeros)
+  zeros_are_a_factor(word, zeros)
 }
 
 proof fn product_adds_zeros(a: Int, b: Int, left: Int, right: Int) {
@@ -79,4 +94,9 @@ proof fn mask_facts(width: Width, a: Int, b: Int) {
 proof fn quotient_bounds(left: Range, right: Range, a: Int, b: Int) {
   require 0 <= left.low <= a <= left.high, 0 < right.low <= b <= right.high
   claim 0 <= left.low / right.high <= a / b <= left.high / right.low and a / b <= a
+}
+
+pub proof fn decision_holds(comparison: Comparison, left: Range, right: Range, a: Int, b: Int) {
+  require left.has(a), right.has(b)
+  claim if decide(comparison, left, right) is some(answer) { answer == comparison.holds(a, b) }
 }
