@@ -52,6 +52,14 @@ test "each way of skipping a limit is reported" {
   expect trip_lines("1", "mul t, i, i\njeq t, a")[0].contains("might skip past")
 }
 
+test "a skip is reported when it comes before the first test" {
+  skips = "Warning: i might skip past its limit"
+  expect explained("set i, 0\ntop:\nadd i, i, 3\njne i, 2, top\nret i")
+    .has("{skips}. It then wraps around until it lands on it, which N allows for.")
+  expect explained("set i, 119\ntop:\nadd i, i, 10\njlt i, 120, top\nret i")
+    .has("{skips}. It could wrap from 119 to -127.")
+}
+
 test "a skip is reported in a loop that branches, prints and has another exit" {
   body =
     "top:\njeq a, 9, done\njlt a, 0, skip\nprint a\njeq b, 1, done\nskip:\nadd a, a, 2\njump top"
