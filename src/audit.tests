@@ -148,6 +148,38 @@ fn Stay.has_skipped(self, from: BlockId, trials: [Trial], is_unequal: Bool) -> B
   })
 }
 
+// A counter may take a step before its first test, and that can be a skip too. A register that
+// has no formula, or that each pass sets afresh, isn't a counter.
+fn Stay.has_skipped_at_once(
+  self,
+  from: BlockId,
+  account: Account,
+  condition: Str,
+  trials: [Trial],
+) -> Bool {
+  first = trials.first() else return false
+  var names = Names()
+  for register, name in @function.registers {
+    is_counter = account.formulas.any(line => {
+      line.starts_with("{name} = ") and not line.contains("if K == 0")
+    })
+
+    names[name] = @visits[if is_counter { 0 } else { first.next }].registers[register]
+  }
+
+  [left, _, right] = condition.words().list() else panic("`{condition}` isn't a comparison")
+  bits = @function.width.bits
+  on_entry = Trial {
+    ..first,
+    left: reader.value(left, bits, names),
+    right: reader.value(right, bits, names),
+  }
+
+  first.goes_on
+    and reader.value("if {condition} then 1 else 0", bits, names) == 1
+    and @has_skipped(from, [on_entry, first], is_unequal: condition.contains("!="))
+}
+
 fn Stay.expect_formula(self, line: Str, names: Names, registers: [Int]) {
   (name, some(formula)) = line.cut_text(" = ") else panic("`{line}` isn't a formula")
   register = @function.registers.find(name) else panic("there's no register named {name}")
@@ -192,11 +224,17 @@ fn Stay.expect_exit(
   }
 
   has_skipped = @has_skipped(from, trials, is_unequal: exit.condition.contains("!="))
-  if has_skipped {
+  has_skipped_at_once = @has_skipped_at_once(from, account, exit.condition, trials)
+  if has_skipped or has_skipped_at_once {
     expect exit.warning is some(warning)
       and (warning.contains("might skip past") or warning.contains("only wrapping could stop it"))
+  }
+
+  if has_skipped {
     tally.increment(if exit.condition.contains("!=") { "steps over" } else { "wraps" })
   }
+
+  if has_skipped_at_once { tally.increment("skips at once") }
 
   trip_count = exit.trip_count else return
   expect trip_count.provisos.contains("if no other exit comes first") == (account.exits.size > 1)
@@ -279,6 +317,7 @@ test "thousands of reports are true, and each kind of statement is checked" {
     "Where:",
     "steps over",
     "wraps",
+    "skips at once",
   ]
   for kind in kinds { expect (tally.get(kind) else 0) >= 10 }
 }
@@ -309,6 +348,25 @@ test "a report is true of each small counting loop" {
       expect_true_report(parser.parse(source)[0], calls, edit tally)
     }
   }
+}
+
+test "a report is true of a counter that's stepped before its test, wherever it starts" {
+  set_time_limit(120s)
+  comparison = each("ne", "lt", "le", "gt", "ge")
+  var tally = Tally()
+  for (before, after) in [(3, 0), (-3, 0), (10, 0), (-10, 0), (5, 5), (3, -2), (-3, 2), (2, -3)] {
+    for start in [-128, -127, -120, 0, 119, 126, 127] {
+      for limit in [-2, -1, 0, 1, 2, 4].map(gap => Int(i8.wrap(start + gap))) {
+        steps = "add a, a, {before}\nj{comparison} a, b, more\nret a\nmore:\nadd a, a, {after}"
+        for setup in ["", "set a, {start}", "set a, {start}\nset b, {limit}"] {
+          source = "func f(a, b) i8\n{setup}\ntop:\n{steps}\njump top\nend"
+          expect_true_report(parser.parse(source)[0], [[start, limit]], edit tally)
+        }
+      }
+    }
+  }
+
+  expect (tally.get("skips at once") else 0) >= 10
 }
 
 test "a report defines the names that it gives to long parts" {
