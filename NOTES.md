@@ -23,8 +23,9 @@
   each register's bounds and low zero bits are tracked, and not how two registers relate. Its example
   is the worst case that those allow, which the counter may never really reach.
 - With `!=` and an odd step, a counter that skips its limit still lands on it after wrapping around.
-  That loop is reported, and replaced as well. With `<`, `<=`, `>` or `>=`, a counter that may wrap is
-  always kept, even if it would stop on a later lap.
+  That loop is reported, and replaced as well. With `<`, `<=`, `>` or `>=`, a counter that may wrap
+  before it has passed its limit is always kept, even if it would stop on a later lap.
+- A step that comes before the first test can be a skip like any other.
 - A product of two changing values has no formula if its degree would pass 64. A chain of variables
   that each grow by the last can be any length.
 - A loop with more than one way in is reported and kept, without formulas, and so is a loop around it.

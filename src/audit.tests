@@ -175,8 +175,7 @@ fn Stay.has_skipped_at_once(
     right: reader.value(right, bits, names),
   }
 
-  first.goes_on
-    and reader.value("if {condition} then 1 else 0", bits, names) == 1
+  reader.value("if {condition} then 1 else 0", bits, names) == 1
     and @has_skipped(from, [on_entry, first], is_unequal: condition.contains("!="))
 }
 

@@ -6,7 +6,7 @@ import ./flow { Flow, Liveness }
 import ./graph { NodeId }
 import ./loops { Loop }
 import ./trace { Pass }
-import ./trips { Trips }
+import ./trips { FirstStep, Trips }
 import ./variables { Formula, Solution }
 
 // Why a loop is kept.
@@ -73,7 +73,15 @@ fn Study.new(take traced: Pass) -> Study {
   for exit in pass.exits {
     all_trips.push(match (solution.series_of(exit.left), solution.series_of(exit.right)) {
       _ if not exit.is_on_every_pass => none
-      (some(left), some(right)) => trips.solve(edit pass.graph, exit.comparison, left, right)
+      (some(left), some(right)) => {
+        zero = pass.graph.number(0)
+        left_step = solution.first_step(pass, exit, exit.left)
+          else FirstStep { from: left.start(), gain: zero }
+        right_step = solution.first_step(pass, exit, exit.right)
+          else FirstStep { from: right.start(), gain: zero }
+        solved = trips.solve(edit pass.graph, exit.comparison, left, right)
+        solved.with_first_step(edit pass.graph, exit.comparison, left_step, right_step)
+      }
       else => Trips.unknown(:no_counter)
     })
   }

@@ -58,6 +58,20 @@ test "a skip is reported when it comes before the first test" {
     .has("{skips}. It then wraps around until it lands on it, which N allows for.")
   expect explained("set i, 119\ntop:\nadd i, i, 10\njlt i, 120, top\nret i")
     .has("{skips}. It could wrap from 119 to -127.")
+  expect explained(
+    "set i, 119\ntop:\nadd t, i, 10\njge t, 120, done\nset i, t\njump top\ndone:\nret"
+  ).has("Warning: t might skip past its limit. It could wrap from 119 to -127.")
+}
+
+test "a step before the first test has no warning if it can't skip" {
+  body = each(
+    "top:\nadd a, a, 1\njlt a, b, top",
+    "top:\nsub a, a, 1\njne a, b, top",
+    "set a, 0\ntop:\nadd a, a, 3\njne a, 9, top",
+    "shl a, a, 2\ntop:\nsub a, a, 4\njne a, 0, top",
+    "top:\nadd t, a, 9\nadd a, a, 1\njlt t, b, top",
+  )
+  expect not explained("{body}\nret").any(line => line.starts_with("Warning"))
 }
 
 test "a skip is reported in a loop that branches, prints and has another exit" {

@@ -295,6 +295,88 @@ fn until_equal(edit graph: Graph, left: Series, right: Series, step: NodeId) -> 
   if lands_directly { :certain(count) } else { :certain_after_laps(count) }
 }
 
+// What one side of a test is on entry to the loop, and what it gains before it's first tested.
+pub data FirstStep { from: NodeId, gain: NodeId }
+
+// `solve` starts from the first test. But a counter may have taken a step by then, as it has when
+// the test is at the bottom, and that step can be a skip like any other.
+pub fn Trips.with_first_step(
+  self,
+  edit graph: Graph,
+  comparison: Comparison,
+  left: FirstStep,
+  right: FirstStep,
+) -> Trips {
+  // The count is left as it was, and no warning is lost.
+  claim result == self
+    or self is :certain(count)
+      and result is :certain_after_laps(same) | :might_skip(same, _)
+      and same == count
+
+  :certain(count) = self else return self
+  if comparison is :eq { return self }
+  if comparison is :ne {
+    (a, b) = (graph.binary(:add, left.from, left.gain), graph.binary(:add, right.from, right.gain))
+    lead = graph.binary(:sub, a, b)
+    gain = graph.binary(:sub, left.gain, right.gain)
+    may_skip = may_have_stepped_over(graph.ranges[lead], graph.ranges[gain])
+    return if may_skip { :certain_after_laps(count) } else { self }
+  }
+
+  for (order, counter, limit) in [(comparison, left, right), (comparison.swapped(), right, left)] {
+    (starts, gains) = (graph.ranges[counter.from], graph.ranges[counter.gain])
+    if first_wrap(graph.width, order, starts, gains, graph.ranges[limit.from]) is some(example) {
+      return :might_skip(count, :wraps(example))
+    }
+  }
+
+  self
+}
+
+// Whether one side of a `!=` could have passed the other, by the gain that gave it its lead.
+fn may_have_stepped_over(leads: Range, gains: Range) -> Bool {
+  claim every lead: Int, gain: Int {
+    if leads.has(lead) and gains.has(gain) and (lead - gain < 0 < lead or lead < 0 < lead - gain) {
+      result
+    }
+  }
+
+  zero = Range.exactly(0)
+  leads.narrow(:gt, zero)?.narrow(:lt, gains) is not none
+    or leads.narrow(:lt, zero)?.narrow(:gt, gains) is not none
+}
+
+// Looks for a way that a counter could start short of its limit, and wrap around in one step.
+fn first_wrap(
+  width: Width,
+  comparison: Comparison,
+  starts: Range,
+  gains: Range,
+  limits: Range,
+) -> Overshoot? {
+  require comparison is not :eq | :ne
+  claim every start: Int, gain: Int, limit: Int {
+    if starts.has(start)
+        and gains.has(gain)
+        and limits.has(limit)
+        and comparison.holds(start, limit) {
+      result is not none or width.min <= start + gain <= width.max
+    }
+  }
+
+  allowed = try starts.narrow(comparison, limits)
+  (from, gain) = if i128(allowed.high) + gains.high > width.max {
+    (allowed.high, gains.high)
+  } else if i128(allowed.low) + gains.low < width.min {
+    (allowed.low, gains.low)
+  } else {
+    return none
+  }
+
+  limit = if comparison is :lt | :le { limits.high } else { limits.low }
+  Overshoot { limit, from, to: width.wrap(from +% gain) }
+}
+
 // If no overshoot is found, then no step that the test allows can wrap the counter around.
 pub proof fn no_skip_goes_unreported(
   width: Width,

@@ -2,7 +2,8 @@
 import ./bytecode { Register }
 import ./graph { Graph, NodeId }
 import ./series { Series }
-import ./trace { Pass }
+import ./trace { Exit, Pass }
+import ./trips { FirstStep }
 
 pub type Formula =
   | series(Series)
@@ -15,7 +16,12 @@ type Shape =
   | offset(Register, Series)  // An unsolved variable's current value, plus a series.
   | other
 
-pub type Solution { pub readonly formulas: Map<Register, Formula> = Map(), shapes: List<Shape> }
+pub type Solution {
+  pub readonly formulas: Map<Register, Formula> = Map(),
+  shapes: List<Shape>,
+  // For a node that's a variable plus something: the variable, and that much in the first pass.
+  offsets: Map<NodeId, (Register, NodeId)> = Map(),
+}
 
 // The first round solves the variables that grow by a fixed step, the second those that grow by
 // one of them, and so on.
@@ -23,9 +29,10 @@ pub fn solve(edit pass: Pass) -> Solution {
   var solution = Solution { shapes: List.filled(pass.graph.nodes.size, Shape.other) }
   loop {
     for id in 0..solution.shapes.size {
-      if solution.shapes[id] is not :known(_) {
-        solution.shapes[id] = solution.shape_of(edit pass.graph, id)
-      }
+      if solution.shapes[id] is :known(_) { continue }
+      shape = solution.shape_of(edit pass.graph, id)
+      if shape is :offset(base, added) { solution.offsets[id] = (base, added.start()) }
+      solution.shapes[id] = shape
     }
 
     solved_before = solution.formulas.size
@@ -88,6 +95,15 @@ pub fn Solution.series_of(self, id: NodeId) -> Series? {
 pub fn Solution.formula_of(self, graph: Graph, id: NodeId) -> Formula? {
   if graph.nodes[id] is :current(register) { return @formulas.get(register) }
   :series(try @series_of(id))
+}
+
+// Returns none unless the exit tests a counter. A sum that's only made for the test, as in
+// `i + 2 < n`, isn't a step.
+pub fn Solution.first_step(self, pass: Pass, exit: Exit, tested: NodeId) -> FirstStep? {
+  if @fixed_value(tested) is not none { return none }
+  (counter, gain) = try @offsets.get(tested)
+  if exit.values.get(counter) != tested and pass.next[counter] != tested { return none }
+  FirstStep { from: pass.inputs[counter], gain }
 }
 
 pub fn Formula.at(self, edit graph: Graph, count: NodeId) -> NodeId {
