@@ -112,6 +112,30 @@ test "a mask that clears low bits shows that a loop ends" {
   expect obstacles("{body}\ndone:\nret i") == []
 }
 
+// The inner count is a quotient of b, which is only known to be positive inside the outer loop.
+const strided = """
+  set s, 0
+  jgt b, 20, done
+  set i, 0
+  outer:
+  jge i, b, done
+  set j, 0
+  inner:
+  add s, s, a
+  add j, j, b
+  jlt j, 100, inner
+  add i, i, 1
+  jump outer
+  done:
+  ret s
+  """
+
+test "a loop isn't blamed for the division in an inner loop's formula" {
+  expect obstacles(strided) == []
+  sieve = strided.replace("set i, 0", "set i, 1").replace("j, j, b", "j, j, i")
+  expect obstacles(sieve) == [:no_formula(2)]
+}
+
 test "a division outside a loop still traps, though nothing reads its result" {
   replacement = optimized_and_reread(function_of("div t, a, b\n{sum}"))
   expect plain.behavior(replacement, [1, 0], 10).outcome == :divided_by_zero
