@@ -272,6 +272,15 @@ fn Stay.expect_account(self, found: Loop, account: Account, edit tally: Tally) {
   }
 }
 
+// A loop is only said to have an effect if its own instructions could cause one.
+fn expect_true_reason(function: Function, found: Loop, text: Str) {
+  code = found.blocks.flat_map(id => function.blocks[id].body)
+  if text.contains("Kept: it prints") { expect code.any(instruction => instruction is :print(_)) }
+  if text.contains("Kept: it might divide by zero") {
+    expect code.any(instruction => instruction is :assign(_, :binary(:div | :rem | :udiv, _, _)))
+  }
+}
+
 fn expect_true_report(function: Function, calls: [List<Int>], edit tally: Tally) {
   paragraphs = report.text(function, optimizer.optimize(function).findings).split_text("\n\n")
   all_loops = loops.find(Flow.new(function))
@@ -286,6 +295,7 @@ fn expect_true_report(function: Function, calls: [List<Int>], edit tally: Tally)
         continue
       }
 
+      expect_true_reason(function, found, text)
       account = Account.read(text)
       for stay in stays_in(function, found, visits) {
         stay.expect_account(found, account, edit tally)
@@ -319,6 +329,12 @@ test "thousands of reports are true, and each kind of statement is checked" {
     "skips at once",
   ]
   for kind in kinds { expect (tally.get(kind) else 0) >= 10 }
+}
+
+test "a report is true of nested loops whose steps are registers" (seed: Int, width: Width) {
+  var fuzzer = Fuzzer.new(seed, width), tally = Tally()
+  function = fuzzer.strided_nest()
+  expect_true_report(function, [[fuzzer.word(), fuzzer.word()]], edit tally)
 }
 
 test "a report is true of each small counting loop" {

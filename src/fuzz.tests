@@ -40,6 +40,26 @@ pub fn Fuzzer.lone_loop(edit self) -> Function {
   @finish()
 }
 
+// Two or three loops, one inside another. An inner one's step is a register that's only known to be
+// positive while an outer loop runs.
+pub fn Fuzzer.strided_nest(edit self) -> Function {
+  @begin()
+  @lines.push("jgt a, 20, out")
+  depth = @rng.between(2, 3)
+  for level in 0..depth {
+    (start, limit) = if level == 0 { (@rng.below(2), "a") } else { (0, "{@rng.below(30)}") }
+    @lines.push("set c{level}, {start}\ntop{level}:\njge c{level}, {limit}, done{level}")
+  }
+
+  for level in reverse 0..depth {
+    @statements(3)
+    step = if level == 0 { "1" } else { @pick(["a", "a", "c0"]) }
+    @lines.push("add c{level}, c{level}, {step}\njump top{level}\ndone{level}:")
+  }
+
+  @finish()
+}
+
 fn Fuzzer.begin(edit self) {
   (@lines, @label_count) = ([], 0)
   @lines.push("func f(a, b) {@width.name}")

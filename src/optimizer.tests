@@ -207,6 +207,22 @@ test "thousands of random functions lose a loop, and still do the same" {
   expect changed_count > 2000
 }
 
+// An inner count's division can end up outside the loop that kept its divisor from being 0.
+test "nested loops whose steps are registers are replaced, and do the same for a step of 0" {
+  set_time_limit(120s)
+  var fuzzer = Fuzzer.new(5, each(Width.all)), hoisted_count = 0
+  for _ in 0..500 {
+    original = fuzzer.strided_nest()
+    replacement = optimized_and_reread(original)
+    hoisted_count += Int(not has_loop(replacement) and listing.text(replacement).contains("udiv"))
+    for a in [-1, 0, 1, 7] {
+      expect_same_behavior(original, replacement, [a, fuzzer.word()])
+    }
+  }
+
+  expect hoisted_count > 50
+}
+
 // The lines where a function's loops begin. A block keeps its line through optimizing.
 fn loop_lines(function: Function) -> Set<Int> {
   Set.of(loops.find(Flow.new(function)).map(found => function.blocks[found.header].line))
