@@ -5,7 +5,7 @@ import ./facts
 import ./flow { Flow, Liveness }
 import ./graph { NodeId }
 import ./loops { Loop }
-import ./trace { Pass }
+import ./trace { InnerLoop, Pass }
 import ./trips { FirstStep, Trips }
 import ./variables { Formula, Solution }
 
@@ -44,7 +44,7 @@ pub fn optimize(original: Function) -> Optimized {
   entries = facts.on_entry(original, flow, liveness)
 
   var function = original, scratch = Scratch.new(original)
-  var findings = List<Finding>(), kept_loops = Map<BlockId, Set<Register>>()
+  var findings = List<Finding>(), studied = Map<BlockId, InnerLoop>()
   for found in loops.find(flow) {
     header = found.header
     if found.is_tangled {
@@ -52,9 +52,9 @@ pub fn optimize(original: Function) -> Optimized {
       continue
     }
 
-    var study = Study.new(Pass.new(function, found, liveness, entries[header], kept_loops))
+    var study = Study.new(Pass.new(function, found, liveness, entries[header], studied))
     verdict = replace_if_safe(edit function, edit scratch, found, edit study, liveness)
-    if verdict is :kept(_) { kept_loops[header] = study.pass.written }
+    studied[header] = if verdict is :kept(_) { :kept(study.pass.written) } else { :replaced }
     findings.push(Finding { header, outcome: (study, verdict) })
   }
 

@@ -37,13 +37,16 @@ pub data Pass {
 // What's true on all the paths to some place in the loop.
 type State { values: Values, last_exit: Size? = none }
 
-// `inner_loops` has the registers that each inner loop writes, by its header.
+// What became of an inner loop. A replacement's code is all in the loop's header.
+pub type InnerLoop = kept(written: Set<Register>) | replaced
+
+// `inner_loops` lists them by their headers.
 pub fn Pass.new(
   function: Function,
   traced: Loop,
   liveness: Liveness,
   entry: Ranges,
-  inner_loops: Map<BlockId, Set<Register>>,
+  inner_loops: Map<BlockId, InnerLoop>,
 ) -> Pass {
   require not traced.is_tangled
 
@@ -65,13 +68,14 @@ pub fn Pass.new(
   for id in traced.blocks {
     // Nothing leads to the old blocks of an inner loop that has been replaced.
     var state = waiting.swap_remove(id) else continue
-    if inner_loops.get(id) is some(written) { pass.forget(edit state, written) }
+    if inner_loops.get(id) is some(:kept(written)) { pass.forget(edit state, written) }
+    is_replacement = inner_loops.get(id) is some(:replaced)
     block = function.blocks[id]
     for instruction in block.body {
       match instruction {
         :print(_) => pass.effect = :prints
         :assign(target, expression) =>
-          state.values[target] = pass.evaluate(state, entry, expression)
+          state.values[target] = pass.evaluate(state, entry, expression, is_replacement)
       }
     }
 
@@ -108,11 +112,18 @@ fn Pass.read(edit self, state: State, entry: Ranges, operand: Operand) -> NodeId
   }
 }
 
-fn Pass.evaluate(edit self, state: State, entry: Ranges, expression: Expression) -> NodeId {
+fn Pass.evaluate(
+  edit self,
+  state: State,
+  entry: Ranges,
+  expression: Expression,
+  is_replacement: Bool,
+) -> NodeId {
   nodes = expression.operands().map(operand => @read(state, entry, operand))
   match expression {
     :operand(_) => nodes[0]
     :select(test, _, _) => @graph.select(test.comparison, nodes[0], nodes[1], nodes[2], nodes[3])
+    :binary(op, _, _) if is_replacement => @recompute(op, nodes[0], nodes[1])
     :binary(op, _, _) => @compute(op, nodes[0], nodes[1])
   }
 }
@@ -131,6 +142,27 @@ fn Pass.compute(edit self, op: Op, left: NodeId, right: NodeId) -> NodeId {
 
   if op.can_trap and @graph.ranges[right].has(0) { @effect = @effect else :might_divide_by_zero }
   @graph.binary(op, left, right)
+}
+
+// An inner loop's replacement never divides by zero where it stands, so it has no effect. But this
+// loop's own replacement also runs when there's no pass, and then the divisor may be 0. The
+// quotient doesn't matter there, so it divides by 1.
+fn Pass.recompute(edit self, op: Op, left: NodeId, right: NodeId) -> NodeId {
+  // The result is the operation's own, or that of dividing by 1 in place of 0.
+  claim @effect == old @effect
+  claim every words: Words {
+    if @graph.allows(words) {
+      divisor = if op.can_trap and words.of(right) == 0 { 1 } else { words.of(right) }
+      op.apply(@graph.width, words.of(left), divisor) == words.of(result)
+    }
+  } by {
+    word_is_in_range(old @graph, words, left)
+    word_is_in_range(old @graph, words, right)
+  }
+
+  if not op.can_trap or not @graph.ranges[right].has(0) { return @graph.binary(op, left, right) }
+  divisor = @graph.select(:eq, right, @graph.number(0), @graph.number(1), right)
+  @graph.binary(op, left, divisor)
 }
 
 // Inside an inner loop and after it, nothing is known of the registers that it writes.

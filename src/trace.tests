@@ -14,7 +14,7 @@ pub fn trace_text(body: Str, width: Str = "i8") -> Pass {
   liveness = Liveness.new(function, flow)
   var found = loops.find(flow)
   outer = found.pop() else panic("the test has a loop")
-  inner = Map.of(found, inner => (inner.header, inner.written_registers(function)))
+  inner = Map.of(found, inner => (inner.header, InnerLoop.kept(inner.written_registers(function))))
   Pass.new(function, outer, liveness, facts.on_entry(function, flow, liveness)[outer.header], inner)
 }
 
