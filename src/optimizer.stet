@@ -6,7 +6,7 @@ import ./flow { Flow, Liveness }
 import ./graph { NodeId }
 import ./loops { Loop }
 import ./trace { InnerLoop, Pass }
-import ./trips { FirstStep, Trips }
+import ./trips { Trips }
 import ./variables { Formula, Solution }
 
 // Why a loop is kept.
@@ -71,17 +71,11 @@ fn Study.new(take traced: Pass) -> Study {
   var pass = traced, all_trips = List<Trips?>()
   solution = variables.solve(edit pass)
   for exit in pass.exits {
-    all_trips.push(match (solution.series_of(exit.left), solution.series_of(exit.right)) {
+    sides = (solution.side_of(pass, exit, exit.left), solution.side_of(pass, exit, exit.right))
+    all_trips.push(match sides {
       _ if not exit.is_on_every_pass => none
-      (some(left), some(right)) => {
-        zero = pass.graph.number(0)
-        left_step = solution.first_step(pass, exit, exit.left)
-          else FirstStep { from: left.start(), gain: zero }
-        right_step = solution.first_step(pass, exit, exit.right)
-          else FirstStep { from: right.start(), gain: zero }
-        solved = trips.solve(edit pass.graph, exit.comparison, left, right)
-        solved.with_first_step(edit pass.graph, exit.comparison, left_step, right_step)
-      }
+      (some(left), some(right)) =>
+        trips.solve_from_entry(edit pass.graph, exit.comparison, left, right)
       else => Trips.unknown(:no_counter)
     })
   }

@@ -63,9 +63,16 @@ test "a skip is reported when it comes before the first test" {
   ).has("Warning: t might skip past its limit. It could wrap from 119 to -127.")
 }
 
+test "a first step that wraps has no example if the limit moves too" {
+  body = "set a, 1\nset b, 126\ntop:\nadd b, b, 4\njge a, b, done\nadd a, a, 1\njump top"
+  expect explained("{body}\ndone:\nret")
+    .any(line => line.starts_with("Warning: this isn't a fixed step toward a fixed limit"))
+}
+
 test "a step before the first test has no warning if it can't skip" {
   body = each(
     "top:\nadd a, a, 1\njlt a, b, top",
+    "top:\nadd a, a, 1\njlt a, a, top",
     "top:\nsub a, a, 1\njne a, b, top",
     "set a, 0\ntop:\nadd a, a, 3\njne a, 9, top",
     "shl a, a, 2\ntop:\nsub a, a, 4\njne a, 0, top",

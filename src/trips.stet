@@ -295,39 +295,50 @@ fn until_equal(edit graph: Graph, left: Series, right: Series, step: NodeId) -> 
   if lands_directly { :certain(count) } else { :certain_after_laps(count) }
 }
 
-// What one side of a test is on entry to the loop, and what it gains before it's first tested.
-pub data FirstStep { from: NodeId, gain: NodeId }
+// One side of a test. It's `from` on entry to the loop, and may gain something before it's first
+// tested, as a counter does when the test is at the bottom.
+pub data Side { series: Series, from: NodeId, gain: NodeId? = none }
 
-// `solve` starts from the first test. But a counter may have taken a step by then, as it has when
-// the test is at the bottom, and that step can be a skip like any other.
-pub fn Trips.with_first_step(
+// `solve` starts from the first test, but a step before that can be a skip like any other.
+pub fn solve_from_entry(
+  edit graph: Graph,
+  comparison: Comparison,
+  left: Side,
+  right: Side,
+) -> Trips {
+  solved = solve(edit graph, comparison, left.series, right.series)
+  solved.with_first_step(edit graph, comparison, left, right)
+}
+
+fn Trips.with_first_step(
   self,
   edit graph: Graph,
   comparison: Comparison,
-  left: FirstStep,
-  right: FirstStep,
+  left: Side,
+  right: Side,
 ) -> Trips {
-  // The count is left as it was, and no warning is lost.
+  // No count is changed or made certain, and no warning is lost.
   claim result == self
     or self is :certain(count)
-      and result is :certain_after_laps(same) | :might_skip(same, _)
-      and same == count
+      and (result is :unknown(_)
+        or result is :certain_after_laps(same) | :might_skip(same, _) and same == count)
 
   :certain(count) = self else return self
-  if comparison is :eq { return self }
+  if comparison is :eq or graph.decide(comparison, left.from, right.from) == false { return self }
   if comparison is :ne {
-    (a, b) = (graph.binary(:add, left.from, left.gain), graph.binary(:add, right.from, right.gain))
-    lead = graph.binary(:sub, a, b)
-    gain = graph.binary(:sub, left.gain, right.gain)
+    zero = graph.number(0)
+    lead = graph.binary(:sub, left.series.start(), right.series.start())
+    gain = graph.binary(:sub, left.gain else zero, right.gain else zero)
     may_skip = may_have_stepped_over(graph.ranges[lead], graph.ranges[gain])
     return if may_skip { :certain_after_laps(count) } else { self }
   }
 
   for (order, counter, limit) in [(comparison, left, right), (comparison.swapped(), right, left)] {
-    (starts, gains) = (graph.ranges[counter.from], graph.ranges[counter.gain])
-    if first_wrap(graph.width, order, starts, gains, graph.ranges[limit.from]) is some(example) {
-      return :might_skip(count, :wraps(example))
-    }
+    gain = counter.gain else continue
+    (starts, limits) = (graph.ranges[counter.from], graph.ranges[limit.from])
+    example = first_wrap(graph.width, order, starts, graph.ranges[gain], limits) else continue
+    if limit.series.degree() > 0 { return :unknown(:no_counter) }
+    return :might_skip(count, :wraps(example))
   }
 
   self

@@ -3,7 +3,7 @@ import ./bytecode { Register }
 import ./graph { Graph, NodeId }
 import ./series { Series }
 import ./trace { Exit, Pass }
-import ./trips { FirstStep }
+import ./trips { Side }
 
 pub type Formula =
   | series(Series)
@@ -97,13 +97,16 @@ pub fn Solution.formula_of(self, graph: Graph, id: NodeId) -> Formula? {
   :series(try @series_of(id))
 }
 
-// Returns none unless the exit tests a counter. A sum that's only made for the test, as in
-// `i + 2 < n`, isn't a step.
-pub fn Solution.first_step(self, pass: Pass, exit: Exit, tested: NodeId) -> FirstStep? {
-  if @fixed_value(tested) is not none { return none }
-  (counter, gain) = try @offsets.get(tested)
-  if exit.values.get(counter) != tested and pass.next[counter] != tested { return none }
-  FirstStep { from: pass.inputs[counter], gain }
+// Returns none if what's tested has no series.
+pub fn Solution.side_of(self, pass: Pass, exit: Exit, tested: NodeId) -> Side? {
+  series = try @series_of(tested)
+  if series.degree() > 0 and @offsets.get(tested) is some((counter, gain)) {
+    // A sum that's only made for the test, as in `i + 2 < n`, isn't a step.
+    is_step = exit.values.get(counter) == tested or pass.next[counter] == tested
+    if is_step { return Side { series, from: pass.inputs[counter], gain } }
+  }
+
+  Side { series, from: series.start() }
 }
 
 pub fn Formula.at(self, edit graph: Graph, count: NodeId) -> NodeId {
