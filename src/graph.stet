@@ -269,8 +269,6 @@ pub fn Graph.decide(self, comparison: Comparison, left: NodeId, right: NodeId) -
       answer == comparison.holds(words.of(left), words.of(right))
     }
   } by {
-    word_is_in_range(self, words, left)
-    word_is_in_range(self, words, right)
     range.decision_holds(comparison, @ranges[left], @ranges[right], words.of(left), words.of(right))
   }
 

@@ -30,7 +30,6 @@ fn aligned(low: i128, high: i128, zeros: Zeros) -> Range? {
       result is some(range) and range.has(word)
     }
   } by {
-    zeros_are_a_factor(word, zeros)
     rounding_passes_no_multiple(word, high, 1 << zeros)
     rounding_passes_no_multiple(-word, -low, 1 << zeros)
   }

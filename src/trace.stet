@@ -156,7 +156,6 @@ fn Pass.recompute(edit self, op: Op, left: NodeId, right: NodeId) -> NodeId {
       op.apply(@graph.width, words.of(left), divisor) == words.of(result)
     }
   } by {
-    word_is_in_range(old @graph, words, left)
     word_is_in_range(old @graph, words, right)
   }
 

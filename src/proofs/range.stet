@@ -50,9 +50,6 @@ proof fn sum_keeps_zeros(a: Int, b: Int, zeros: Int) {
   require Width.i64.min <= a <= Width.i64.max, Width.i64.min <= b <= Width.i64.max
   require 0 <= zeros <= 64, a.trailing_zeros() >= zeros, b.trailing_zeros() >= zeros
   claim (a + b) % (1 << zeros) == 0 and (a - b) % (1 << zeros) == 0
-
-  zeros_are_a_factor(a, zeros)
-  zeros_are_a_factor(b, zeros)
 }
 
 pub proof fn steps_keep_zeros(start: Int, step: Int, passes: Int, word: Int, zeros: Int) {

@@ -159,7 +159,6 @@ proof fn ordering_agrees(course: Course, trips: Trips) {
 
   if trips is not :unknown(_) {
     (climb, count) = (course.climb(), course.climb().count())
-    passes_until_count(climb, 0)
     prove every passes in 0..count { course.goes_on(passes) } by { follows_climb(course, passes) }
     prove every passes in 0..count - 1 { not course.skips(passes) } by {
       follows_climb(course, passes)
@@ -309,8 +308,6 @@ proof fn power_of_two_solution(chase: Chase, zeros: Int) {
   spec halved = chase.distance(0) / (1 << zeros)
   claim chase.first_meets_at(halved) and halved * chase.stride() == chase.distance(0)
 
-  scaling_keeps_order(halved, 1 << (chase.width.bits - zeros), 1 << zeros)
-
   // This is the general case, with 1 as its own inverse.
   first_solution(chase, 1, zeros, 1, halved, 0)
 }
@@ -406,7 +403,6 @@ proof fn chase_agrees(course: Course, chase: Chase, trips: Trips) {
       prove every passes in 0..count { not course.skips(passes) } by {
         follows_chase(course, chase, u64(passes))
         meets_after_laps(chase, passes, 0)
-        scaling_keeps_order(passes, count, chase.stride())
       }
     }
   } else if trips is :might_skip(id, _) {

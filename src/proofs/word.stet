@@ -21,7 +21,6 @@ pub proof fn sum_wraps(width: Width, a: Int, b: Int) {
   claim width.word_for(width.word_for(a) + width.word_for(b)) == width.word_for(a + b)
 
   laps_are_lost(width, width.word_for(a) + b, width.laps(a))
-  laps_are_lost(width, a + width.word_for(b), width.laps(b))
 }
 
 pub proof fn difference_wraps(width: Width, a: Int, b: Int) {
@@ -135,8 +134,6 @@ proof fn newton_step(odd: Int, inverse: Int, round: Int) {
 
   (width, error) = (Width.i64, 1 - odd * inverse)
   (exact, next) = (inverse * (2 - odd * inverse), inverse *% (2 -% odd *% inverse))
-  product_wraps(width, inverse, 2 - odd * inverse)
-  multiply_both_sides(exact, next + width.laps(exact) * (1 << 64), odd)
 
   // The new error is the square of the old one, apart from what wrapping lost.
   prove 1 - odd * next == error * error + (1 << 64) * (odd * width.laps(exact))
