@@ -6,6 +6,12 @@
 - Is `for i in 1..=n` a loop that "provably ends"? Not when n may be the largest word, so it's
   reported and kept. A teacher who wants it removed adds a test of n before the loop. The program
   never assumes that inputs are small, and never keeps a slow copy of a loop beside a fast one.
+- Should a counter that starts at or past its limit get a warning? It doesn't, since it skips nothing,
+  though it may go all the way around. `i != n` with a step of 1 takes almost 2^64 passes if n is -1, and
+  `do n -= 1 while (n > 0)` takes 2^63 if n is the smallest word. Both are replaced, with exact results.
+  A warning would be true, but nearly every `!=` loop and bottom test would get one.
+- Should an outer loop be replaced when the inner count is its counter, as in `for i in 0..n` around
+  `for j in 0..i`? Only the inner one is, since its count, `if 0 < i then i else 0`, isn't a polynomial.
 - Is division by zero an "effect"? It's taken to be one, since it stops the function.
 
 ## Rules that must always hold
