@@ -1,28 +1,23 @@
 # Notes
 
 ## Open questions
-- SPEC.md doesn't give the bytecode, so this project invents one (README.md has it). Functions are
-  read and written as text. There's no binary encoding.
-- Is `for i in 1..=n` a loop that "provably ends"? Not when n may be the largest word, so it's
-  reported and kept. A teacher who wants it removed adds a test of n before the loop. The program
-  never assumes that inputs are small, and never keeps a slow copy of a loop beside a fast one.
-- Should a counter that starts at or past its limit get a warning? It doesn't, since it skips nothing,
-  though it may go all the way around. `i != n` with a step of 1 takes almost 2^64 passes if n is -1, and
-  `do n -= 1 while (n > 0)` takes 2^63 if n is the smallest word. Both are replaced, with exact results.
-  A warning would be true, but nearly every `!=` loop and bottom test would get one.
-- Should an outer loop be replaced when the inner count is its counter, as in `for i in 0..n` around
-  `for j in 0..i`? Only the inner one is, since its count, `if 0 < i then i else 0`, isn't a polynomial.
-- Is division by zero an "effect"? It's taken to be one, since it stops the function.
+- Should `a != b` get a check when both sides move, as with `a += 2` and `b -= 2`? It doesn't, since
+  the ticket for `--guard` asks for a fixed limit.
+- Should a check that can never pass be left out? `i <= 127` at i8, from an unknown start, gets
+  `Check: 127 <= 126`. The ticket only leaves out a loop whose start, step and limit are all known.
 
 ## Rules that must always hold
-1. The new code gives exactly the original's results for every input, even when numbers wrap around
-   or a loop runs zero times.
-2. A loop that might never end is never removed.
-3. A loop that prints, or might divide by zero, is never removed.
+1. The new code gives exactly the original's results, prints and divisions by zero for every input,
+   even when numbers wrap around or a loop runs zero times. It runs forever just when the original would.
+2. A loop that might never end is never removed. With `--guard`, it stays for when its check fails.
+3. A loop that prints, or might divide by zero, is never removed, and gets no check.
 4. I'm told when a counter might skip past its limit.
-5. A replaced loop takes the same number of steps whatever its count.
-6. The formulas that I show the class are true of the loop.
+5. A replaced loop takes the same number of steps whatever its count, and so does one whose check passes.
+6. The formulas that I show the class are true of the loop. If it has a check, they're for when that
+   passes, and otherwise they always hold.
 7. The code that's written can be read back and run.
+8. The check that I show the class is the one that the code makes, and a loop's own check passes just
+   when it would end without a skip.
 
 ## Other rules
 - A warning means that a skip couldn't be ruled out, and not that some input is sure to cause it. Only
@@ -30,8 +25,16 @@
   is the worst case that those allow, which the counter may never really reach.
 - With `!=` and an odd step, a counter that skips its limit still lands on it after wrapping around.
   That loop is reported, and replaced as well. With `<`, `<=`, `>` or `>=`, a counter that may wrap
-  before it has passed its limit is always kept, even if it would stop on a later lap.
-- A step that comes before the first test can be a skip like any other.
+  before it has passed its limit is kept, or fails its check, even if it would stop on a later lap.
+- A step that comes before the first test can be a skip like any other. But a counter that starts at or
+  past its limit, so that its test is false of it on entry, skips nothing by that step. It may go all the
+  way around with no warning, as `i != n` does if n is -1.
+- `--guard` never changes a warning. An outer loop's warning doesn't count on an inner check passing.
+- A nest's check lists each loop's condition, even if two are the same. If it fails, the outer loop runs,
+  and the inner ones still make their own checks.
+- If an inner check is the same in every pass, and the outer loop is kept anyway, its verdict gives the
+  other reason. A check only counts as the same if all that it reads is.
+- An outer loop has no formula for what an inner loop adds up, if the inner count follows its counter.
 - A product of two changing values has no formula if its degree would pass 64. A chain of variables
   that each grow by the last can be any length.
 - A loop with more than one way in is reported and kept, without formulas, and so is a loop around it.
