@@ -16,6 +16,8 @@ pub type Node =
   | binary(Op, NodeId, NodeId)
   | select(Comparison, NodeId, NodeId, NodeId, NodeId)
 
+pub data Condition { comparison: Comparison, left: NodeId, right: NodeId }
+
 pub type Graph {
   pub readonly width: Width,
   pub readonly nodes: List<Node> = [],
@@ -300,6 +302,19 @@ pub fn Graph.select(
 
   proof words_are_in_ranges(self, yes)
   @intern(:select(comparison, left, right, yes, no), @ranges[yes].join(@ranges[no]))
+}
+
+// The same word, but 1 in place of 0, so that it's safe to divide by.
+pub fn Graph.nonzero(edit self, id: NodeId) -> NodeId {
+  require id < @nodes.size
+  claim @extends(old self) and result < @nodes.size
+  claim every words: Words {
+    if @allows(words) {
+      words.of(result) == if words.of(id) == 0 { 1 } else { words.of(id) }
+    }
+  }
+
+  @select(:eq, id, @number(0), @number(1), id)
 }
 
 // Lists the nodes that it takes to compute the roots, with operands first.

@@ -160,8 +160,7 @@ fn Pass.recompute(edit self, op: Op, left: NodeId, right: NodeId) -> NodeId {
   }
 
   if not op.can_trap or not @graph.ranges[right].has(0) { return @graph.binary(op, left, right) }
-  divisor = @graph.select(:eq, right, @graph.number(0), @graph.number(1), right)
-  @graph.binary(op, left, divisor)
+  @graph.binary(op, left, @graph.nonzero(right))
 }
 
 // Inside an inner loop and after it, nothing is known of the registers that it writes.

@@ -1,7 +1,7 @@
 // Solves for when an exit is taken, and decides whether it surely is.
-part proofs/trips
+part checks, proofs/trips
 
-import ./graph { Graph, NodeId, Words, word_is_in_range }
+import ./graph { Condition, Graph, NodeId, Words, word_is_in_range }
 import ./range { Range }
 import ./series { Series }
 import ./word { Comparison, Width }
@@ -175,21 +175,39 @@ fn until_past(
     }
   }
 
-  is_rising = comparison is :lt | :le
   steps = graph.ranges[step]
-  if (if is_rising { steps.high < 0 } else { steps.low > 0 }) { return :unknown(:wrong_way) }
+  if goes_wrong_way(comparison, steps) { return :unknown(:wrong_way) }
   if steps.low <= 0 <= steps.high { return :unknown(:unsure_step) }
 
-  // Once the loop is entered, the distance fits in an unsigned word, and so does the stride.
-  (low, high) = if is_rising { (start, limit) } else { (limit, start) }
-  stride = if is_rising { step } else { graph.negative(step) }
-  distance = graph.with_number(:sub, graph.binary(:sub, high, low), Int(comparison is :lt | :gt))
-  once_entered = graph.with_number(:add, graph.binary(:udiv, distance, stride), 1)
-  count = graph.select(comparison, start, limit, once_entered, graph.number(0))
+  stride = if comparison is :lt | :le { step } else { graph.negative(step) }
+  count = passes_until_past(edit graph, comparison, start, stride, limit)
   match overshoot(graph.width, comparison, graph.ranges[start], steps, graph.ranges[limit]) {
     some(example) => :might_skip(count, :wraps(example))
     none => :certain(count)
   }
+}
+
+fn goes_wrong_way(comparison: Comparison, steps: Range) -> Bool {
+  match comparison {
+    :lt | :le => steps.high < 0
+    :gt | :ge => steps.low > 0
+    :eq | :ne => false
+  }
+}
+
+// The count of a counter that moves toward its limit by `stride`, and doesn't wrap.
+fn passes_until_past(
+  edit graph: Graph,
+  comparison: Comparison,
+  start: NodeId,
+  stride: NodeId,
+  limit: NodeId,
+) -> NodeId {
+  // Once the loop is entered, the distance fits in an unsigned word, and so does the stride.
+  (low, high) = if comparison is :lt | :le { (start, limit) } else { (limit, start) }
+  distance = graph.with_number(:sub, graph.binary(:sub, high, low), Int(comparison is :lt | :gt))
+  once_entered = graph.with_number(:add, graph.binary(:udiv, distance, stride), 1)
+  graph.select(comparison, start, limit, once_entered, graph.number(0))
 }
 
 // Looks for a way that a counter could wrap around before its test stops it.

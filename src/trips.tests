@@ -105,3 +105,89 @@ test "an unknown limit is safe only for some tests and steps" {
   expect solve_from_zero(:lt, -1, any_word) == :unknown(:wrong_way)
   expect solve_from_zero(:lt, 0, any_word) == :unknown(:no_counter)
 }
+
+// An 8-bit counter, which gains `gain` between entering its loop and its first test.
+data Walk { comparison: Comparison, from: Int, gain: Int, step: Int, limit: Int }
+
+fn Walk.skips(self, value: Int, step: Int) -> Bool {
+  gap = Int(i8.wrap(@limit - value))
+  match @comparison {
+    :eq => false
+    :ne => 0 < gap < step or step < gap < 0
+    else => @comparison.holds(value, @limit) and not -128 <= value + step <= 127
+  }
+}
+
+// Returns none if the counter skips or never stops.
+fn Walk.count(self) -> Int? {
+  if @skips(@from, @gain) { return none }
+  var value = Int(i8.wrap(@from + @gain))
+  for count in 0..256 {
+    if not @comparison.holds(value, @limit) { return count }
+    if @skips(value, @step) { return none }
+    value = i8.wrap(value + @step)
+  }
+
+  none
+}
+
+// The ranges are those of the walk's four numbers, in order.
+fn expect_exact_check(walk: Walk, ranges: [Range], is_swapped: Bool = false) {
+  var words = Graph.new(:i8)
+  [from, gain, step, limit] =
+    List.filled_by(4, i => words.input(i, ranges[i])) else panic("there are four")
+  start = words.binary(:add, from, gain)
+  moving = Side { series: counter(words, start, step), from, gain }
+  fixed = Side { series: Series.fixed(limit), from: limit }
+  solved = if is_swapped {
+    solve_with_check(edit words, walk.comparison.swapped(), fixed, moving)
+  } else {
+    solve_with_check(edit words, walk.comparison, moving, fixed)
+  }
+
+  is_left_alone = ranges.all(range => range.low == range.high)
+    or ranges[2].constant() == 0
+    or walk.comparison is :lt | :le and ranges[2].high < 0
+    or walk.comparison is :gt | :ge and ranges[2].low > 0
+  expect (solved is none) == is_left_alone
+  checked = solved else return
+
+  values = graph.evaluate(words, [walk.from, walk.gain, walk.step, walk.limit])
+    .map(value => { value else panic("nothing is divided by zero") })
+
+  passes = checked.check.all(each => each.comparison.holds(values[each.left], values[each.right]))
+  expect passes == (walk.count() is not none)
+  if passes { expect values[checked.count].floor_mod(256) == walk.count() }
+}
+
+test "a check passes just when the loop ends without a skip, and then its count is right" {
+  set_time_limit(120s)
+  comparison = each(Comparison.all)
+  any_word = Range.full(:i8)
+  for step in [-128, -127, -6, -2, -1, 0, 1, 2, 3, 10, 127] {
+    for gain in [0, step, 5, -3] {
+      for from in [-128, -127, 0, 119, 127] {
+        known = [from, gain, step].map(word => Range.exactly(word))
+        for limit in -128..=127 {
+          walk = Walk { comparison, from, gain, step, limit }
+          expect_exact_check(walk, [any_word; 4])
+          expect_exact_check(walk, known + [any_word])
+        }
+      }
+    }
+  }
+}
+
+test "a check is exact whatever is known of the numbers" (
+  comparison: Comparison,
+  numbers: [i8; 4],
+  others: [i8?; 4],
+  is_swapped: Bool,
+) {
+  [from, gain, step, limit] = numbers
+  ranges = List.filled_by(4, i => {
+    Range.exactly(numbers[i]).join(Range.exactly(others[i] else numbers[i]))
+  })
+
+  expect_exact_check(Walk { comparison, from, gain, step, limit }, ranges, is_swapped)
+}
