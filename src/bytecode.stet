@@ -40,6 +40,23 @@ pub fn Ending.targets(self) -> List<BlockId> {
   }
 }
 
+pub fn Ending.redirected(take self, new_target: fn(BlockId) -> BlockId) -> Ending {
+  match take self {
+    :jump(target) => :jump(new_target(target))
+    :branch(test, taken, otherwise) => :branch(test, new_target(taken), new_target(otherwise))
+    :ret(results) => :ret(results)
+  }
+}
+
+// Keeps just these blocks, in this order.
+pub fn Function.arrange(edit self, order: [BlockId]) {
+  var new_ids = Map<BlockId, BlockId>()
+  for new_id, id in order { new_ids[id] = new_id }
+  @blocks = order.map(id => {
+    Block { ..@blocks[id], ending: @blocks[id].ending.redirected(target => new_ids[target]) }
+  })
+}
+
 // Whether a block goes on to the next one, and so needs no instruction for its ending.
 pub fn Function.falls_through(self, id: BlockId) -> Bool { @blocks[id].ending == :jump(id + 1) }
 

@@ -1,6 +1,6 @@
 // Turns nodes of a graph back into straight-line instructions.
 import ./bytecode { Expression, Function, Instruction, Operand, Register, Test }
-import ./graph { Graph, NodeId }
+import ./graph { Condition, Graph, NodeId }
 
 // A function's temporary registers. None outlives its replacement, so all the replacements share
 // them.
@@ -29,7 +29,40 @@ pub fn assignments(
   results: Map<Register, NodeId>,
 ) -> List<Instruction> {
   changes = results.filter((register, id) => graph.nodes[id] != :input(register))
-  needed = graph.needed_for(changes.values())
+  var (code, places) = compute(edit function, edit scratch, graph, changes.values(), changes)
+  for register, id in changes {
+    if places[id] != :register(register) { code.push(:assign(register, :operand(places[id]))) }
+  }
+
+  code
+}
+
+// Returns code that writes only temporary registers, and a test to follow it for each condition.
+pub fn tests(
+  edit function: Function,
+  edit scratch: Scratch,
+  graph: Graph,
+  conditions: [Condition],
+) -> (List<Instruction>, List<Test>) {
+  roots = conditions.flat_map(condition => [condition.left, condition.right])
+  (code, places) = compute(edit function, edit scratch, graph, roots, Map())
+  (
+    code,
+    conditions.map(each => {
+      Test { comparison: each.comparison, left: places[each.left], right: places[each.right] }
+    }),
+  )
+}
+
+// Returns code that computes the roots, and where it leaves each. It may make some of the changes.
+fn compute(
+  edit function: Function,
+  edit scratch: Scratch,
+  graph: Graph,
+  roots: [NodeId],
+  changes: Map<Register, NodeId>,
+) -> (List<Instruction>, Map<NodeId, Operand>) {
+  needed = graph.needed_for(roots)
   last_reads = last_reads_of_inputs(graph, needed)
   owners = Map.of_pairs(changes.map((register, id) => (id, register)))
 
@@ -54,11 +87,7 @@ pub fn assignments(
     }
   }
 
-  for register, id in changes {
-    if places[id] != :register(register) { code.push(:assign(register, :operand(places[id]))) }
-  }
-
-  code
+  (code, places)
 }
 
 // The last node that reads each register's input. An input's own node may copy it.

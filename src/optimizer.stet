@@ -1,12 +1,13 @@
 // Studies each loop of a function, from the inside out, and replaces those that it safely can.
-import ./bytecode { Block, BlockId, Function, Register }
+import ./bytecode { BlockId, Function, Register }
 import ./emit { Scratch }
 import ./facts
 import ./flow { Flow, Liveness }
-import ./graph { NodeId }
+import ./graph { Condition, Graph, NodeId }
+import ./guard { Guard }
 import ./loops { Loop }
-import ./trace { InnerLoop, Pass }
-import ./trips { Trips }
+import ./trace { Exit, InnerLoop, Pass }
+import ./trips { Checked, Trips }
 import ./variables { Formula, Solution }
 
 // Why a loop is kept.
@@ -22,7 +23,10 @@ pub type Obstacle =
 // What a loop leaves in the registers that are read afterward, as formulas in its count.
 pub data Plan { count: NodeId, results: Map<Register, Formula> }
 
-pub type Verdict = replaced(Plan, instruction_count: Size) | kept(Obstacle)
+pub type Verdict =
+  | replaced(Plan, instruction_count: Size)
+  | guarded(Plan, check: List<Condition>)  // The plan is for when all the conditions hold.
+  | kept(Obstacle)
 
 pub data Study {
   pass: Pass,
@@ -36,7 +40,7 @@ pub data Finding { header: BlockId, outcome: (Study, Verdict)? }
 // The findings are in the order of the source, and their blocks are the original function's.
 pub data Optimized { function: Function, findings: List<Finding> }
 
-pub fn optimize(original: Function) -> Optimized {
+pub fn optimize(original: Function, may_guard: Bool = false) -> Optimized {
   // A replacement leaves the same values in the live registers, and reads no others. So what's
   // found here stays true as the loops are replaced.
   flow = Flow.new(original)
@@ -45,6 +49,7 @@ pub fn optimize(original: Function) -> Optimized {
 
   var function = original, scratch = Scratch.new(original)
   var findings = List<Finding>(), studied = Map<BlockId, InnerLoop>()
+  var guards = Map<BlockId, Guard>()
   for found in loops.find(flow) {
     header = found.header
     if found.is_tangled {
@@ -53,13 +58,18 @@ pub fn optimize(original: Function) -> Optimized {
     }
 
     var study = Study.new(Pass.new(function, found, liveness, entries[header], studied))
-    verdict = replace_if_safe(edit function, edit scratch, found, edit study, liveness)
+    var verdict = replace_if_safe(edit function, edit scratch, found, edit study, liveness)
     studied[header] = if verdict is :kept(_) { :kept(study.pass.written) } else { :replaced }
+    if may_guard and verdict is :kept(_) {
+      verdict = guard_if_safe(edit guards, found, edit study, liveness)
+    }
+
     findings.push(Finding { header, outcome: (study, verdict) })
   }
 
+  if not guards.is_empty() { guard.insert(edit function, edit scratch, guards) }
   if findings.any(finding => finding.outcome is some((_, :replaced(_, _)))) {
-    remove_unreachable_blocks(edit function)
+    function.arrange(Flow.new(function).order.sorted())  // This drops what nothing leads to.
     remove_dead_assignments(edit function)
   }
 
@@ -93,6 +103,20 @@ fn Study.plan(self, liveness: Liveness) -> Plan fails Obstacle {
     @trips[0] is some(:certain(count) | :certain_after_laps(count)) and count == result.count
   }
 
+  exit = @only_exit()
+  some(:certain(count) | :certain_after_laps(count)) = @trips[0] else fail :might_not_end
+  Plan { count, results: @results_at(exit, liveness) }
+}
+
+// The same, for a loop that's only replaced when a check passes.
+fn Study.plan_with_check(edit self, liveness: Liveness) -> (Plan, List<Condition>) fails Obstacle {
+  exit = copy @only_exit()
+  Checked { count, check } = @checked_count(exit) else fail :might_not_end
+  (Plan { count, results: @results_at(exit, liveness) }, check)
+}
+
+// Returns the loop's way out, if it has just one and does nothing but compute.
+fn Study.only_exit(self) -> read Exit fails Obstacle {
   match @pass.effect {
     some(:prints) => fail :prints
     some(:might_divide_by_zero) => fail :might_divide_by_zero
@@ -102,8 +126,19 @@ fn Study.plan(self, liveness: Liveness) -> Plan fails Obstacle {
   if @pass.has_inner_loop { fail :inner_loop }
   if @pass.exits.is_empty() { fail :no_exit }
   [exit] = @pass.exits else fail :several_exits
-  some(:certain(count) | :certain_after_laps(count)) = @trips[0] else fail :might_not_end
+  exit
+}
 
+fn Study.checked_count(edit self, exit: Exit) -> Checked? {
+  solved = try @trips[0]  // There's none if a pass can avoid the test.
+  if solved is :certain(count) | :certain_after_laps(count) { return Checked { count, check: [] } }
+
+  left = try @solution.side_of(@pass, exit, exit.left)
+  right = try @solution.side_of(@pass, exit, exit.right)
+  trips.solve_with_check(edit @pass.graph, exit.comparison, left, right)
+}
+
+fn Study.results_at(self, exit: Exit, liveness: Liveness) -> Map<Register, Formula> fails Obstacle {
   var results = Map<Register, Formula>()
   for register in liveness.at(exit.to).keys().sorted() {
     if not @pass.written.has(register) { continue }
@@ -111,7 +146,13 @@ fn Study.plan(self, liveness: Liveness) -> Plan fails Obstacle {
       @solution.formula_of(@pass.graph, exit.values[register]) else fail :no_formula(register)
   }
 
-  Plan { count, results }
+  results
+}
+
+fn Plan.nodes(self, edit graph: Graph) -> Map<Register, NodeId> {
+  var nodes = Map<Register, NodeId>()
+  for register, formula in @results { nodes[register] = formula.at(edit graph, @count) }
+  nodes
 }
 
 // The header becomes the replacement, and nothing leads to the loop's other blocks any more.
@@ -131,11 +172,7 @@ fn replace_if_safe(
   }
 
   plan = study.plan(liveness) catch obstacle { return :kept(obstacle) }
-  var results = Map<Register, NodeId>()
-  for register, formula in plan.results {
-    results[register] = formula.at(edit study.pass.graph, plan.count)
-  }
-
+  results = plan.nodes(edit study.pass.graph)
   code = emit.assignments(edit function, edit scratch, study.pass.graph, results)
   for id in replaced.blocks { function.blocks[id].body.clear() }
   edit header = function.blocks[replaced.header]
@@ -143,21 +180,24 @@ fn replace_if_safe(
   :replaced(plan, header.body.size)
 }
 
-fn remove_unreachable_blocks(edit function: Function) {
-  reachable = Flow.new(function).order.sorted()
-  var new_ids = Map<BlockId, BlockId>()
-  for new_id, id in reachable { new_ids[id] = new_id }
-  function.blocks = reachable.map(id => {
-    block = function.blocks[id]
-    Block {
-      ..block,
-      ending: match block.ending {
-        :jump(target) => :jump(new_ids[target])
-        :branch(test, taken, otherwise) => :branch(test, new_ids[taken], new_ids[otherwise])
-        :ret(results) => :ret(results)
-      },
-    }
-  })
+// The code isn't changed until all the loops have been studied, since a check needs new blocks.
+fn guard_if_safe(
+  edit guards: Map<BlockId, Guard>,
+  guarded: Loop,
+  edit study: Study,
+  liveness: Liveness,
+) -> Verdict {
+  (plan, check) = study.plan_with_check(liveness) catch obstacle { return :kept(obstacle) }
+  results = plan.nodes(edit study.pass.graph)
+  guards[guarded.header] = Guard {
+    graph: study.pass.graph,
+    check,
+    results,
+    exit: study.pass.exits[0].to,
+    inside: Set.of(guarded.blocks),
+  }
+
+  :guarded(plan, check)
 }
 
 // Removes what only served a replaced loop, such as `set i, 0`. A division stays, since it may

@@ -8,7 +8,7 @@ import ./plain
 import ./report
 import ./word { Width }
 
-fn function_of(body: Str, width: Str = "i8") -> Function {
+pub fn function_of(body: Str, width: Str = "i8") -> Function {
   functions = parser.parse("func f(a, b) {width}\n{body}\nend") catch e {
     panic("line {e.line}: {e.message}")
   }
@@ -17,8 +17,8 @@ fn function_of(body: Str, width: Str = "i8") -> Function {
 }
 
 // Goes through the text, as a user's code would.
-fn optimized_and_reread(function: Function) -> Function {
-  text = listing.text(optimize(function).function)
+pub fn optimized_and_reread(function: Function, may_guard: Bool = false) -> Function {
+  text = listing.text(optimize(function, may_guard).function)
   functions = parser.parse(text) catch e { panic("line {e.line}: {e.message}") }
   functions[0]
 }

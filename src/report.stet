@@ -60,6 +60,7 @@ fn study_lines(function: Function, study: Study, verdict: Verdict) -> List<Text>
   lines.push(match verdict {
     :replaced(_, 0) => "Removed, since it changes nothing that's read afterward."
     :replaced(_, count) => "Replaced by {Int(count).with_noun("instruction")}."
+    :guarded(_, _) => "Replaced when the check passes, and kept for when it fails."
     :kept(obstacle) => "Kept: {obstacle_text(function, obstacle)}."
   })
 
