@@ -15,16 +15,20 @@ import ./word { Width }
 data Options { command: Command }
 
 type Command =
-  | explain(file: cli.FileOrDash)                          // print the formulas for each loop
-  | optimize(file: cli.FileOrDash, Output)                 // write the code with its loops replaced
+  | explain(file: cli.FileOrDash, Method)                  // print the formulas for each loop
+  | optimize(file: cli.FileOrDash, Output, Method)         // write the code with its loops replaced
   | run(file: cli.FileOrDash, arguments: List<Int>, Call)  // run a function as it's written
   // run it optimized, and then as written
-  | compare(file: cli.FileOrDash, arguments: List<Int>, Call)
+  | compare(file: cli.FileOrDash, arguments: List<Int>, Call, Method)
   | example(kind: examples.Kind?, Variety)  // generate an example, or list the kinds
 
 data Variety {
   seed: Int?,  // vary the example's numbers
   width: Width = :i64,
+}
+
+data Method {
+  guard: Bool = false,  // replace a loop that might not end, behind a check that it does
 }
 
 data Output {
@@ -67,23 +71,24 @@ fn read_source(file: cli.FileOrDash) -> Source {
 // The code has the report in its comments.
 type Solved { report: Text = "", code: Text = "" }
 
-fn solve_all(functions: [Function]) -> Solved {
+fn solve_all(functions: [Function], method: Method) -> Solved {
   var solved = Solved {}
   for function in functions {
-    optimized = optimizer.optimize(function)
+    optimized = optimizer.optimize(function, method.guard)
     explanation = report.text(function, optimized.findings)
     solved.report.add("{explanation}\n")
     solved.code.add("{listing.comment(explanation)}{listing.text(optimized.function)}\n")
   }
 
-  solved.report.add(report.legend)
-  solved.code.add(listing.comment(report.legend))
+  legend = report.legend + if method.guard { report.guard_legend } else { "" }
+  solved.report.add(legend)
+  solved.code.add(listing.comment(legend))
   solved
 }
 
-fn optimize(file: cli.FileOrDash, out: cli.File?) {
+fn optimize(file: cli.FileOrDash, out: cli.File?, method: Method) {
   source = read_source(file)
-  solved = solve_all(source.functions)
+  solved = solve_all(source.functions, method)
   target = out else return io.write_stdout(solved.code)
   if source.stat is some(input) and io.stat(target.path())?.is_same_file(input) == true {
     fail Refusal { message: "--out is the input, whose loops would be lost" }
@@ -128,8 +133,8 @@ fn run_and_show(title: Str, function: Function, arguments: [Int], call: Call) ->
 }
 
 // The optimized function goes first, since the original may take years.
-fn compare(function: Function, arguments: [Int], call: Call) -> Bool {
-  optimized = optimizer.optimize(function).function
+fn compare(function: Function, arguments: [Int], call: Call, method: Method) -> Bool {
+  optimized = optimizer.optimize(function, method.guard).function
   has_optimized_returned = run_and_show("the optimized {function.name}", optimized, arguments, call)
   _ = Stdout.flush()
   run_and_show("the original {function.name}", function, arguments, call) and has_optimized_returned
@@ -137,15 +142,15 @@ fn compare(function: Function, arguments: [Int], call: Call) -> Bool {
 
 fn perform(command: Command) -> u8 {
   match command {
-    :explain(file) => io.write_stdout(solve_all(read_source(file).functions).report)
-    :optimize(file, output) => optimize(file, output.out)
+    :explain(file, method) => io.write_stdout(solve_all(read_source(file).functions, method).report)
+    :optimize(file, output, method) => optimize(file, output.out, method)
     :run(file, arguments, call) => {
       function = function_to_call(read_source(file).functions, call, arguments)
       if not run_and_show(function.name, function, arguments, call) { return 1 }
     }
-    :compare(file, arguments, call) => {
+    :compare(file, arguments, call, method) => {
       function = function_to_call(read_source(file).functions, call, arguments)
-      if not compare(function, arguments, call) { return 1 }
+      if not compare(function, arguments, call, method) { return 1 }
     }
     :example(some(kind), Variety { seed, width }) =>
       io.write_stdout(examples.generate(kind, width, seed))

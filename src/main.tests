@@ -89,12 +89,13 @@ test "optimize writes code that runs, with the formulas as comments" with scenar
 test "a file of random functions is written back whole, comments and all" (
   seed: Int,
   width: Width,
+  method: Method,
 ) {
   var fuzzer = Fuzzer.new(seed, width)
   functions = List.filled_by(3, index => Function { ..fuzzer.function(), name: "f{index}" })
-  reread = parser.parse(solve_all(functions).code)
+  reread = parser.parse(solve_all(functions, method).code)
   expect reread.map(function => listing.text(function))
-    == functions.map(function => listing.text(optimizer.optimize(function).function))
+    == functions.map(function => listing.text(optimizer.optimize(function, method.guard).function))
 }
 
 test "optimize won't overwrite its input" with scenarios {
@@ -126,5 +127,138 @@ test "example lists the kinds, or generates one" with scenarios {
     expect run_command("example square_sum --seed 7 --width i8").stdout
       == examples.generate(:square_sum, :i8, 7)
     expect run_command("example nonsense").exit_code == 2
+  })
+}
+
+// A function that sets s to 0, and then runs these lines.
+fn summing(signature: Str, lines: Str) -> Text { "func {signature}\nset s, 0\n{lines}\nend\n" }
+
+// A loop with its test at the top, which leaves by `jump`.
+fn counting(counter: Str, start: Str, jump: Str, limit: Str, work: Str, step: Str) -> Text {
+  """
+    set {counter}, {start}
+    top_{counter}:
+    {jump} {counter}, {limit}, done_{counter}
+    {work}
+    add {counter}, {counter}, {step}
+    jump top_{counter}
+    done_{counter}:
+    """
+}
+
+const guard_legend = """
+  C(K, j) is K choose j, so C(K, 2) is K(K - 1)/2. x₀ is the value of x on entry to a loop.
+  Arithmetic wraps around. N is read as unsigned, and so is the x in any C(x, j).
+  Where a loop has a check, its formulas are for when that passes.
+
+  """
+
+test "--guard shows the check for the sum from 1 to n, and writes it" with scenarios {
+  gauss = summing("gauss(n) i8", "{counting("i", "1", "jgt", "n", "add s, s, i", "1")}\nret s")
+  with_tool(() => {
+    expect run_command("optimize --guard - -o fast", input: gauss) == CommandResult {
+      stdout: """
+        gauss, loop at line 4:
+          After K passes:
+            s = K + C(K, 2)
+            i = 1 + K
+          It goes on while i <= n.
+          Trip count, unless it skips: N = if 1 <= n then n else 0
+          Warning: i might skip past its limit. If n is 127, it could wrap from 127 to -128.
+          Check: n <= 126
+          When it ends:
+            s = N + C(N, 2)
+          Replaced when the check passes, and kept for when it fails.
+
+        {guard_legend}
+        """,
+    }
+
+    expect read_file("fast")?.ends_with(listing.comment(guard_legend)) == true
+    expect run_command("run fast 126")
+      == CommandResult { stdout: "gauss returned 65 after 11 steps\n" }
+    expect run_command("run fast 127 --max-steps 5000")
+      == CommandResult { exit_code: 1, stdout: "gauss was stopped after 5,000 steps\n" }
+    expect run_command("explain -", input: gauss).stdout
+      .ends_with("  Kept: it can't be shown to end.\n\n{report.legend}")
+    expect run_command("run --guard fast 1").exit_code == 2
+  })
+}
+
+test "--guard gives no check to a loop that can't have one, or needs none" with scenarios {
+  input = [
+    summing("loud(n) i8", "{counting("i", "1", "jgt", "n", "print i", "1")}\nret s"),
+    summing("mix(n) i8", "{counting("i", "1", "jgt", "n", "xor s, s, i", "1")}\nret s"),
+    summing("odd_limit() i8", "{counting("i", "0", "jeq", "11", "add s, s, 1", "2")}\nret s"),
+    summing("below(n) i8", "{counting("i", "0", "jge", "n", "add s, s, i", "1")}\nret s"),
+  ].join("")
+  with_tool(() => {
+    expect run_command("explain --guard -", input: input) == CommandResult {
+      stdout: """
+        loud, loop at line 4:
+          After K passes:
+            i = 1 + K
+          It goes on while i <= n.
+          Trip count, unless it skips: N = if 1 <= n then n else 0
+          Warning: i might skip past its limit. If n is 127, it could wrap from 127 to -128.
+          Kept: it prints.
+
+        mix, loop at line 15:
+          After K passes:
+            s has no formula
+            i = 1 + K
+          It goes on while i <= n.
+          Trip count, unless it skips: N = if 1 <= n then n else 0
+          Warning: i might skip past its limit. If n is 127, it could wrap from 127 to -128.
+          Kept: s is read afterward, and has no formula.
+
+        odd_limit, loop at line 26:
+          After K passes:
+            s = K
+            i = 2 * K
+          It goes on while i != 11.
+          Trip count, unless it skips: N = 5
+          Warning: i might skip past its limit, and never equal it.
+          Kept: it can't be shown to end.
+
+        below, loop at line 37:
+          After K passes:
+            s = C(K, 2)
+            i = K
+          It goes on while i < n.
+          Trip count: N = if 0 < n then n else 0
+          When it ends:
+            s = C(N, 2)
+          Replaced by 5 instructions.
+
+        {guard_legend}
+        """,
+    }
+  })
+}
+
+// This prints s and then spins, so that a step limit shows whether it got there.
+const print_and_spin = "print s\nspin:\njump spin"
+
+// What `compare` says of a function that prints these, and is then stopped.
+fn both_stopped(name: Str, steps: Str, optimized: Str, original: Str) -> CommandResult {
+  stopped = "{name} was stopped after {steps} steps\n"
+  CommandResult {
+    exit_code: 1,
+    stdout: "{optimized}the optimized {stopped}{original}the original {stopped}",
+  }
+}
+
+test "compare --guard takes the arithmetic just when a step in a register can't skip"
+    with scenarios {
+  body = "{counting("i", "a", "jge", "b", "add s, s, i", "d")}\n{print_and_spin}"
+  (wide, narrow) = (summing("by_step(a, b, d) i64", body), summing("by_step(a, b, d) i8", body))
+  with_tool(() => {
+    expect run_command("compare --guard - 5 9223372036854775805 7 --max-steps 300", input: wide)
+      == both_stopped("by_step", "300", "-3294061441733848500\n", "")
+    expect run_command("compare --guard - 9 3 0 --max-steps 300", input: wide)
+      == both_stopped("by_step", "300", "0\n", "0\n")
+    expect run_command("compare --guard - 100 127 13 --max-steps 5000", input: narrow)
+      == both_stopped("by_step", "5,000", "45\n", "45\n")
   })
 }

@@ -1,6 +1,6 @@
 // Writes formulas for people to read.
 import ./bytecode { Register }
-import ./graph { Graph, NodeId }
+import ./graph { Condition, Graph, NodeId }
 import ./series { Series }
 import ./variables { Formula }
 
@@ -82,6 +82,10 @@ pub fn Notation.node(edit self, id: NodeId) -> Text {
   @phrases[id].text
 }
 
+pub fn Notation.condition(edit self, condition: Condition) -> Text {
+  "{@part(condition.left, :sum)} {condition.comparison.symbol} {@part(condition.right, :sum)}"
+}
+
 // Writes a node as part of a larger phrase, which needs it to bind at least this tightly.
 fn Notation.part(edit self, id: NodeId, binding: Binding) -> Text {
   text = @node(id)
@@ -114,7 +118,7 @@ fn Notation.compose(edit self, id: NodeId) -> Phrase {
     :binary(op, left, right) =>
       ("{op.mnemonic}({@part(left, :choice)}, {@part(right, :choice)})", :atom)
     :select(comparison, left, right, yes, no) => {
-      condition = "{@part(left, :sum)} {comparison.symbol} {@part(right, :sum)}"
+      condition = @condition(Condition { comparison, left, right })
       ("if {condition} then {@part(yes, :sum)} else {@part(no, :sum)}", :choice)
     }
     :current(_) | :unknown(_) => panic("a formula is made only of numbers and inputs")

@@ -1,5 +1,6 @@
 // Explains what the optimizer found.
 import ./bytecode { Function, Operand }
+import ./graph { NodeId }
 import ./listing { operand_text }
 import ./notation { Notation }
 import ./optimizer { Finding, Obstacle, Study, Verdict }
@@ -11,6 +12,8 @@ pub const legend = """
   Arithmetic wraps around. N is read as unsigned, and so is the x in any C(x, j).
 
   """
+
+pub const guard_legend = "Where a loop has a check, its formulas are for when that passes.\n"
 
 // `function` is the one that was given to the optimizer.
 pub fn text(function: Function, findings: [Finding]) -> Text {
@@ -45,10 +48,16 @@ fn study_lines(function: Function, study: Study, verdict: Verdict) -> List<Text>
   }
 
   for index, exit in study.pass.exits {
-    lines.append(exit_lines(edit notation, function, study, exit, study.trips[index]))
+    solved = study.trips[index]
+    count = if verdict is :guarded(plan, _) { plan.count } else { solved?.count() }
+    lines.append(exit_lines(edit notation, function, study, exit, solved, count))
   }
 
-  if verdict is :replaced(plan, _) and not plan.results.is_empty() {
+  if verdict is :guarded(_, check) {
+    lines.push("Check: {check.map(condition => notation.condition(condition)).join(" and ")}")
+  }
+
+  if verdict is :replaced(plan, _) | :guarded(plan, _) and not plan.results.is_empty() {
     lines.push("When it ends:")
     for register, formula in plan.results {
       lines.push("  {function.registers[register]} = {notation.formula(formula, "N")}")
@@ -73,6 +82,7 @@ fn exit_lines(
   study: Study,
   exit: Exit,
   solved: Trips?,
+  trip_count: NodeId?,
 ) -> List<Text> {
   :branch(test, _, _) = function.blocks[exit.from].ending else panic("an exit is a branch")
   (left, right) = (operand_text(function, test.left), operand_text(function, test.right))
@@ -81,9 +91,9 @@ fn exit_lines(
     solved else return ["Only some passes test that {condition}, so a counter might skip past it."]
 
   var lines: List<Text> = ["It goes on while {condition}."]
-  if trips is :certain(count) | :certain_after_laps(count) | :might_skip(count, _) {
+  if trip_count is some(count) {
     var provisos = List<Text>()
-    if trips is :might_skip(_, _) { provisos.push(", unless it skips") }
+    if trips is :might_skip(_, _) | :unknown(_) { provisos.push(", unless it skips") }
     if study.pass.exits.size > 1 { provisos.push(", if no other exit comes first") }
     value = match study.pass.graph.constant(count) {
       some(number) => "{function.width.unsigned(number)}"

@@ -4,9 +4,9 @@ import ./plain
 import ./word { Comparison }
 
 // The report on the only function, without its first line or its indentation.
-fn explained(body: Str) -> List<Text> {
+fn explained(body: Str, may_guard: Bool = false) -> List<Text> {
   functions = parser.parse("func f(a, b) i8\n{body}\nend") catch e { panic("{e.message}") }
-  report = text(functions[0], optimizer.optimize(functions[0]).findings)
+  report = text(functions[0], optimizer.optimize(functions[0], may_guard).findings)
   report.lines()[1..].map(line => Text(line.trim()))
 }
 
@@ -101,6 +101,47 @@ test "the other verdicts" {
   expect explained("jeq a, 0, y\nx:\nprint a\ny:\njeq b, 0, x\nret") == [
     "Warning: if it has a counter, that might skip past its limit.",
     "Kept, and not studied: it has more than one way in, or a loop inside it has.",
+  ]
+}
+
+fn checks(body: Str) -> List<Text> {
+  explained(body, may_guard: true)
+    .filter_map(line => line.strip_prefix("Check: ").map(rest => Text(rest)))
+}
+
+test "with a known start and step, a check compares the limit with a number" {
+  (start, body, check) = each(
+    (100, "jle i, a, done\nadd i, i, -7\njump top", "a >= -124"),
+    (100, "jlt i, a, done\nadd i, i, -7\njump top", "a >= -123"),
+    (0, "jle a, i, done\nadd i, i, 8\njump top", "a <= 120"),
+    (0, "add t, a, b\nadd i, i, 1\njge t, i, top", "a + b <= 126"),
+    // The first step wraps. From there the counter could get to 123, or only to 118.
+    (119, "add i, i, 10\njlt i, a, top", "a <= 119"),
+    (124, "add i, i, 10\njlt i, a, top", "a <= 118"),
+  )
+  expect checks("set i, {start}\ntop:\n{body}\ndone:\nret i") == [check]
+}
+
+test "a step of 1 has a check that doesn't depend on the start" {
+  expect checks("top:\nadd a, a, 1\njle a, b, top\nret a") == ["b <= 126"]
+}
+
+test "a check for != says that the distance is a whole number of strides" {
+  expect checks("top:\njeq a, 0, done\nsub a, a, 2\njump top\ndone:\nret")
+    == ["udiv(a₀, 2) * 2 == a₀"]
+}
+
+test "a loop with a check has a trip count, even if little is known of its step" {
+  body = "set i, 0\ntop:\njge i, a, done\nadd i, i, b\njump top\ndone:\nret i"
+  expect explained(body, may_guard: true)[3..] == [
+    "Trip count, unless it skips: N = if 0 < a then udiv(a - 1, if b == 0 then 1 else b) + 1 else 0",
+    "Warning: i might skip past its limit, or never reach it. Too little is known of its step.",
+    "Check: a <= T1",
+    "When it ends:",
+    "i = b * N",
+    "Where:",
+    "T1 = if b > 0 then udiv(127, if b == 0 then 1 else b) * b else 0",
+    "Replaced when the check passes, and kept for when it fails.",
   ]
 }
 

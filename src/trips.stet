@@ -15,6 +15,13 @@ pub type Trips =
   | might_skip(count_if_not: NodeId, Skip)
   | unknown(Doubt)
 
+pub fn Trips.count(self) -> NodeId? {
+  match self {
+    :certain(count) | :certain_after_laps(count) | :might_skip(count, _) => count
+    :unknown(_) => none
+  }
+}
+
 pub type Skip = wraps(Overshoot) | steps_over
 
 pub type Doubt = no_counter | unsure_step | wrong_way
