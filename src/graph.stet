@@ -317,6 +317,12 @@ pub fn Graph.nonzero(edit self, id: NodeId) -> NodeId {
   @select(:eq, id, @number(0), @number(1), id)
 }
 
+// Whether a node has the shape that `nonzero` gives it, which its range may not show.
+pub fn Graph.is_made_nonzero(self, id: NodeId) -> Bool {
+  :select(:eq, word, zero, one, same) = @nodes[id] else return false
+  word == same and @nodes[zero] == :number(0) and @nodes[one] == :number(1)
+}
+
 // Lists the nodes that it takes to compute the roots, with operands first.
 pub fn Graph.needed_for(self, roots: [NodeId]) -> List<NodeId> {
   var needed = Set.of(roots)

@@ -262,3 +262,64 @@ test "compare --guard takes the arithmetic just when a step in a register can't 
       == both_stopped("by_step", "5,000", "45\n", "45\n")
   })
 }
+
+test "--guard replaces a nest behind the checks of all its loops" with scenarios {
+  rows = counting("i", "1", "jgt", "n", counting("j", "0", "jge", "m", "add s, s, 1", "8"), "1")
+  input = summing("down(n) i8", "{counting("i", "100", "jle", "n", "add s, s, 1", "-7")}\nret s")
+    + summing("tiles(n, m) i8", "{rows}\nret s")
+  with_tool(() => {
+    expect run_command("explain --guard -", input: input) == CommandResult {
+      stdout: """
+        down, loop at line 4:
+          After K passes:
+            s = K
+            i = 100 - 7 * K
+          It goes on while i > n.
+          Trip count, unless it skips: N = if 100 > n then udiv(100 - n - 1, 7) + 1 else 0
+          Warning: i might skip past its limit. If n is -128, it could wrap from -124 to 125.
+          Check: n >= -124
+          When it ends:
+            s = N
+          Replaced when the check passes, and kept for when it fails.
+
+        tiles, loop at line 15:
+          After K passes:
+            s = (if 0 < m then udiv(m - 1, 8) + 1 else 0) * K
+            i = 1 + K
+          It goes on while i <= n.
+          Trip count, unless it skips: N = if 1 <= n then n else 0
+          Warning: i might skip past its limit. If n is 127, it could wrap from 127 to -128.
+          Check: n <= 126 and m <= 120
+          When it ends:
+            s = (if 0 < m then udiv(m - 1, 8) + 1 else 0) * N
+          Replaced when the check passes, and kept for when it fails.
+
+        tiles, loop at line 18:
+          After K passes:
+            s = s₀ + K
+            j = 8 * K
+          It goes on while j < m.
+          Trip count, unless it skips: N = if 0 < m then udiv(m - 1, 8) + 1 else 0
+          Warning: j might skip past its limit. If m is 127, it could wrap from 120 to -128.
+          Check: m <= 120
+          When it ends:
+            s = s₀ + N
+          Replaced when the check passes, and kept for when it fails.
+
+        {guard_legend}
+        """,
+    }
+  })
+}
+
+test "compare --guard gets through a long countdown and a large nest in a few steps"
+    with scenarios {
+  countdown = counting("k", "n", "jeq", "0", "add s, s, k", "-2")
+  row = counting("j", "1", "jgt", "m", "mul t, i, j\nadd s, s, t", "1")
+  rows = counting("i", "1", "jgt", "n", row, "1")
+  input = summing("two(n, m) i64", "{countdown}\nprint s\nset s, 0\n{rows}\n{print_and_spin}")
+  with_tool(() => {
+    expect run_command("compare --guard - 1000000 3000 --max-steps 500", input: input)
+      == both_stopped("two", "500", "250000500000\n2250752250750000000\n", "")
+  })
+}

@@ -59,11 +59,17 @@ pub fn optimize(original: Function, may_guard: Bool = false) -> Optimized {
 
     var study = Study.new(Pass.new(function, found, liveness, entries[header], studied))
     var verdict = replace_if_safe(edit function, edit scratch, found, edit study, liveness)
-    studied[header] = if verdict is :kept(_) { :kept(study.pass.written) } else { :replaced }
     if may_guard and verdict is :kept(_) {
-      verdict = guard_if_safe(edit guards, found, edit study, liveness)
+      var hopeful = Study.new(Pass.new(function, found, liveness, entries[header], studied, guards))
+      match guard_if_safe(edit guards, found, edit hopeful, liveness) {
+        :kept(:might_not_end) => {}  // It can't have a check, so it's left as it was.
+        :kept(obstacle) => verdict = :kept(obstacle)
+        // What follows from the inner checks is only shown if this loop makes them too.
+        guarded => (study, verdict) = (hopeful.with_warning_of(study), guarded)
+      }
     }
 
+    studied[header] = if verdict is :replaced(_, _) { :replaced } else { :kept(study.pass.written) }
     findings.push(Finding { header, outcome: (study, verdict) })
   }
 
@@ -93,6 +99,13 @@ fn Study.new(take traced: Pass) -> Study {
   Study { pass, solution, trips: all_trips }
 }
 
+// A counter that depends on an inner loop might skip when that one's check fails.
+fn Study.with_warning_of(take self, cautious: Study) -> Study {
+  var study = self
+  if cautious.trips[0] is some(:unknown(doubt)) { study.trips[0] = Trips.unknown(doubt) }
+  study
+}
+
 // This is the one place that decides whether a loop may be removed.
 fn Study.plan(self, liveness: Liveness) -> Plan fails Obstacle {
   claim if succeeds {
@@ -110,9 +123,12 @@ fn Study.plan(self, liveness: Liveness) -> Plan fails Obstacle {
 
 // The same, for a loop that's only replaced when a check passes.
 fn Study.plan_with_check(edit self, liveness: Liveness) -> (Plan, List<Condition>) fails Obstacle {
+  inner_checks = @pass.inner_checks.filter_map(condition => @solution.fixed_condition(condition))
+  if @pass.effect is none and inner_checks.size < @pass.inner_checks.size { fail :inner_loop }
+
   exit = copy @only_exit()
   Checked { count, check } = @checked_count(exit) else fail :might_not_end
-  (Plan { count, results: @results_at(exit, liveness) }, check)
+  (Plan { count, results: @results_at(exit, liveness) }, check + inner_checks)
 }
 
 // Returns the loop's way out, if it has just one and does nothing but compute.

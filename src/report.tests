@@ -145,6 +145,50 @@ test "a loop with a check has a trip count, even if little is known of its step"
   ]
 }
 
+// A loop in which `counter` goes from 1 to `limit`, by `step`.
+fn up_to(counter: Str, limit: Str, work: Str, step: Str = "1") -> Text {
+  test = "{counter}_top:\njgt {counter}, {limit}, {counter}_done"
+  "set {counter}, 1\n{test}\n{work}\nadd {counter}, {counter}, {step}\njump {counter}_top\n{counter}_done:"
+}
+
+test "a nest's check is its own, if it needs one, and then the inner ones in order" {
+  (first, second) = (up_to("j", "b", up_to("k", "a", "", "4")), up_to("m", "b", "", "5"))
+  inner: List<Text> = ["b <= 126 and a <= 124", "a <= 124", "b <= 125"]
+  expect checks("{up_to("i", "a", "{first}\n{second}")}\nret")
+    == ["a <= 126 and b <= 126 and a <= 124 and b <= 125"] + inner
+  expect checks("{up_to("i", "9", "{first}\n{second}")}\nret")
+    == ["b <= 126 and a <= 124 and b <= 125"] + inner
+}
+
+test "an outer loop that's kept shows no formula that needs an inner check" {
+  (limit, more, reason) = each(
+    ("i", "", "a loop inside it was kept"),
+    ("b", "sub i, i, 2", "a loop inside it was kept"),
+    ("b", "print s", "it prints"),
+    ("b", "mul x, x, 3", "x is read afterward, and has no formula"),
+    ("b", "jeq i, 50, i_done", "it has more than one way out"),
+  )
+  nest = up_to("i", "b", "{up_to("j", limit, "add s, s, 1")}\n{more}")
+  lines = explained("set s, 0\nset x, a\n{nest}\nret s, x", may_guard: true)
+  outer = lines[..lines.find("") else panic("there are two loops")]
+  expect outer.has("s has no formula") and outer.last() == "Kept: {reason}."
+  expect not outer.any(line => line.starts_with("Check"))
+  expect lines.has("Check: {limit} <= 126")
+}
+
+test "an outer counter that's stepped by an inner loop's result keeps its warning" {
+  inner = "set s, 0\n{up_to("j", "b", "add s, s, 1", "2")}\nand s, s, 3\nadd s, s, 1"
+  lines = explained("{up_to("i", "9", inner, "s")}\nret i", may_guard: true)
+  expect lines[3].starts_with("Trip count, unless it skips: N = ")
+  expect lines[4].starts_with("Warning: this isn't a fixed step") and lines[5] == "Check: b <= 126"
+}
+
+test "an inner step that may be 0 is only replaced by 1 once" {
+  nest = up_to("i", "9", up_to("j", "a", "add s, s, 1", "b"))
+  expect explained("set s, 0\n{nest}\nret s", may_guard: true)
+    .has("T1 = if 1 <= a then udiv(a - 1, if b == 0 then 1 else b) + 1 else 0")
+}
+
 // Code that leaves one of these words in a register, and goes to `done` for any other.
 type Setup { code: Text, words: List<Int> }
 

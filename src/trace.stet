@@ -1,8 +1,9 @@
 // Follows one pass of a loop with symbolic values, down all of its paths at once.
-import ./bytecode { BlockId, Expression, Function, Operand, Register, Test }
+import ./bytecode { BlockId, Expression, Function, Instruction, Operand, Register, Test }
 import ./facts { Ranges }
 import ./flow { Liveness }
-import ./graph { Graph, NodeId, Words, word_is_in_range }
+import ./graph { Condition, Graph, NodeId, Words, word_is_in_range }
+import ./guard { Guard }
 import ./loops { Loop }
 import ./word { Comparison, Op }
 
@@ -32,6 +33,7 @@ pub data Pass {
   exits: List<Exit> = [],
   effect: Effect? = none,
   has_inner_loop: Bool = false,
+  inner_checks: List<Condition> = [],  // All the above is only true of a pass in which these hold.
 }
 
 // What's true on all the paths to some place in the loop.
@@ -40,13 +42,15 @@ type State { values: Values, last_exit: Size? = none }
 // What became of an inner loop. A replacement's code is all in the loop's header.
 pub type InnerLoop = kept(written: Set<Register>) | replaced
 
-// `inner_loops` lists them by their headers.
+// `inner_loops` lists them by their headers. A kept one that's in `guards` is taken to pass its
+// check.
 pub fn Pass.new(
   function: Function,
   traced: Loop,
   liveness: Liveness,
   entry: Ranges,
   inner_loops: Map<BlockId, InnerLoop>,
+  guards: Map<BlockId, Guard> = Map(),
 ) -> Pass {
   require not traced.is_tangled
 
@@ -68,24 +72,23 @@ pub fn Pass.new(
   for id in traced.blocks {
     // Nothing leads to the old blocks of an inner loop that has been replaced.
     var state = waiting.swap_remove(id) else continue
-    if inner_loops.get(id) is some(:kept(written)) { pass.forget(edit state, written) }
-    is_replacement = inner_loops.get(id) is some(:replaced)
-    block = function.blocks[id]
-    for instruction in block.body {
-      match instruction {
-        :print(_) => pass.effect = :prints
-        :assign(target, expression) =>
-          state.values[target] = pass.evaluate(state, entry, expression, is_replacement)
+    targets: List<BlockId> = if guards.get(id) is some(guard) {
+      pass.follow_guard(edit state, entry, guard)
+      [guard.exit]
+    } else {
+      block = function.blocks[id]
+      if inner_loops.get(id) is some(:kept(written)) { pass.forget(edit state, written) }
+      pass.follow_body(edit state, entry, block.body, inner_loops.get(id) is some(:replaced))
+      if block.ending is :branch(test, taken, otherwise) {
+        if not inside.has(taken) { pass.add_exit(edit state, entry, test.negated(), id, taken) }
+        if not inside.has(otherwise) { pass.add_exit(edit state, entry, test, id, otherwise) }
       }
-    }
 
-    if block.ending is :branch(test, taken, otherwise) {
-      if not inside.has(taken) { pass.add_exit(edit state, entry, test.negated(), id, taken) }
-      if not inside.has(otherwise) { pass.add_exit(edit state, entry, test, id, otherwise) }
+      block.ending.targets()
     }
 
     // A state that goes back to an inner header is never read: `forget` has allowed for it.
-    for target in block.ending.targets() {
+    for target in targets {
       if not inside.has(target) { continue }
       arriving = state.only(liveness.at(target))
       waiting[target] = if waiting.get(target) is some(other) {
@@ -102,6 +105,47 @@ pub fn Pass.new(
 
 fn State.only(self, live: Set<Register>) -> State {
   State { values: @values.filter((register, _) => live.has(register)), last_exit: @last_exit }
+}
+
+fn Pass.follow_body(
+  edit self,
+  edit state: State,
+  entry: Ranges,
+  body: [Instruction],
+  is_replacement: Bool,
+) {
+  for instruction in body {
+    match instruction {
+      :print(_) => @effect = :prints
+      :assign(target, expression) =>
+        state.values[target] = @evaluate(state, entry, expression, is_replacement)
+    }
+  }
+}
+
+// Copies an inner loop's check and results from its own graph, for the values that it's entered
+// with.
+fn Pass.follow_guard(edit self, edit state: State, entry: Ranges, guard: Guard) {
+  tested = guard.check.flat_map(condition => [condition.left, condition.right])
+  var copies = Map<NodeId, NodeId>()
+  for id in guard.graph.needed_for(tested + guard.results.values()) {
+    copies[id] = match guard.graph.nodes[id] {
+      :number(number) => @graph.number(number)
+      :input(register) => @read(state, entry, :register(register))
+      :binary(op, left, right) if guard.graph.is_made_nonzero(right) =>
+        @graph.binary(op, copies[left], copies[right])
+      :binary(op, left, right) => @recompute(op, copies[left], copies[right])
+      :select(comparison, left, right, yes, no) =>
+        @graph.select(comparison, copies[left], copies[right], copies[yes], copies[no])
+      :current(_) | :unknown(_) => panic("a formula is made only of numbers and inputs")
+    }
+  }
+
+  for Condition { comparison, left, right } in guard.check {
+    @inner_checks.push(Condition { comparison, left: copies[left], right: copies[right] })
+  }
+
+  for register, id in guard.results { state.values[register] = copies[id] }
 }
 
 fn Pass.read(edit self, state: State, entry: Ranges, operand: Operand) -> NodeId {

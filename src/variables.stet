@@ -1,6 +1,6 @@
 // Turns what one pass does to each variable into a formula for its value after K passes.
 import ./bytecode { Register }
-import ./graph { Graph, NodeId }
+import ./graph { Condition, Graph, NodeId }
 import ./series { Series }
 import ./trace { Exit, Pass }
 import ./trips { Side }
@@ -84,6 +84,15 @@ fn Solution.shape_of(self, edit graph: Graph, id: NodeId) -> Shape {
 fn Solution.fixed_value(self, id: NodeId) -> NodeId? {
   known = try @series_of(id)
   if known.degree() == 0 { known.start() } else { none }
+}
+
+// Returns a condition in terms of the values on entry, if its sides are the same in every pass.
+pub fn Solution.fixed_condition(self, condition: Condition) -> Condition? {
+  Condition {
+    ..condition,
+    left: try @fixed_value(condition.left),
+    right: try @fixed_value(condition.right),
+  }
 }
 
 // A node's value in the pass that follows K others.
