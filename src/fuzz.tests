@@ -60,6 +60,40 @@ pub fn Fuzzer.strided_nest(edit self) -> Function {
   @finish()
 }
 
+// Up to three loops, one inside another, with no branch outside them. Most need a check, and an
+// inner one's is usually the same in each pass.
+pub fn Fuzzer.unsure_nest(edit self) -> Function {
+  @begin()
+  levels = @rng.below(3)
+  @unsure_loop(0, levels)
+  @finish()
+}
+
+fn Fuzzer.unsure_loop(edit self, depth: Int, last_depth: Int) {
+  counter = "c{depth}"
+  (top, done) = (@new_label(), @new_label())
+  @lines.push("set {counter}, {@pick(["0", "1", "a", "c0", "{@word()}"])}")
+  (step, limit) = (@pick(["1", "2", "-2", "6", "a", "b"]), @pick(["a", "b", "b", "w"]))
+  test = if @one_in(3) { @test(limit, counter) } else { @test(counter, limit) }
+  shape = @rng.below(3)
+  @lines.push("{top}:")
+  if shape == 0 { @lines.push("{test}, {done}") }
+  @lines.push("add x, x, {@operand()}")
+  if @one_in(4) { @statement(3) }
+  if depth < last_depth {
+    // An inner loop that's passed by has nothing known of it.
+    bypass = @new_label()
+    if @one_in(8) { @lines.push("{@test("b", "{@word()}")}, {bypass}") }
+    @unsure_loop(depth + 1, last_depth)
+    @lines.push("{bypass}:")
+  }
+
+  @lines.push("add {counter}, {counter}, {step}")
+  if shape == 1 { @lines.push("{test}, {done}\nadd y, y, x") }
+  @lines.push(if shape < 2 { "jump {top}" } else { "{test}, {top}" })
+  @lines.push("{done}:")
+}
+
 fn Fuzzer.begin(edit self) {
   (@lines, @label_count) = ([], 0)
   @lines.push("func f(a, b) {@width.name}")

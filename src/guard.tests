@@ -1,6 +1,9 @@
+import ./bytecode { Function }
+import ./fuzz { Fuzzer }
 import ./listing
 import ./machine
 import ./optimizer { Obstacle, function_of, optimized_and_reread }
+import ./plain
 import ./word { Comparison, Width }
 
 // Why each loop is kept, or none if it's replaced, with or without a check.
@@ -96,4 +99,65 @@ test "a loop that leaves straight for the next one reaches its check" {
     optimized_and_reread(function_of("set i, 0\n{first}\n{second}\ndone:\nret a, i", "i64"), true)
   expect machine.run(guarded, [0, 1 << 62], 30, _ => {}).outcome
     == :returned([(1 << 62) + 1, (1 << 62) + 1])
+}
+
+// Three 8-bit loops, one inside another, can take this long and still end.
+const max_narrow_steps = 1 << 32
+
+// A run that's cut short has to print the same so far. If only the guarded code is quick to finish,
+// an 8-bit original is run in full.
+fn expect_same_behavior(original: Function, guarded: Function, arguments: [Int]) {
+  expected = plain.behavior(original, arguments, 1000)
+  actual = plain.behavior(guarded, arguments, 4000)
+  if expected.outcome is not :out_of_steps {
+    expect actual == expected
+    return
+  }
+
+  expect actual.printed.first_items(expected.printed.size) == expected.printed
+  if original.width == :i8 and actual.outcome is not :out_of_steps {
+    var printed = List<Int>()
+    run = machine.run(original, arguments, max_narrow_steps, number => printed.push(number))
+    expect actual == plain.Behavior { outcome: run.outcome, printed }
+  }
+}
+
+test "a random function does the same once it's guarded" (seed: Int, width: Width, is_nest: Bool) {
+  var fuzzer = Fuzzer.new(seed, width)
+  original = if is_nest { fuzzer.unsure_nest() } else { fuzzer.function() }
+  guarded = optimized_and_reread(original, may_guard: true)
+  for _ in 0..6 {
+    expect_same_behavior(original, guarded, [fuzzer.word(), fuzzer.word()])
+  }
+}
+
+test "thousands of random functions get a check, and still do the same" {
+  set_time_limit(120s)
+  var fuzzer = Fuzzer.new(6, each(Width.all)), guarded_count = 0, nest_count = 0
+  for round in 0..3000 {
+    original = if round % 2 == 0 { fuzzer.unsure_nest() } else { fuzzer.function() }
+    studies = optimizer.optimize(original, may_guard: true).findings.filter_map(finding => {
+      if finding.outcome is some((study, :guarded(_, _))) { study } else { none }
+    })
+
+    if studies.is_empty() { continue }
+    guarded_count += 1
+    nest_count += Int(studies.any(study => not study.pass.inner_checks.is_empty()))
+    guarded = optimized_and_reread(original, may_guard: true)
+    for _ in 0..4 {
+      expect_same_behavior(original, guarded, [fuzzer.word(), fuzzer.word()])
+    }
+  }
+
+  expect guarded_count > 1000 and nest_count > 100
+}
+
+test "an inner check that's made early doesn't divide by a step of 0" {
+  inner = "set j, 0\ninner:\nadd s, s, 1\nadd j, j, b\njlt j, a, inner"
+  outer = "set i, 0\nouter:\njge i, b, done\n{inner}\nadd i, i, 1\njump outer"
+  original = function_of("set s, 0\n{outer}\ndone:\nret s")
+  expect optimizer.optimize(original, may_guard: true).findings
+    .all(finding => finding.outcome is some((_, :guarded(_, _))))
+  guarded = optimized_and_reread(original, may_guard: true)
+  expect plain.behavior(guarded, [each(-128, 0, 127), 0], 20).outcome == :returned([0])
 }
