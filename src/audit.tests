@@ -1,10 +1,12 @@
 // Checks a printed report against runs of the function that it's about. All that's known of the
 // analysis here is its text, so this is what the class could check by hand: each formula and trip
-// count has to be true, and each skip that really happens has to have a warning.
+// count has to be true, each skip that really happens has to have a warning, and a check has to be
+// exact.
 import ./bytecode { BlockId, Function, Test }
 import ./flow { Flow }
 import ./fuzz { Fuzzer }
 import ./loops { Loop }
+import ./machine
 import ./optimizer
 import ./parser
 import ./plain
@@ -16,6 +18,7 @@ import ./word { Width }
 type Account {
   formulas: List<Text> = [],
   exits: List<ExitAccount> = [],
+  check: Text? = none,
   results: List<Text> = [],
   definitions: List<Text> = [],
 }
@@ -54,6 +57,8 @@ fn Account.read(text: Str) -> Account {
       account.exits.push(ExitAccount { condition, is_on_every_pass: false, warning })
     } else if heading.strip_prefix("Warning: ") is some(warning) {
       account.exits[account.exits.size - 1].warning = warning
+    } else if heading.strip_prefix("Check: ") is some(check) {
+      account.check = check
     } else if heading.strip_prefix("Trip count") is some(rest) {
       (provisos, some(equation)) = rest.cut_text(": ") else panic("`{line}` has no count")
       (passes, some(formula)) = equation.cut_text(" = ") else panic("`{line}` has no formula")
@@ -62,6 +67,11 @@ fn Account.read(text: Str) -> Account {
   }
 
   account
+}
+
+fn Account.passes_check(self, names: Names, bits: Int) -> Bool {
+  check = @check else return true
+  check.split_text(" and ").all(each => reader.value("if {each} then 1 else 0", bits, names) == 1)
 }
 
 // A run is about to start this block.
@@ -235,13 +245,30 @@ fn Stay.expect_exit(
 
   if has_skipped_at_once { tally.increment("skips at once") }
 
+  var names = @names(account)
+  if account.check is not none {
+    // A loop that's sure to land on its limit may lap it, and has no check of its own.
+    is_sure = (exit.trip_count else panic("a check needs a count")).provisos.is_empty()
+    is_nest = loops.find(Flow.new(@function))
+      .any(inner => inner.header != found.header and found.blocks.has(inner.header))
+    is_clean = is_sure or not (has_skipped or has_skipped_at_once)
+    if account.passes_check(names, width.bits) {
+      expect is_clean
+      tally.increment(if is_nest { "a nest's check passes" } else { "a check passes" })
+    } else {
+      has_ended = trials.any(trial => not trial.goes_on)
+      expect is_nest or not (has_ended and is_clean)
+      if has_ended { tally.increment("ends though its check fails") }
+      return
+    }
+  }
+
   trip_count = exit.trip_count else return
   expect trip_count.provisos.contains("if no other exit comes first") == (account.exits.size > 1)
   @expect_passes(trip_count.passes, trials)
 
-  var names = @names(account)
   count = i128(reader.value(trip_count.formula, width.bits, names)).floor_mod(i128(1) << width.bits)
-  is_certain = not trip_count.provisos.contains("unless it skips")
+  is_certain = account.check is not none or not trip_count.provisos.contains("unless it skips")
   for trial in trials {
     if trial.goes_on {
       if is_certain { expect trial.passes < count }
@@ -256,9 +283,11 @@ fn Stay.expect_exit(
 
 fn Stay.expect_account(self, found: Loop, account: Account, edit tally: Tally) {
   var names = @names(account)
-  for passes, visit in @pass_starts() {
-    names["K"] = passes
-    for line in account.formulas { @expect_formula(line, names, visit.registers) }
+  if account.passes_check(names, @function.width.bits) {
+    for passes, visit in @pass_starts() {
+      names["K"] = passes
+      for line in account.formulas { @expect_formula(line, names, visit.registers) }
+    }
   }
 
   if not account.definitions.is_empty() { tally.increment("Where:") }
@@ -281,8 +310,14 @@ fn expect_true_reason(function: Function, found: Loop, text: Str) {
   }
 }
 
-fn expect_true_report(function: Function, calls: [List<Int>], edit tally: Tally) {
-  paragraphs = report.text(function, optimizer.optimize(function).findings).split_text("\n\n")
+fn expect_true_report(
+  function: Function,
+  calls: [List<Int>],
+  edit tally: Tally,
+  may_guard: Bool = false,
+) {
+  paragraphs =
+    report.text(function, optimizer.optimize(function, may_guard).findings).split_text("\n\n")
   all_loops = loops.find(Flow.new(function))
   for arguments in calls {
     var visits = List<Visit>()
@@ -409,4 +444,72 @@ test "the legend says how to read the C(x, 2) that an inner loop leaves" {
   expect plain.behavior(function, [-1, 0], 1000).outcome == :returned([-127])
   expect reader.value("C(a, 2)", 8, Names.of_pairs([("a", -1)])) == -127
   expect report.legend.contains("unsigned, and so is the x in any C(x, j)")
+}
+
+test "thousands of reports with --guard are true, and their checks are exact" {
+  set_time_limit(120s)
+  var fuzzer = Fuzzer.new(7, each(Width.all)), tally = Tally()
+  for round in 0..3000 {
+    function = if round % 2 == 0 { fuzzer.unsure_nest() } else { fuzzer.function() }
+    calls = List<List<Int>>.filled_by(2, _ => [fuzzer.word(), fuzzer.word()])
+    expect_true_report(function, calls, edit tally, may_guard: true)
+  }
+
+  for kind in ["a check passes", "a nest's check passes", "ends though its check fails"] {
+    expect (tally.get(kind) else 0) >= 10
+  }
+}
+
+test "--guard changes no warning, and nothing about a loop that's replaced without it" (
+  seed: Int,
+  width: Width,
+  is_nest: Bool,
+) {
+  var fuzzer = Fuzzer.new(seed, width)
+  function = if is_nest { fuzzer.unsure_nest() } else { fuzzer.function() }
+  [before, after] = [false, true].map(may_guard => {
+    text = report.text(function, optimizer.optimize(function, may_guard).findings)
+    text.split_text("\n\n").map(paragraph => Text(paragraph))
+  }) else panic("there are two")
+
+  expect before.size == after.size
+  for index, text in before {
+    if not text.contains("  Kept") { expect after[index] == text }
+    expect Account.read(after[index]).exits.map(exit => exit.warning)
+      == Account.read(text).exits.map(exit => exit.warning)
+  }
+}
+
+test "the code runs its loop just when the printed check fails, and otherwise takes fixed steps" {
+  set_time_limit(120s)
+  width = each(Width.all)
+  var fuzzer = Fuzzer.new(8, width), mixed_count = 0
+  for _ in 0..1500 {
+    function = fuzzer.unsure_nest()
+    findings = optimizer.optimize(function, may_guard: true).findings
+    account = Account.read(report.text(function, findings[..1]))
+    if account.check is none { continue }
+
+    guarded = optimizer.optimized_and_reread(function, may_guard: true)
+    outer = loops.find(Flow.new(guarded)).pop() else panic("the loop is still there")
+    var steps = Set<Int>(), has_failed = false
+    for _ in 0..8 {
+      arguments = [fuzzer.word(), fuzzer.word()]
+      var visits = List<Visit>(), has_looped = false
+      _ = plain.run(function, arguments, 2, (id, registers) => visits.push(Visit { id, registers }))
+      _ = plain.run(guarded, arguments, 40, (id, _) => if id == outer.header { has_looped = true })
+      names = Stay { function, header: findings[0].header, visits }.names(account)
+      expect has_looped != account.passes_check(names, width.bits)
+      if has_looped {
+        has_failed = true
+      } else {
+        _ = steps.add(machine.run(guarded, arguments, 10_000, _ => {}).steps)
+      }
+    }
+
+    expect steps.size <= 1 and not steps.has(10_000)
+    mixed_count += Int(has_failed and steps.size == 1)
+  }
+
+  expect mixed_count > 200
 }
