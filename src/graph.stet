@@ -319,6 +319,16 @@ pub fn Graph.nonzero(edit self, id: NodeId) -> NodeId {
 
 // Whether a node has the shape that `nonzero` gives it, which its range may not show.
 pub fn Graph.is_made_nonzero(self, id: NodeId) -> Bool {
+  claim every words: Words {
+    if @allows(words) and result { words.of(id) != 0 }
+  } by {
+    word_is_in_range(self, words, id)
+    if @nodes[id] is :select(_, _, zero, one, _) {
+      word_is_in_range(self, words, zero)
+      word_is_in_range(self, words, one)
+    }
+  }
+
   :select(:eq, word, zero, one, same) = @nodes[id] else return false
   word == same and @nodes[zero] == :number(0) and @nodes[one] == :number(1)
 }

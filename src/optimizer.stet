@@ -123,6 +123,10 @@ fn Study.plan(self, liveness: Liveness) -> Plan fails Obstacle {
 
 // The same, for a loop that's only replaced when a check passes.
 fn Study.plan_with_check(edit self, liveness: Liveness) -> (Plan, List<Condition>) fails Obstacle {
+  claim if succeeds {
+    @pass.effect is none and not @pass.has_inner_loop and @pass.exits.size == 1
+  }
+
   inner_checks = @pass.inner_checks.filter_map(condition => @solution.fixed_condition(condition))
   if @pass.effect is none and inner_checks.size < @pass.inner_checks.size { fail :inner_loop }
 

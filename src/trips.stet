@@ -1,5 +1,5 @@
 // Solves for when an exit is taken, and decides whether it surely is.
-part checks, proofs/trips
+part checks, proofs/checks, proofs/trips
 
 import ./graph { Condition, Graph, NodeId, Words, word_is_in_range }
 import ./range { Range }

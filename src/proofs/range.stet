@@ -97,3 +97,9 @@ pub proof fn decision_holds(comparison: Comparison, left: Range, right: Range, a
   require left.has(a), right.has(b)
   claim if decide(comparison, left, right) is some(answer) { answer == comparison.holds(a, b) }
 }
+
+pub proof fn narrowing_keeps(range: Range, comparison: Comparison, other: Range, a: Int, b: Int) {
+  require Width.i64.min <= a <= Width.i64.max, Width.i64.min <= b <= Width.i64.max
+  require range.has(a), other.has(b), comparison.holds(a, b)
+  claim range.narrow(comparison, other) is some(narrowed) and narrowed.has(a)
+}
