@@ -111,10 +111,6 @@ fn check_parting(edit graph: Graph, counter: Side, limit: NodeId) -> Checked {
   claim graph.extends(old graph)
   claim every words: Words {
     if graph.allows(words) { result.solves(graph.width, words, :eq, counter, limit) }
-  } by {
-    word_is_in_range(old graph, words, counter.series.terms[0])
-    word_is_in_range(old graph, words, counter.series.terms[1])
-    word_is_in_range(old graph, words, limit)
   }
 
   (start, step) = (counter.series.start(), counter.series.terms[1])
@@ -159,8 +155,6 @@ fn stops_short(edit graph: Graph, gap: NodeId, gain: NodeId) -> List<Condition> 
     if graph.allows(words) {
       all_hold(result, words) != crosses(words.of(gap), words.of(gain))
     }
-  } by {
-    word_is_in_range(graph, words, gain)
   }
 
   zero = graph.number(0)
@@ -193,9 +187,7 @@ fn check_passing(
       result.solves(graph.width, words, comparison, counter, limit)
     }
   } by {
-    word_is_in_range(old graph, words, counter.series.terms[0])
     word_is_in_range(old graph, words, counter.series.terms[1])
-    word_is_in_range(old graph, words, limit)
     climb = counter.climb(graph.width, words, comparison, limit)
     if climb.is_sound() { count_is_computed(climb) }
   }
@@ -216,8 +208,6 @@ fn divisor_for(edit graph: Graph, step: NodeId, stride: NodeId) -> NodeId {
     if graph.allows(words) and (words.of(step) == 0) == (words.of(stride) == 0) {
       words.of(result) == if words.of(step) == 0 { 1 } else { words.of(stride) }
     }
-  } by {
-    word_is_in_range(old graph, words, step)
   }
 
   if graph.ranges[step].has(0) { graph.nonzero(stride) } else { stride }

@@ -321,12 +321,6 @@ pub fn Graph.nonzero(edit self, id: NodeId) -> NodeId {
 pub fn Graph.is_made_nonzero(self, id: NodeId) -> Bool {
   claim every words: Words {
     if @allows(words) and result { words.of(id) != 0 }
-  } by {
-    word_is_in_range(self, words, id)
-    if @nodes[id] is :select(_, _, zero, one, _) {
-      word_is_in_range(self, words, zero)
-      word_is_in_range(self, words, one)
-    }
   }
 
   :select(:eq, word, zero, one, same) = @nodes[id] else return false

@@ -79,7 +79,6 @@ proof fn landing_is_computed(climb: Climb) {
     == (chase.strides() * chase.stride() == chase.distance(0))
 
   word.product_wraps(width, chase.strides(), chase.stride())
-  prove 0 <= chase.strides() * chase.stride() <= chase.distance(0)
 }
 
 proof fn edge_is_computed(climb: Climb) {
@@ -97,7 +96,6 @@ proof fn edge_is_computed(climb: Climb) {
   last = climb.reach() / climb.stride()
   fits_until_edge(climb, last)
   word.product_wraps(width, last, climb.step)
-  word.sum_wraps(width, climb.start, last * climb.step)
 }
 
 proof fn fits_until_edge(climb: Climb, passes: Int) {
@@ -144,20 +142,13 @@ proof fn linear_values(course: Course, passes: Int) {
   require course.is_linear(), passes >= 0
   claim course.left_after(passes) == course.width.word_for(course.climb().at(passes))
   claim course.right_after(passes) == course.climb().limit
-
-  series.short_series(course.left, course.width, course.words, passes)
-  series.short_series(course.right, course.width, course.words, passes)
 }
 
 proof fn parting_is_decided(course: Course) {
   require course.is_linear(), course.comparison is :eq
   claim course.is_decided()
 
-  linear_values(course, 0)
   linear_values(course, 1)
-  if not course.climb().passes_check() {
-    prove every real: u64 { course.goes_on(real) } by { linear_values(course, real) }
-  }
 }
 
 proof fn landing_is_decided(course: Course) {
@@ -170,13 +161,10 @@ proof fn landing_is_decided(course: Course) {
     course.lead(passes) == width.word_for(chase.lead + passes * chase.step)
   } by {
     linear_values(course, passes)
-    word.difference_wraps(width, climb.at(passes), climb.limit)
   }
 
   if climb.passes_check() {
-    prove 0 <= count < width.modulus()
     follows_chase(course, chase, u64(count))
-    meets_after_laps(chase, count, 0)
     prove every passes in 0..count { course.goes_on(passes) and not course.skips(passes) } by {
       follows_chase(course, chase, u64(passes))
       meets_after_laps(chase, passes, 0)
@@ -212,23 +200,18 @@ proof fn passing_is_decided(course: Course) {
 
   (climb, count) = (course.climb(), course.climb().count())
   if climb.stride() > 0 {
-    fits_until_edge(climb, count)
-    passes_until_count(climb, climb.reach() / climb.stride())
+    // The test fails by the edge just if the counter's last step still fits in a word.
     prove climb.passes_check() == climb.fits(climb.at(count))
     prove every passes in 0..count { course.goes_on(passes) } by { follows_climb(course, passes) }
     prove every passes in 0..count - 1 { not course.skips(passes) } by {
       follows_climb(course, passes)
-      follows_climb(course, passes + 1)
     }
 
     follows_climb(course, count)
     if count > 0 { follows_climb(course, count - 1) }
-  } else {
-    linear_values(course, 0)
-    if course.goes_on(0) {
-      prove every real: u64 { not course.ends_cleanly_after(real) } by {
-        if course.never_skips_in(real) { stays_short(course, real) }
-      }
+  } else if course.goes_on(0) {
+    prove every real: u64 { not course.ends_cleanly_after(real) } by {
+      if course.never_skips_in(real) { stays_short(course, real) }
     }
   }
 }
