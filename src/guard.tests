@@ -108,12 +108,13 @@ const max_narrow_steps = 1 << 32
 // an 8-bit original is run in full.
 fn expect_same_behavior(original: Function, guarded: Function, arguments: [Int]) {
   expected = plain.behavior(original, arguments, 1000)
-  actual = plain.behavior(guarded, arguments, 4000)
   if expected.outcome is not :out_of_steps {
-    expect actual == expected
+    // An inner check that fails in each pass adds blocks to the run.
+    expect plain.behavior(guarded, arguments, 100_000) == expected
     return
   }
 
+  actual = plain.behavior(guarded, arguments, 4000)
   expect actual.printed.first_items(expected.printed.size) == expected.printed
   if original.width == :i8 and actual.outcome is not :out_of_steps {
     var printed = List<Int>()

@@ -1,15 +1,25 @@
 #!/bin/sh
 # Gives the built program, $PROGRAM, far larger functions than a class would write. Each has to lose
-# all of its loops, and still give the same result.
+# all of its loops, and still give the same result. Then each is tried with `<=` in place of `<`,
+# when its loops need checks.
 set -eu
 
-expect_same() {
-  "$PROGRAM" optimize "$1" -o fast.loop > report
-  if grep -q Kept report; then echo "$1: a loop was kept"; exit 1; fi
-  "$PROGRAM" run "$1" "$2" | sed 's/ after .*//' > expected
-  "$PROGRAM" run fast.loop "$2" | sed 's/ after .*//' > actual
+expect_same_with() {
+  file=$1 argument=$2
+  shift 2
+  "$PROGRAM" optimize "$@" "$file" -o fast.loop > report
+  if grep -q Kept report; then echo "$file: a loop was kept"; exit 1; fi
+  "$PROGRAM" run "$file" "$argument" | sed 's/ after .*//' > expected
+  "$PROGRAM" run fast.loop "$argument" | sed 's/ after .*//' > actual
   grep -q returned expected
   diff expected actual
+}
+
+expect_same() {
+  expect_same_with "$1" "$2"
+  sed 's/^jge \(.*\), n,/jgt \1, n,/' "$1" > "guarded-$1"
+  expect_same_with "guarded-$1" "$2" --guard
+  grep -q 'Check: n <= 9223372036854775806' report
 }
 
 # 20,000 loops, one after another.
