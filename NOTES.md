@@ -33,7 +33,8 @@
 - A nest's check lists each loop's condition, even if two are the same. If it fails, the outer loop runs,
   and the inner ones still make their own checks.
 - If an inner check is the same in every pass, and the outer loop is kept anyway, its verdict gives the
-  other reason. A check only counts as the same if all that it reads is.
+  other reason. One that can't be shown to end, even by a check, has the same verdict as without `--guard`.
+  A check only counts as the same if the two sides of each condition are.
 - An outer loop has no formula for what an inner loop adds up, if the inner count follows its counter.
 - A product of two changing values has no formula if its degree would pass 64. A chain of variables
   that each grow by the last can be any length.
