@@ -1,10 +1,10 @@
 # Notes
 
 ## Open questions
-- Should `a != b` get a check when both sides move, as with `a += 2` and `b -= 2`? It doesn't, since
-  the ticket for `--guard` asks for a fixed limit.
-- Should a check that can never pass be left out? `i <= 127` at i8, from an unknown start, gets
-  `Check: 127 <= 126`. The ticket only leaves out a loop whose start, step and limit are all known.
+- The ticket for triangles takes an inner count to be the distance from its start to its limit. That's
+  wrong in a pass where the start is already past the limit, as with `j < i - 2` while i is 0, or where
+  `i + 2` wraps. Rules 1 and 6 come first, so such a pass counts what really runs, and the formula gets a
+  part such as `if K > 2 then …`. Is that fine to show the class, or should such a nest be kept?
 
 ## Rules that must always hold
 1. The new code gives exactly the original's results, prints and divisions by zero for every input,
@@ -13,11 +13,13 @@
 3. A loop that prints, or might divide by zero, is never removed, and gets no check.
 4. I'm told when a counter might skip past its limit.
 5. A replaced loop takes the same number of steps whatever its count, and so does one whose check passes.
+   So a replaced triangular nest takes the same number whatever n is.
 6. The formulas that I show the class are true of the loop. If it has a check, they're for when that
    passes, and otherwise they always hold.
 7. The code that's written can be read back and run.
 8. The check that I show the class is the one that the code makes, and a loop's own check passes just
    when it would end without a skip.
+9. A loop that an earlier version replaced is still replaced, unless its check could never pass.
 
 ## Other rules
 - A warning means that a skip couldn't be ruled out, and not that some input is sure to cause it. Only
@@ -35,7 +37,10 @@
 - If an inner check is the same in every pass, and the outer loop is kept anyway, its verdict gives the
   other reason. One that can't be shown to end, even by a check, has the same verdict as without `--guard`.
   A check only counts as the same if the two sides of each condition are.
-- An outer loop has no formula for what an inner loop adds up, if the inner count follows its counter.
+- A check is left out if any of its conditions compares two numbers and is false, even one that comes from
+  an inner loop. Any other check is written, though it may never pass.
+- What a triangle adds up only has a formula if the outer loop is sure to end without a skip, or has a
+  check. Otherwise the counter might wrap again and again, and the formula would be false.
 - A product of two changing values has no formula if its degree would pass 64. A chain of variables
   that each grow by the last can be any length.
 - A loop with more than one way in is reported and kept, without formulas, and so is a loop around it.
