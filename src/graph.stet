@@ -278,6 +278,19 @@ pub fn Graph.decide(self, comparison: Comparison, left: NodeId, right: NodeId) -
   range.decide(comparison, @ranges[left], @ranges[right])
 }
 
+// Whether a condition compares two numbers and is false, as `127 <= 126` does.
+pub fn Graph.is_plainly_false(self, condition: Condition) -> Bool {
+  claim every words: Words {
+    if @allows(words) and result {
+      not condition.comparison.holds(words.of(condition.left), words.of(condition.right))
+    }
+  }
+
+  @constant(condition.left) is some(left)
+    and @constant(condition.right) is some(right)
+    and not condition.comparison.holds(left, right)
+}
+
 pub fn Graph.select(
   edit self,
   comparison: Comparison,

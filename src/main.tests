@@ -323,3 +323,24 @@ test "compare --guard gets through a long countdown and a large nest in a few st
       == both_stopped("two", "500", "250000500000\n2250752250750000000\n", "")
   })
 }
+
+test "--guard leaves out a check that could never pass" with scenarios {
+  input =
+    summing("to_the_top(a) i8", "{counting("i", "a", "jgt", "127", "add s, s, 1", "1")}\nret s")
+  with_tool(() => {
+    expect run_command("explain --guard -", input: input) == CommandResult {
+      stdout: """
+        to_the_top, loop at line 4:
+          After K passes:
+            s = K
+            i = i₀ + K
+          It goes on while i <= 127.
+          Trip count, unless it skips: N = 127 - i₀ + 1
+          Warning: i might skip past its limit. It could wrap from 127 to -128.
+          Kept: it can't be shown to end.
+
+        {guard_legend}
+        """,
+    }
+  })
+}

@@ -132,7 +132,9 @@ fn Study.plan_with_check(edit self, liveness: Liveness) -> (Plan, List<Condition
 
   exit = copy @only_exit()
   Checked { count, check } = @checked_count(exit) else fail :might_not_end
-  (Plan { count, results: @results_at(exit, liveness) }, check + inner_checks)
+  conditions = check + inner_checks
+  if conditions.any(condition => @pass.graph.is_plainly_false(condition)) { fail :might_not_end }
+  (Plan { count, results: @results_at(exit, liveness) }, conditions)
 }
 
 // Returns the loop's way out, if it has just one and does nothing but compute.

@@ -160,6 +160,23 @@ test "a nest's check is its own, if it needs one, and then the inner ones in ord
     == ["b <= 126 and a <= 124 and b <= 125"] + inner
 }
 
+test "a check that's false of two numbers is left out, and the report is as without --guard" {
+  endless = "top:\njgt a, 127, done\nadd s, s, 1\nadd a, a, 1\njump top\ndone:"
+  body = each(
+    endless,
+    endless.replace("s, s, 1", "s, s, s"),
+    endless.replace("jgt a, 127", "jlt a, -128").replace("a, a, 1", "a, a, -1"),
+    up_to("i", "b", endless),
+  )
+  expect explained("set s, 1\n{body}\nret s", may_guard: true)
+    == explained("set s, 1\n{body}\nret s")
+}
+
+test "an outer loop gets no check if it finds an inner one to be false" {
+  inner = "sub m, a, a\nadd m, m, 127\n{up_to("j", "m", "")}"
+  expect checks("{up_to("i", "b", inner)}\nret") == ["m <= 126"]
+}
+
 test "an outer loop that's kept shows no formula that needs an inner check" {
   (limit, more, reason) = each(
     ("i", "", "a loop inside it was kept"),
