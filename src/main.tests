@@ -344,3 +344,36 @@ test "--guard leaves out a check that could never pass" with scenarios {
     }
   })
 }
+
+const pairs_row = counting("j", "0", "jge", "i", "add s, s, 1", "1")
+
+// A function that does the work for each i below n.
+fn below_n(signature: Str, work: Str) -> Text {
+  summing(signature, "{counting("i", "0", "jge", "n", work, "1")}\n{print_and_spin}")
+}
+
+test "compare gets through a large triangle in a few steps" with scenarios {
+  later = counting("j", "first", "jge", "n", "add s, s, i", "1")
+  costly = counting("i", "n", "jlt", "0", pairs_row.replace("s, s, 1", "s, s, cost"), "-1")
+  two_rows =
+    "{pairs_row.replace("jge", "jgt")}\n{counting("k", "i", "jle", "0", "add s, s, 3", "-1")}"
+  with_tool(() => {
+    compare = "compare - --max-steps 300"
+    expect run_command("{compare} 1000000", input: below_n("pairs(n) i64", pairs_row))
+      == both_stopped("pairs", "300", "499999500000\n", "")
+    expect run_command("{compare} 127", input: below_n("pairs(n) i8", pairs_row))
+      == both_stopped("pairs", "300", "65\n", "")
+    expect run_command("{compare} 0", input: below_n("pairs(n) i64", pairs_row))
+      == both_stopped("pairs", "300", "0\n", "0\n")
+    expect run_command(
+      "{compare} 1000000",
+      input: below_n("later_pairs(n) i64", later.replace("set j, first", "add j, i, 1")),
+    ) == both_stopped("later_pairs", "300", "166666166667000000\n", "")
+    expect run_command(
+      "{compare} 100000 7",
+      input: summing("passes(n, cost) i32", "{costly}\n{print_and_spin}"),
+    ) == both_stopped("passes", "300", "640611632\n", "")
+    expect run_command("{compare} 1000000", input: below_n("rows(n) i64", two_rows))
+      == both_stopped("rows", "300", "1999999000000\n", "")
+  })
+}

@@ -85,7 +85,7 @@ pub fn optimize(original: Function, may_guard: Bool = false) -> Optimized {
 
 fn Study.new(take traced: Pass) -> Study {
   var pass = traced, all_trips = List<Trips?>()
-  solution = variables.solve(edit pass)
+  var solution = variables.solve(edit pass)
   for exit in pass.exits {
     sides = (solution.side_of(pass, exit, exit.left), solution.side_of(pass, exit, exit.right))
     all_trips.push(match sides {
@@ -94,6 +94,10 @@ fn Study.new(take traced: Pass) -> Study {
         trips.solve_from_entry(edit pass.graph, exit.comparison, left, right)
       else => Trips.unknown(:no_counter)
     })
+  }
+
+  if all_trips.find_where(solved => solved is some(:certain(_))) is some(index) {
+    solution = solution.bounded_by(edit pass, pass.exits[index])
   }
 
   Study { pass, solution, trips: all_trips }

@@ -18,7 +18,8 @@ pub data Exit {
   left: NodeId,
   right: NodeId,
   values: Values,
-  previous: Size?,  // The latest exit that every path to this one has passed.
+  previous: Size?,   // The latest exit that every path to this one has passed.
+  node_count: Size,  // The nodes from here on are only computed by a pass that goes on.
   is_on_every_pass: Bool = false,
 }
 
@@ -33,6 +34,8 @@ pub data Pass {
   exits: List<Exit> = [],
   effect: Effect? = none,
   has_inner_loop: Bool = false,
+  // The selects in inner loops' arithmetic, such as their counts.
+  inner_choices: Set<NodeId> = Set(),
   inner_checks: List<Condition> = [],  // All the above is only true of a pass in which these hold.
 }
 
@@ -166,7 +169,11 @@ fn Pass.evaluate(
   nodes = expression.operands().map(operand => @read(state, entry, operand))
   match expression {
     :operand(_) => nodes[0]
-    :select(test, _, _) => @graph.select(test.comparison, nodes[0], nodes[1], nodes[2], nodes[3])
+    :select(test, _, _) => {
+      id = @graph.select(test.comparison, nodes[0], nodes[1], nodes[2], nodes[3])
+      if is_replacement { @inner_choices.add(id) }
+      id
+    }
     :binary(op, _, _) if is_replacement => @recompute(op, nodes[0], nodes[1])
     :binary(op, _, _) => @compute(op, nodes[0], nodes[1])
   }
@@ -233,6 +240,7 @@ fn Pass.add_exit(
     right,
     values: state.values,
     previous,
+    node_count: @graph.nodes.size,
   })
 }
 

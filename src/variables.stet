@@ -3,6 +3,7 @@ import ./bytecode { Register }
 import ./graph { Condition, Graph, NodeId }
 import ./series { Series }
 import ./trace { Exit, Pass }
+import ./triangle { Sweep }
 import ./trips { Side }
 
 pub type Formula =
@@ -19,18 +20,19 @@ type Shape =
 pub type Solution {
   pub readonly formulas: Map<Register, Formula> = Map(),
   shapes: List<Shape>,
+  sweep: Sweep?,
   // For a node that's a variable plus something: the variable, and that much in the first pass.
   offsets: Map<NodeId, (Register, NodeId)> = Map(),
 }
 
 // The first round solves the variables that grow by a fixed step, the second those that grow by
-// one of them, and so on.
-pub fn solve(edit pass: Pass) -> Solution {
-  var solution = Solution { shapes: List.filled(pass.graph.nodes.size, Shape.other) }
+// one of them, and so on. With a sweep, the formulas only hold until that has ended.
+pub fn solve(edit pass: Pass, sweep: Sweep? = none) -> Solution {
+  var solution = Solution { shapes: List.filled(pass.graph.nodes.size, Shape.other), sweep }
   loop {
     for id in 0..solution.shapes.size {
       if solution.shapes[id] is :known(_) { continue }
-      shape = solution.shape_of(edit pass.graph, id)
+      shape = solution.shape_of(edit pass.graph, id, pass.inner_choices)
       if shape is :offset(base, added) { solution.offsets[id] = (base, added.start()) }
       solution.shapes[id] = shape
     }
@@ -58,7 +60,7 @@ fn recurrence(edit graph: Graph, register: Register, input: NodeId, next: Shape)
   }
 }
 
-fn Solution.shape_of(self, edit graph: Graph, id: NodeId) -> Shape {
+fn Solution.shape_of(self, edit graph: Graph, id: NodeId, inner_choices: Set<NodeId>) -> Shape {
   match graph.nodes[id] {
     :number(_) | :input(_) => :known(Series.fixed(id))
     :unknown(_) => :other
@@ -74,11 +76,25 @@ fn Solution.shape_of(self, edit graph: Graph, id: NodeId) -> Shape {
       else => :other
     }
     :select(comparison, left, right, yes, no) => {
-      [a, b, c, d] =
-        [left, right, yes, no].filter_map(operand => @fixed_value(operand)) else return :other
-      :known(Series.fixed(graph.select(comparison, a, b, c, d)))
+      if [left, right, yes, no].filter_map(operand => @fixed_value(operand))[..] is [a, b, c, d] {
+        return :known(Series.fixed(graph.select(comparison, a, b, c, d)))
+      }
+
+      if not inner_choices.has(id) { return :other }
+      (some(sweep), some(a), some(b)) =
+        (@sweep, @series_of(left), @series_of(right)) else return :other
+      :known(sweep.inner_count(edit graph, id, a, b) else return :other)
     }
   }
+}
+
+// Solves the pass again, now that the loop is known to end by this exit without a skip. That may
+// give a formula to an inner count that follows the counter.
+pub fn Solution.bounded_by(take self, edit pass: Pass, exit: Exit) -> Solution {
+  if pass.inner_choices.all(id => @shapes[id] is :known(_)) { return self }
+  (some(left), some(right)) = (@series_of(exit.left), @series_of(exit.right)) else return self
+  sweep = Sweep.of(pass.graph, exit.comparison, left, right, exit.node_count) else return self
+  solve(edit pass, sweep)
 }
 
 fn Solution.fixed_value(self, id: NodeId) -> NodeId? {

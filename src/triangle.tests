@@ -1,0 +1,85 @@
+import ./optimizer { function_of }
+import ./report
+
+// A loop with its test at the top, from a header such as "i = 0; i < a; 1".
+fn looping(header: Str, work: Str) -> Text {
+  [setup, test, step] = header.split_text("; ") else panic("`{header}` isn't a header")
+  (counter, some(start)) = setup.cut_text(" = ") else panic("`{setup}` sets nothing")
+  (_, some(rest)) = test.cut(' ') else panic("`{test}` isn't a test")
+  (symbol, some(limit)) = rest.cut(' ') else panic("`{test}` has no limit")
+  comparison =
+    Comparison.all.first_where(each => each.symbol == symbol) else panic("what's {symbol}?")
+  """
+    {assignment(counter, start)}
+    {assignment("{counter}_limit", limit)}
+    {counter}_top:
+    j{comparison.negated().name} {counter}, {counter}_limit, {counter}_done
+    {work}
+    add {counter}, {counter}, {step}
+    jump {counter}_top
+    {counter}_done:
+    """
+}
+
+// The value is an operand, or a sum or a difference of two.
+fn assignment(target: Str, value: Str) -> Text {
+  match value.words().list()[..] {
+    [left, "+", right] => "add {target}, {left}, {right}"
+    [left, "-", right] => "sub {target}, {left}, {right}"
+    else => "set {target}, {value}"
+  }
+}
+
+fn nest(outer: Str, inner: Str, work: Str = "add s, s, 1") -> Text {
+  "set s, 0\n{looping(outer, looping(inner, work))}\nret s"
+}
+
+// The report on the outermost loop, without its first line or its indentation.
+fn outer_report(body: Str, may_guard: Bool = false) -> List<Text> {
+  function = function_of(body)
+  text = report.text(function, optimizer.optimize(function, may_guard).findings[..1])
+  text.replace("i_limit", "L").lines()[1..].map(line => Text(line.trim()))
+}
+
+test "the report on the pairs says what every student can see" {
+  expect outer_report(nest("i = 0; i < a; 1", "j = 0; j < i; 1")) == [
+    "After K passes:",
+    "s = C(K, 2)",
+    "i = K",
+    "It goes on while i < L.",
+    "Trip count: N = if 0 < L then L else 0",
+    "When it ends:",
+    "s = C(N, 2)",
+    "Replaced by 5 instructions.",
+  ]
+}
+
+test "a triangle whose distance is never negative has a plain formula" {
+  (outer, inner, formula) = each(
+    ("i = 0; i < a; 1", "j = 0; j <= i; 1", "K + C(K, 2)"),
+    ("i = 0; i < a; 1", "j = 1; j <= i; 1", "C(K, 2)"),
+    ("i = 0; i < a; 1", "j = i; j > 0; -1", "C(K, 2)"),
+    ("i = 0; i < a; 1", "j = i + 1; j < i_limit; 1", "(L - 1) * K - C(K, 2)"),
+    ("i = 1; i < a; 1", "j = i - 1; j >= 0; -1", "K + C(K, 2)"),
+    ("i = 0; i < 99; 3", "j = 0; j < i + 2; 1", "2 * K + 3 * C(K, 2)"),
+    ("i = a; i >= 0; -1", "j = 0; j < i; 1", "i₀ * K - C(K, 2)"),
+    ("i = a; i > b; -1", "j = i; j > i_limit; -1", "(i₀ - L) * K - C(K, 2)"),
+    ("i = 0; i < 99; 1", "j = i; j < i + 3; 1", "3 * K"),
+  )
+  lines = outer_report(nest(outer, inner))
+  expect lines[1] == "s = {formula}" and lines[lines.size - 1].starts_with("Replaced by")
+}
+
+test "other nests have no formula for what their inner loop adds up" {
+  body = each(
+    nest("i = 0; i < a; 1", "j = 0; j < i; 1", "add s, s, j"),
+    nest("i = 0; i < 99; 1", "j = 0; j < i; 2"),
+    nest("i = 0; i < a; 1", "j = 0; j < i + i; 1"),
+    nest("i = 0; i < a; 1", "j = 0; j < i; 1", looping("k = 0; k < j; 1", "add s, s, 1")),
+    // The outer counter may wrap around again and again.
+    nest("i = 0; i <= a; 1", "j = 0; j < i; 1"),
+    nest("i = 0; i != a; 3", "j = 0; j < i; 1"),
+  )
+  lines = outer_report(body)
+  expect lines[1] == "s has no formula" and lines[lines.size - 1].starts_with("Kept")
+}
