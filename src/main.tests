@@ -377,3 +377,12 @@ test "compare gets through a large triangle in a few steps" with scenarios {
       == both_stopped("rows", "300", "1999999000000\n", "")
   })
 }
+
+test "compare --guard gets through a triangle whose outer loop needs a check" with scenarios {
+  stairs = counting("i", "1", "jgt", "n", pairs_row, "1")
+  input = summing("stairs(n) i64", "{stairs}\n{print_and_spin}")
+  with_tool(() => {
+    expect run_command("compare --guard - 1000000 --max-steps 300", input: input)
+      == both_stopped("stairs", "300", "500000500000\n", "")
+  })
+}

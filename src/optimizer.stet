@@ -138,6 +138,9 @@ fn Study.plan_with_check(edit self, liveness: Liveness) -> (Plan, List<Condition
   Checked { count, check } = @checked_count(exit) else fail :might_not_end
   conditions = check + inner_checks
   if conditions.any(condition => @pass.graph.is_plainly_false(condition)) { fail :might_not_end }
+
+  // A loop that passes a check of its own ends without a skip.
+  if not check.is_empty() { @solution = @solution.bounded_by(edit @pass, exit) }
   (Plan { count, results: @results_at(exit, liveness) }, conditions)
 }
 

@@ -139,7 +139,7 @@ fn Pass.follow_guard(edit self, edit state: State, entry: Ranges, guard: Guard) 
         @graph.binary(op, copies[left], copies[right])
       :binary(op, left, right) => @recompute(op, copies[left], copies[right])
       :select(comparison, left, right, yes, no) =>
-        @graph.select(comparison, copies[left], copies[right], copies[yes], copies[no])
+        @inner_choice(comparison, [left, right, yes, no].map(operand => copies[operand]))
       :current(_) | :unknown(_) => panic("a formula is made only of numbers and inputs")
     }
   }
@@ -169,14 +169,17 @@ fn Pass.evaluate(
   nodes = expression.operands().map(operand => @read(state, entry, operand))
   match expression {
     :operand(_) => nodes[0]
-    :select(test, _, _) => {
-      id = @graph.select(test.comparison, nodes[0], nodes[1], nodes[2], nodes[3])
-      if is_replacement { @inner_choices.add(id) }
-      id
-    }
+    :select(test, _, _) if is_replacement => @inner_choice(test.comparison, nodes)
+    :select(test, _, _) => @graph.select(test.comparison, nodes[0], nodes[1], nodes[2], nodes[3])
     :binary(op, _, _) if is_replacement => @recompute(op, nodes[0], nodes[1])
     :binary(op, _, _) => @compute(op, nodes[0], nodes[1])
   }
+}
+
+fn Pass.inner_choice(edit self, comparison: Comparison, operands: [NodeId]) -> NodeId {
+  id = @graph.select(comparison, operands[0], operands[1], operands[2], operands[3])
+  @inner_choices.add(id)
+  id
 }
 
 fn Pass.compute(edit self, op: Op, left: NodeId, right: NodeId) -> NodeId {
