@@ -17,7 +17,7 @@ fn watches_for(findings: [Finding]) -> Map<BlockId, Watch> {
   for finding in findings {
     some((study, :replaced(plan, _))) = finding.outcome else continue
     degrees = plan.results.map((_, formula) => match formula {
-      :series(series) | :overwritten(_, series) => series.degree()
+      :series(series) | :overwritten(_, series) => series.base.degree()
     })
 
     exit = study.pass.exits[0]

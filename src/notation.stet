@@ -1,6 +1,7 @@
 // Writes formulas for people to read.
 import ./bytecode { Register }
 import ./graph { Condition, Graph, NodeId }
+import ./piecewise { Piecewise }
 import ./series { Series }
 import ./variables { Formula }
 
@@ -33,15 +34,31 @@ pub fn Notation.new(graph: Graph, names: [Text], changing: Set<Register>) -> Not
 // `passes` is the symbol for the number of passes.
 pub fn Notation.formula(edit self, formula: Formula, passes: Str) -> Text {
   match formula {
-    :series(series) => @series(series, passes)
+    :series(value) => @piecewise(value, passes)
     :overwritten(first, later) => {
-      "if {passes} == 0 then {@part(first, :sum)} else {@series(later, passes)}"
+      "if {passes} == 0 then {@part(first, :sum)} else {@piecewise(later, passes)}"
     }
   }
 }
 
+fn Notation.piecewise(edit self, value: Piecewise, passes: Str) -> Text {
+  if value.series()?.degree() == 0 { return @node(value.start()) }
+  var parts = [@series(value.base, passes)].filter(text => text != "0")
+  for last, bend in value.bends {
+    parts.push("(if {passes} > {@unsigned(last)} then {@series(bend, passes)} else 0)")
+  }
+
+  parts.join(" + ")
+}
+
+// Writes a word that's read as unsigned, to be compared with a number of passes.
+fn Notation.unsigned(edit self, id: NodeId) -> Text {
+  if @graph.constant(id) is some(word) { return "{@graph.width.unsigned(word)}" }
+  if @graph.ranges[id].low >= 0 { @part(id, :sum) } else { "unsigned({@part(id, :choice)})" }
+}
+
 fn Notation.series(edit self, series: Series, passes: Str) -> Text {
-  if series.degree() == 0 { return @node(series.start()) }
+  if series.degree() == 0 { return @part(series.start(), :sum) }
   var text = if @graph.constant(series.start()) == 0 { "" } else { @part(series.start(), :sum) }
   for j in 1..=series.degree() {
     binomial: Text = if j == 1 { passes } else { "C({passes}, {j})" }

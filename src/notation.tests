@@ -18,10 +18,10 @@ fn written(graph: Graph, id: NodeId) -> Text {
   notation.node(id)
 }
 
-fn series_of(graph: Graph, terms: [NodeId]) -> Series {
+fn series_of(graph: Graph, terms: [NodeId]) -> Piecewise {
   var series = Series.fixed(terms[terms.size - 1])
   for term in reverse terms[..terms.size - 1] { series = Series.growing(graph, term, series) }
-  series
+  Piecewise.of(series)
 }
 
 test "parentheses go just where they're needed" {
@@ -53,7 +53,21 @@ test "a series leaves out zeros and ones, and subtracts what's negative" {
     == "a - b * K - 128 * C(K, 3) + C(K, 4) + (a + b) * C(K, 5)"
   expect notation.formula(:overwritten(b, series_of(graph, [zero, minus_one])), "N")
     == "if N == 0 then b else -N"
-  expect notation.formula(:series(Series.fixed(zero)), "K") == "0"
+  expect notation.formula(:series(Piecewise.fixed(zero)), "K") == "0"
+}
+
+test "a bend says from which pass it counts, as an unsigned number" {
+  var (graph, a, b) = with_inputs()
+  var value = Piecewise.fixed(graph.number(0))
+  for last in [graph.number(-2), a, graph.with_number(:bit_and, a, 7)] {
+    value.bend(edit graph, last, :sub, series_of(graph, [b, a]).base)
+  }
+
+  var notation = Notation.new(graph, names, unchanging)
+  expect notation.formula(:series(value), "K")
+    == ["254", "unsigned(a)", "and(a, 7)"]
+      .map(last => "(if K > {last} then -b - a * K else 0)")
+      .join(" + ")
 }
 
 test "a deep formula with shared parts stays small" {

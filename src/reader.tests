@@ -97,6 +97,11 @@ fn Reader.factor(edit self) -> i128 {
   }
 
   left = @choice()
+  if token == "unsigned" {
+    @pass(")")
+    return left.floor_mod(i128(1) << @bits)
+  }
+
   @pass(",")
   right = @choice()
   @pass(")")
@@ -121,6 +126,7 @@ test "formulas are read in the usual way" {
     ("udiv(a₀, 2) + 1", -128),
     ("C(a + 2, 2)", 10),
     ("C(K, 2)", 50),
+    ("if 200 > unsigned(a₀) then 1 else 0", 0),
   )
   expect value(formula, 8, names) == expected
 }

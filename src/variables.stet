@@ -1,20 +1,21 @@
 // Turns what one pass does to each variable into a formula for its value after K passes.
 import ./bytecode { Register }
 import ./graph { Condition, Graph, NodeId }
+import ./piecewise { Piecewise }
 import ./series { Series }
 import ./trace { Exit, Pass }
 import ./triangle { Sweep }
 import ./trips { Side }
 
 pub type Formula =
-  | series(Series)
+  | series(Piecewise)
   // The variable is set afresh in each pass, so `later` only holds once there has been one.
-  | overwritten(first: NodeId, later: Series)
+  | overwritten(first: NodeId, later: Piecewise)
 
 // How a node changes from pass to pass, as far as the variables that are solved so far can tell.
 type Shape =
-  | known(Series)
-  | offset(Register, Series)  // An unsolved variable's current value, plus a series.
+  | known(Piecewise)
+  | offset(Register, Piecewise)  // An unsolved variable's current value, plus a series.
   | other
 
 pub type Solution {
@@ -51,7 +52,7 @@ pub fn solve(edit pass: Pass, sweep: Sweep? = none) -> Solution {
 // Solves a variable that starts as `input`, and becomes `next` in each pass.
 fn recurrence(edit graph: Graph, register: Register, input: NodeId, next: Shape) -> Formula? {
   match next {
-    :offset(base, step) if base == register => :series(Series.growing(graph, input, step))
+    :offset(base, step) if base == register => :series(Piecewise.growing(edit graph, input, step))
     :known(assigned) => {
       later = assigned.delayed(edit graph)
       if later.start() == input { :series(later) } else { :overwritten(input, later) }
@@ -62,28 +63,28 @@ fn recurrence(edit graph: Graph, register: Register, input: NodeId, next: Shape)
 
 fn Solution.shape_of(self, edit graph: Graph, id: NodeId, inner_choices: Set<NodeId>) -> Shape {
   match graph.nodes[id] {
-    :number(_) | :input(_) => :known(Series.fixed(id))
+    :number(_) | :input(_) => :known(Piecewise.fixed(id))
     :unknown(_) => :other
     :current(register) => match @formulas.get(register) {
       some(:series(solved)) => :known(solved)
-      else => :offset(register, Series.fixed(graph.number(0)))
+      else => :offset(register, Piecewise.fixed(graph.number(0)))
     }
     :binary(op, left, right) => match (op, @shapes[left], @shapes[right]) {
-      (_, :known(a), :known(b)) => :known(series.apply(edit graph, op, a, b) else return :other)
+      (_, :known(a), :known(b)) => :known(piecewise.apply(edit graph, op, a, b) else return :other)
       (:add | :sub, :offset(base, a), :known(b)) | (:add, :known(b), :offset(base, a)) => {
-        :offset(base, series.termwise(edit graph, op, a, b))
+        :offset(base, piecewise.termwise(edit graph, op, a, b))
       }
       else => :other
     }
     :select(comparison, left, right, yes, no) => {
       if [left, right, yes, no].filter_map(operand => @fixed_value(operand))[..] is [a, b, c, d] {
-        return :known(Series.fixed(graph.select(comparison, a, b, c, d)))
+        return :known(Piecewise.fixed(graph.select(comparison, a, b, c, d)))
       }
 
       if not inner_choices.has(id) { return :other }
       (some(sweep), some(a), some(b)) =
         (@sweep, @series_of(left), @series_of(right)) else return :other
-      :known(sweep.inner_count(edit graph, id, a, b) else return :other)
+      :known(Piecewise.of(sweep.inner_count(edit graph, id, a, b) else return :other))
     }
   }
 }
@@ -111,15 +112,15 @@ pub fn Solution.fixed_condition(self, condition: Condition) -> Condition? {
   }
 }
 
-// A node's value in the pass that follows K others.
+// A node's value in the pass that follows K others, if that has no bend.
 pub fn Solution.series_of(self, id: NodeId) -> Series? {
-  if @shapes[id] is :known(known) { known } else { none }
+  if @shapes[id] is :known(known) { known.series() } else { none }
 }
 
-// The same, where the node may also be an overwritten variable.
+// The same, where it may bend, or the node may be an overwritten variable.
 pub fn Solution.formula_of(self, graph: Graph, id: NodeId) -> Formula? {
   if graph.nodes[id] is :current(register) { return @formulas.get(register) }
-  :series(try @series_of(id))
+  if @shapes[id] is :known(known) { :series(known) } else { none }
 }
 
 // Returns none if what's tested has no series.
