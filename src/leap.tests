@@ -1,13 +1,19 @@
 // Runs an original function whose replaced loops may make 2^64 passes, or never end. It watches a
 // loop's first passes, works out for itself when the test will fail, and extends each register's
 // differences that far. All that it takes from the optimizer is which loops to leap, and how many
-// passes to watch.
+// passes to watch. It never leaps over a pass in which a triangle changes course.
 import ./bytecode { BlockId, Function, Test }
 import ./optimizer { Finding }
 import ./plain { Behavior }
 
 // `samples` has the registers at the loop's test, for each pass since the loop was entered.
-type Watch { leaves_for: BlockId, degree: Size, samples: List<List<Int>> = [] }
+type Watch {
+  leaves_for: BlockId,
+  degree: Size,
+  samples: List<List<Int>> = [],
+  // After each sample, the two sides of each inner loop's first test.
+  openings: List<Map<BlockId, (Int, Int)>> = [],
+}
 
 // A replaced loop has been entered that never ends, or whose counter wraps past an ordering.
 pub type Runaway { test_block: BlockId }
@@ -16,8 +22,9 @@ fn watches_for(findings: [Finding]) -> Map<BlockId, Watch> {
   var watches = Map<BlockId, Watch>()
   for finding in findings {
     some((study, :replaced(plan, _))) = finding.outcome else continue
-    degrees = plan.results.map((_, formula) => match formula {
-      :series(series) | :overwritten(_, series) => series.base.degree()
+    degrees = plan.results.values().flat_map(formula => match formula {
+      :series(value) | :overwritten(_, value) =>
+        ([value.base] + value.bends.values()).map(series => series.degree())
     })
 
     exit = study.pass.exits[0]
@@ -40,24 +47,71 @@ pub fn behavior(
     max_blocks,
     (_, _) => {},
     (from, to, edit registers) => {
-      edit watch = watches.get(from) else return to
-      if to != watch.leaves_for {
-        watch.samples.push(registers)
-        if watch.samples.size < watch.degree + 3 { return to }
-
-        // The first pass is left out, since a variable that's overwritten has no pattern until
-        // then.
-        :branch(test, taken, _) = function.blocks[from].ending else panic("an exit is a branch")
-        (bits, samples) = (function.width.bits, watch.samples[1..])
-        passes = passes_left(test, taken == to, bits, samples)
-          else fail Runaway { test_block: from }
-        registers = extended(bits, samples, passes)
+      if not watches.has(from) { return to }
+      :branch(test, taken, _) = function.blocks[from].ending else panic("an exit is a branch")
+      for id, edit outer in watches {
+        if id == from or outer.openings.is_empty() { continue }
+        _ = outer.openings[outer.openings.size - 1].get_or_insert(from, sides(test, registers))
       }
 
-      watch.samples.clear()
-      watch.leaves_for
+      edit watch = watches[from]
+      var next = to
+      if to != watch.leaves_for {
+        watch.samples.push(registers)
+        watch.openings.push(Map())
+        if watch.samples.size < watch.degree + 4 { return to }
+
+        // Two passes are left out, since a variable that's overwritten has no pattern until then.
+        (bits, samples) = (function.width.bits, watch.samples[2..])
+        passes = passes_left(test, taken == to, bits, samples)
+          else fail Runaway { test_block: from }
+        steady = watch.steady_passes(function, test) - 2
+        if steady >= passes {
+          (registers, next) = (extended(bits, samples, passes), watch.leaves_for)
+        } else if steady >= samples.size {
+          registers = extended(bits, samples, u64(steady))
+        }
+      }
+
+      (watch.samples, watch.openings) = ([], [])
+      next
     },
   )
+}
+
+fn sides(test: Test, registers: [Int]) -> (Int, Int) {
+  (plain.value(registers, test.left), plain.value(registers, test.right))
+}
+
+fn steps_between(bits: Int, before: (Int, Int), after: (Int, Int)) -> (Int, Int) {
+  (plain.wrap(bits, i128(after.0) - before.0), plain.wrap(bits, i128(after.1) - before.1))
+}
+
+// An inner count that follows the counter is the distance from its start to its limit, or 0. So it
+// keeps its pattern until one of those wraps around, or passes the other. This counts the passes
+// from the first sample until then.
+fn Watch.steady_passes(self, function: Function, test: Test) -> i128 {
+  bits = function.width.bits
+  outer = steps_between(bits, sides(test, @samples[0]), sides(test, @samples[1]))
+  var changed = (i128(1) << bits) + 2
+  for id, first in @openings[0] {
+    :branch(inner, _, _) = function.blocks[id].ending else panic("an exit is a branch")
+    steps = steps_between(bits, first, @openings[1].get(id) else continue)
+    follows = [steps.0, steps.1].all(step => [0, outer.0, outer.1].has(step))
+    if inner.comparison is :eq | :ne or not follows { continue }
+
+    var same: i128 = 0
+    while changed - same > 1 {
+      middle = (same + changed) / 2
+      (left, right) = (first.0 + middle * steps.0, first.1 + middle * steps.1)
+      is_same = [left, right].all(side => function.width.has(side))
+        and plain.compare(inner.comparison, left, right)
+          == plain.compare(inner.comparison, first.0, first.1)
+      if is_same { same = middle } else { changed = middle }
+    }
+  }
+
+  changed
 }
 
 // Counts the passes from the first sample until the loop leaves. It stays while `test == stays_if`.

@@ -1,8 +1,9 @@
 // Finds the count of an inner loop that follows the outer loop's counter, as a formula in K.
 import ./graph { Graph, NodeId }
+import ./piecewise { Piecewise }
 import ./range { Range }
 import ./series { Series }
-import ./word { Comparison }
+import ./word { Comparison, Op }
 
 // The counter of an outer loop that ends without a skip, so that it never gets back to its start.
 // The loop goes on while `counter comparison limit`.
@@ -33,7 +34,18 @@ pub fn Sweep.of(
   steps = graph.ranges[step]
   if order is :eq | :ne and steps.low <= 0 <= steps.high { return none }
   is_rising = if order is :eq | :ne { steps.low > 0 } else { order is :lt | :le }
-  Sweep { comparison: order, start, step, limit, is_rising, first_tested }
+
+  // A counter that starts short of a `!=` limit lands on it without wrapping.
+  toward: Comparison = if is_rising { :lt } else { :gt }
+  is_short = order is :ne and graph.decide(toward, limit, start) == false
+  Sweep {
+    comparison: if is_short { toward } else { order },
+    start,
+    step,
+    limit,
+    is_rising,
+    first_tested,
+  }
 }
 
 // An inner loop that steps by 1 or -1 between `low` and `high`. It runs `high - low` times, and
@@ -47,15 +59,72 @@ pub fn Sweep.inner_count(
   id: NodeId,
   left: Series,
   right: Series,
-) -> Series? {
+) -> Piecewise? {
   if not is_unit_count(edit graph, id) { return none }
   :select(comparison, _, _, _, _) = graph.nodes[id] else return none
   (low, high) = if comparison is :lt | :le { (left, right) } else { (right, left) }
   if not [low, high].all(end => end.degree() == 0 or end.terms[1..] == [@step]) { return none }
 
   span = Span { low, high, is_inclusive: comparison is :le | :ge }
-  if not @is_never_negative(graph, span, is_tested: id >= @first_tested) { return none }
-  span.distance(edit graph)
+  (distance, is_tested) = (Piecewise.of(span.distance(edit graph)), id >= @first_tested)
+  if @is_never_negative(graph, span, is_tested) { return distance }
+  is_entered = @entries(edit graph, span, @counter_range(graph, is_tested))
+  piecewise.apply(edit graph, :mul, is_entered, distance)
+}
+
+// This is 1 in the passes in which the inner loop's first test lets it go on, and 0 in the others.
+// It changes where one end passes the other, and where an end wraps around. The counter never gets
+// back to its start, so each of those happens at most once.
+fn Sweep.entries(self, edit graph: Graph, span: Span, counters: Range?) -> Piecewise {
+  (zero, one) = (graph.number(0), graph.number(1))
+  (low, high) = (span.low.start(), span.high.start())
+  order: Comparison = if span.is_inclusive { :le } else { :lt }
+  var entries = Piecewise.fixed(graph.select(order, low, high, one, zero))
+
+  // Each change comes once the counter has moved further than some unsigned amount.
+  var changes = List<(NodeId, Op)>()
+  (behind, ahead) = @ends(span)
+  distance = graph.with_number(:add, graph.binary(:sub, high, low), Int(span.is_inclusive))
+  if behind.degree() > ahead.degree() { changes.push((graph.with_number(:sub, distance, 1), :sub)) }
+  if behind.degree() < ahead.degree() { changes.push((graph.negative(distance), :add)) }
+  if @may_wrap(graph, behind, counters) { changes.push((@room(edit graph, behind.start()), :add)) }
+  if @may_wrap(graph, ahead, counters) { changes.push((@room(edit graph, ahead.start()), :sub)) }
+
+  stride = @stride(edit graph)
+  for (amount, op) in changes {
+    if counters is some(range) and is_out_of_reach(graph, amount, range) { continue }
+    last = graph.binary(:udiv, amount, stride)
+    entries.bend(edit graph, last, op, Series.fixed(one))
+  }
+
+  entries
+}
+
+// Whether a counter that stays in this range never moves further than the amount.
+fn is_out_of_reach(graph: Graph, amount: NodeId, counters: Range) -> Bool {
+  graph.constant(amount) is some(word)
+    and graph.width.unsigned(word) >= i128(counters.high) - counters.low
+}
+
+// The end that's behind, the way that the counter goes, and then the one that's ahead.
+fn Sweep.ends(self, span: Span) -> (Series, Series) {
+  if @is_rising { (span.low, span.high) } else { (span.high, span.low) }
+}
+
+fn Sweep.may_wrap(self, graph: Graph, end: Series, counters: Range?) -> Bool {
+  end.degree() > 0 and not (counters is some(range) and @range_of(graph, end, range) is not none)
+}
+
+// How far a word can move with the counter before it wraps around.
+fn Sweep.room(self, edit graph: Graph, word: NodeId) -> NodeId {
+  edge = graph.number(if @is_rising { graph.width.max } else { graph.width.min })
+  if @is_rising { graph.binary(:sub, edge, word) } else { graph.binary(:sub, word, edge) }
+}
+
+// A loop whose step is 0 only ends at its first test, and then any stride will do.
+fn Sweep.stride(self, edit graph: Graph) -> NodeId {
+  stride = if @is_rising { @step } else { graph.negative(@step) }
+  if graph.ranges[@step].has(0) { graph.nonzero(stride) } else { stride }
 }
 
 // Whether a node has the shape that the solver gives to the count of a step of 1 or -1.
@@ -79,8 +148,8 @@ fn Sweep.is_never_negative(self, graph: Graph, span: Span, is_tested: Bool) -> B
   least_gap = -Int(span.is_inclusive)
   if i128(highs.low) - lows.high >= least_gap { return true }
 
-  // If the end that's in front moves, the gap is never less than at first.
-  (behind, ahead) = if @is_rising { (span.low, span.high) } else { (span.high, span.low) }
+  // If the end that's ahead moves, the gap is never less than at first.
+  (behind, ahead) = @ends(span)
   if ahead.degree() > 0 {
     low = span.low.start()
     return exact_offset(graph, span.high.start(), low, graph.ranges[low]) is some(gap)

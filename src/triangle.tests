@@ -1,4 +1,5 @@
-import ./optimizer { function_of }
+import ./machine
+import ./optimizer { function_of, optimized_and_reread }
 import ./report
 
 // A loop with its test at the top, from a header such as "i = 0; i < a; 1".
@@ -65,6 +66,7 @@ test "a triangle whose distance is never negative has a plain formula" {
     ("i = a; i >= 0; -1", "j = 0; j < i; 1", "i₀ * K - C(K, 2)"),
     ("i = a; i > b; -1", "j = i; j > i_limit; -1", "(i₀ - L) * K - C(K, 2)"),
     ("i = 0; i < 99; 1", "j = i; j < i + 3; 1", "3 * K"),
+    ("i = 0; i != 99; 1", "j = 0; j < i; 1", "C(K, 2)"),
   )
   lines = outer_report(nest(outer, inner))
   expect lines[1] == "s = {formula}" and lines[lines.size - 1].starts_with("Replaced by")
@@ -97,4 +99,38 @@ test "a triangle stays kept if its inner check changes from pass to pass" {
   outer = each("i = 1; i <= a; 1", "i = a; i > 0; -1")
   lines = outer_report(nest(outer, "j = 0; j <= i; 1"), may_guard: true)
   expect lines[1] == "s has no formula" and lines.last() == "Kept: a loop inside it was kept."
+}
+
+test "a formula bends where the inner loop begins or ceases to run, or an end wraps around" {
+  (outer, inner, formula) = each(
+    ("i = 0; i < a; 1", "j = 0; j < i - 2; 1", "(if K > 2 then 3 - 2 * K + C(K, 2) else 0)"),
+    (
+      "i = 0; i < a; 1",
+      "j = i; j < 3; 1",
+      "3 * K - C(K, 2) + (if K > 2 then 6 - 3 * K + C(K, 2) else 0)",
+    ),
+    ("i = 0; i < a; 1", "j = i + 9; j < 0; 1", "(if K > 118 then -100 - 9 * K - C(K, 2) else 0)"),
+  )
+  expect outer_report(nest(outer, inner))[1] == "s = {formula}"
+}
+
+test "a triangle that bends is exact for every 8-bit n, and takes the same steps for each" {
+  set_time_limit(120s)
+  (outer, inner) = each(
+    ("i = -3; i < a; 1", "j = 0; j < i; 1"),
+    ("i = 0; i < a; 1", "j = 0; j <= i - 2; 1"),
+    ("i = 0; i < a; 1", "j = i + 2; j < a; 1"),
+    ("i = 0; i < a; 1", "j = i; j < 50; 1"),
+    ("i = a; i > 0; -1", "j = i + 1; j < a; 1"),
+    ("i = a - 1; i >= 0; -1", "j = i + 1; j < a; 1"),
+    ("i = a; i != 0; -1", "j = i; j > 0; -1"),
+    ("i = a; i < 120; 7", "j = i; j < i + 20; 1"),
+  )
+  original = function_of(nest(outer, inner, "add s, s, i"))
+  replacement = optimized_and_reread(original)
+  steps = machine.run(replacement, [0, 0], 100, _ => {}).steps
+  for n in -128..=127 {
+    outcome = machine.run(original, [n, 0], 1 << 20, _ => {}).outcome
+    expect machine.run(replacement, [n, 0], 100, _ => {}) == machine.Run { outcome, steps }
+  }
 }

@@ -84,7 +84,7 @@ fn Solution.shape_of(self, edit graph: Graph, id: NodeId, inner_choices: Set<Nod
       if not inner_choices.has(id) { return :other }
       (some(sweep), some(a), some(b)) =
         (@sweep, @series_of(left), @series_of(right)) else return :other
-      :known(Piecewise.of(sweep.inner_count(edit graph, id, a, b) else return :other))
+      :known(sweep.inner_count(edit graph, id, a, b) else return :other)
     }
   }
 }
