@@ -286,7 +286,10 @@ fn Stay.expect_account(self, found: Loop, account: Account, edit tally: Tally) {
   if account.passes_check(names, @function.width.bits) {
     for passes, visit in @pass_starts() {
       names["K"] = passes
-      for line in account.formulas { @expect_formula(line, names, visit.registers) }
+      for line in account.formulas {
+        @expect_formula(line, names, visit.registers)
+        if passes > 1 and line.contains("if K > ") { tally.increment("a bend") }
+      }
     }
   }
 
@@ -370,6 +373,18 @@ test "a report is true of nested loops whose steps are registers" (seed: Int, wi
   var fuzzer = Fuzzer.new(seed, width), tally = Tally()
   function = fuzzer.strided_nest()
   expect_true_report(function, [[fuzzer.word(), fuzzer.word()]], edit tally)
+}
+
+test "thousands of reports on triangles are true, with --guard and without" {
+  set_time_limit(120s)
+  var fuzzer = Fuzzer.new(11, each(Width.all)), tally = Tally()
+  for round in 0..1500 {
+    function = fuzzer.triangle()
+    calls = List<List<Int>>.filled_by(2, _ => [fuzzer.word(), fuzzer.word()])
+    expect_true_report(function, calls, edit tally, may_guard: round % 2 == 0)
+  }
+
+  expect (tally.get("a bend") else 0) >= 100
 }
 
 test "a report is true of each small counting loop" {

@@ -94,6 +94,72 @@ fn Fuzzer.unsure_loop(edit self, depth: Int, last_depth: Int) {
   @lines.push("{done}:")
 }
 
+// A loop around one or two that step by 1 or -1, and that have its counter at one end or both.
+// Each test is at the top, in the middle or at the bottom, and there's no branch outside the nest.
+pub fn Fuzzer.triangle(edit self) -> Function {
+  @begin()
+  if @one_in(2) {
+    @lines.push("and a, a, {@pick(["7", "63", "{@width.max}"])}")
+  }
+
+  (start, limit, is_rising) = (@fixed_end(), @fixed_end(), @one_in(2))
+  stride = @pick(["1", "1", "1", "1", "2", "7", "b"])
+  @lines.push("set c0, {start}")
+  var parts = [@row(limit), "{if is_rising { "add" } else { "sub" }} c0, c0, {stride}"].map(
+    part => Text(part)
+  )
+  if @one_in(3) { parts.push(@row(limit)) }
+  if @one_in(3) {
+    parts.push(@pick(["add y, y, x", "set y, x", "set z, c1", "sub x, x, c0"]))
+  }
+
+  @lines.push(@loop_around(parts, "c0", limit, is_rising))
+  @finish()
+}
+
+fn Fuzzer.fixed_end(edit self) -> Text { @pick(["0", "a", "a", "b", "{@word()}"]) }
+
+fn Fuzzer.row(edit self, outer_limit: Str) -> Text {
+  var ends = ["c0", @pick([outer_limit, outer_limit, @fixed_end(), @fixed_end(), "c0"])].map(
+    end => { "{end}, {@pick(["0", "0", "0", "1", "-1", "{@word()}"])}" }
+  )
+
+  @rng.shuffle(edit ends)
+  is_rising = @one_in(2)
+  total = @pick(["x", "x", "w"])
+  parts: List<Text> = [
+    "add {total}, {total}, {@pick(["1", "c0", "b"])}",
+    "add c1, c1, {if is_rising { 1 } else { -1 }}",
+  ]
+  "add c1, {ends[0]}\nadd c2, {ends[1]}\n{@loop_around(parts, "c1", "c2", is_rising)}"
+}
+
+// Puts the parts in any order, with the loop's test anywhere among them.
+fn Fuzzer.loop_around(
+  edit self,
+  take parts: List<Text>,
+  counter: Str,
+  limit: Str,
+  is_rising: Bool,
+) -> Text {
+  (top, done) = (@new_label(), @new_label())
+  order = [Comparison.ge, :ge, :ge, :gt, :gt, :eq][@rng.below(6)]
+  leave = if is_rising { order } else { order.swapped() }
+  var body = parts
+  @rng.shuffle(edit body)
+  place = if @one_in(2) { 0 } else { @rng.below(body.size + 1) }
+  body.insert(
+    place,
+    if @one_in(3) {
+      "j{leave.swapped().name} {limit}, {counter}, {done}"
+    } else {
+      "j{leave.name} {counter}, {limit}, {done}"
+    },
+  )
+
+  "{top}:\n{body.join("\n")}\njump {top}\n{done}:"
+}
+
 fn Fuzzer.begin(edit self) {
   (@lines, @label_count) = ([], 0)
   @lines.push("func f(a, b) {@width.name}")

@@ -153,6 +153,23 @@ test "thousands of random functions get a check, and still do the same" {
   expect guarded_count > 1000 and nest_count > 100
 }
 
+test "thousands of random triangles get a check, and still do the same" {
+  set_time_limit(120s)
+  var fuzzer = Fuzzer.new(10, each(Width.all)), guarded_count = 0
+  for _ in 0..1500 {
+    original = fuzzer.triangle()
+    outer = optimizer.optimize(original, may_guard: true).findings[0]
+    if outer.outcome is not some((_, :guarded(_, _))) { continue }
+    guarded_count += 1
+    guarded = optimized_and_reread(original, may_guard: true)
+    for _ in 0..4 {
+      expect_same_behavior(original, guarded, [fuzzer.word(), fuzzer.word()])
+    }
+  }
+
+  expect guarded_count > 200
+}
+
 test "an inner check that's made early doesn't divide by a step of 0" {
   inner = "set j, 0\ninner:\nadd s, s, 1\nadd j, j, b\njlt j, a, inner"
   outer = "set i, 0\nouter:\njge i, b, done\n{inner}\nadd i, i, 1\njump outer"

@@ -223,6 +223,37 @@ test "nested loops whose steps are registers are replaced, and do the same for a
   expect hoisted_count > 50
 }
 
+test "thousands of random triangles are replaced, do the same, and take fixed steps" {
+  set_time_limit(120s)
+  var fuzzer = Fuzzer.new(9, each(Width.all)), plain_count = 0, bent_count = 0
+  for _ in 0..1500 {
+    original = fuzzer.triangle()
+    (study, verdict) = optimize(original).findings[0].outcome else panic("no loop is tangled")
+    if verdict is :kept(obstacle) {
+      // A sum only lacks a formula if a `!=` counter may lap its limit, or may go either way. And
+      // z may copy what the last pass set afresh, which has none in any loop.
+      is_unsure = study.trips[0] is some(:certain_after_laps(_))
+        or study.pass.exits[0].comparison is :ne and listing.text(original).contains("c0, c0, b")
+      expect obstacle is :inner_loop | :might_not_end
+        or obstacle is :no_formula(register) and (is_unsure or original.registers[register] == "z")
+      continue
+    }
+
+    has_bend = study.solution.formulas.any((_, formula) => {
+      formula is :series(value) and value.series() is none
+    })
+
+    if has_bend { bent_count += 1 } else { plain_count += 1 }
+    replacement = optimized_and_reread(original)
+    calls = List.filled_by(4, _ => [fuzzer.word(), fuzzer.word()])
+    for arguments in calls { expect_same_behavior(original, replacement, arguments) }
+    steps = calls.map(arguments => machine.run(replacement, arguments, 1000, _ => {}).steps)
+    expect Set.of(steps).size == 1 and steps[0] < 1000
+  }
+
+  expect plain_count > 100 and bent_count > 100
+}
+
 // The lines where a function's loops begin. A block keeps its line through optimizing.
 fn loop_lines(function: Function) -> Set<Int> {
   Set.of(loops.find(Flow.new(function)).map(found => function.blocks[found.header].line))
