@@ -3,7 +3,7 @@
 //     base + (if K > last then bend else 0) + ...
 //
 // K is below 2^bits, and each `last` is read as unsigned.
-import ./graph { Graph, NodeId }
+import ./graph { Graph, NodeId, Words, word_is_in_range }
 import ./series { Series }
 import ./word { Op }
 
@@ -88,6 +88,17 @@ pub fn Piecewise.at(self, edit graph: Graph, count: NodeId) -> NodeId {
 // The value if `count > last` as unsigned words, and otherwise 0. Flipping their top bits lets a
 // signed comparison tell.
 fn if_past(edit graph: Graph, count: NodeId, last: NodeId, value: NodeId) -> NodeId {
+  claim graph.extends(old graph)
+  claim every words: Words {
+    if graph.allows(words) {
+      is_past = graph.width.magnitude(words.of(count)) > graph.width.magnitude(words.of(last))
+      words.of(result) == if is_past { words.of(value) } else { 0 }
+    }
+  } by {
+    word_is_in_range(graph, words, count)
+    word_is_in_range(graph, words, last)
+  }
+
   top_bit = graph.width.min
   (left, right) = (graph.with_number(:add, count, top_bit), graph.with_number(:add, last, top_bit))
   graph.select(:gt, left, right, value, graph.number(0))

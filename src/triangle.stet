@@ -1,9 +1,11 @@
 // Finds the count of an inner loop that follows the outer loop's counter, as a formula in K.
-import ./graph { Graph, NodeId }
+part proofs/triangle
+
+import ./graph { Graph, NodeId, Words, word_is_in_range }
 import ./piecewise { Piecewise }
 import ./range { Range }
 import ./series { Series }
-import ./word { Comparison, Op }
+import ./word { Comparison, Width }
 
 // The counter of an outer loop that ends without a skip, so that it never gets back to its start.
 // The loop goes on while `counter comparison limit`.
@@ -52,6 +54,10 @@ pub fn Sweep.of(
 // once more if it's inclusive, unless that's negative.
 data Span { low: Series, high: Series, is_inclusive: Bool }
 
+// Once the counter has gone further than this unsigned amount, the inner loop begins to be entered,
+// or ceases to be.
+data Turn { after: NodeId, is_entering: Bool }
+
 // Returns none unless the node is such a count, with the outer counter at one end or both.
 pub fn Sweep.inner_count(
   self,
@@ -68,63 +74,8 @@ pub fn Sweep.inner_count(
   span = Span { low, high, is_inclusive: comparison is :le | :ge }
   (distance, is_tested) = (Piecewise.of(span.distance(edit graph)), id >= @first_tested)
   if @is_never_negative(graph, span, is_tested) { return distance }
-  is_entered = @entries(edit graph, span, @counter_range(graph, is_tested))
+  is_entered = @entries(edit graph, span, is_tested)
   piecewise.apply(edit graph, :mul, is_entered, distance)
-}
-
-// This is 1 in the passes in which the inner loop's first test lets it go on, and 0 in the others.
-// It changes where one end passes the other, and where an end wraps around. The counter never gets
-// back to its start, so each of those happens at most once.
-fn Sweep.entries(self, edit graph: Graph, span: Span, counters: Range?) -> Piecewise {
-  (zero, one) = (graph.number(0), graph.number(1))
-  (low, high) = (span.low.start(), span.high.start())
-  order: Comparison = if span.is_inclusive { :le } else { :lt }
-  var entries = Piecewise.fixed(graph.select(order, low, high, one, zero))
-
-  // Each change comes once the counter has moved further than some unsigned amount.
-  var changes = List<(NodeId, Op)>()
-  (behind, ahead) = @ends(span)
-  distance = graph.with_number(:add, graph.binary(:sub, high, low), Int(span.is_inclusive))
-  if behind.degree() > ahead.degree() { changes.push((graph.with_number(:sub, distance, 1), :sub)) }
-  if behind.degree() < ahead.degree() { changes.push((graph.negative(distance), :add)) }
-  if @may_wrap(graph, behind, counters) { changes.push((@room(edit graph, behind.start()), :add)) }
-  if @may_wrap(graph, ahead, counters) { changes.push((@room(edit graph, ahead.start()), :sub)) }
-
-  stride = @stride(edit graph)
-  for (amount, op) in changes {
-    if counters is some(range) and is_out_of_reach(graph, amount, range) { continue }
-    last = graph.binary(:udiv, amount, stride)
-    entries.bend(edit graph, last, op, Series.fixed(one))
-  }
-
-  entries
-}
-
-// Whether a counter that stays in this range never moves further than the amount.
-fn is_out_of_reach(graph: Graph, amount: NodeId, counters: Range) -> Bool {
-  graph.constant(amount) is some(word)
-    and graph.width.unsigned(word) >= i128(counters.high) - counters.low
-}
-
-// The end that's behind, the way that the counter goes, and then the one that's ahead.
-fn Sweep.ends(self, span: Span) -> (Series, Series) {
-  if @is_rising { (span.low, span.high) } else { (span.high, span.low) }
-}
-
-fn Sweep.may_wrap(self, graph: Graph, end: Series, counters: Range?) -> Bool {
-  end.degree() > 0 and not (counters is some(range) and @range_of(graph, end, range) is not none)
-}
-
-// How far a word can move with the counter before it wraps around.
-fn Sweep.room(self, edit graph: Graph, word: NodeId) -> NodeId {
-  edge = graph.number(if @is_rising { graph.width.max } else { graph.width.min })
-  if @is_rising { graph.binary(:sub, edge, word) } else { graph.binary(:sub, word, edge) }
-}
-
-// A loop whose step is 0 only ends at its first test, and then any stride will do.
-fn Sweep.stride(self, edit graph: Graph) -> NodeId {
-  stride = if @is_rising { @step } else { graph.negative(@step) }
-  if graph.ranges[@step].has(0) { graph.nonzero(stride) } else { stride }
 }
 
 // Whether a node has the shape that the solver gives to the count of a step of 1 or -1.
@@ -142,6 +93,19 @@ fn Span.distance(self, edit graph: Graph) -> Series {
 
 // Whether the exact distance is at least 0 in every pass, with neither end wrapping around.
 fn Sweep.is_never_negative(self, graph: Graph, span: Span, is_tested: Bool) -> Bool {
+  claim every words: Words, travel: u64 {
+    moved = @along(travel)
+    if result and graph.allows(words) and @gets_to(graph.width, words, moved, is_tested) {
+      span.exact_distance(graph.width, words, moved) >= 0
+    }
+  } by {
+    if result {
+      word_is_in_range(graph, words, span.low.terms[0])
+      word_is_in_range(graph, words, span.high.terms[0])
+      word_is_in_range(graph, words, @limit)
+    }
+  }
+
   counters = @counter_range(graph, is_tested) else return false
   lows = @range_of(graph, span.low, counters) else return false
   highs = @range_of(graph, span.high, counters) else return false
@@ -157,42 +121,249 @@ fn Sweep.is_never_negative(self, graph: Graph, span: Span, is_tested: Bool) -> B
   }
 
   // Otherwise it closes, but only as far as the outer test allows.
-  if not is_tested or @comparison is :eq | :ne or behind.degree() == 0 { return false }
+  if not is_tested or behind.degree() == 0 { return false }
   from_counter = exact_offset(graph, behind.start(), @start, counters) else return false
   from_limit = exact_offset(graph, ahead.start(), @limit, graph.ranges[@limit]) else return false
   lead = i128(from_limit) - from_counter
   (if @is_rising { lead } else { -lead }) + Int(@comparison is :lt | :gt) >= least_gap
 }
 
+// This is 1 in the passes in which the inner loop's first test lets it go on, and 0 in the others.
+fn Sweep.entries(self, edit graph: Graph, span: Span, is_tested: Bool) -> Piecewise {
+  (zero, one) = (graph.number(0), graph.number(1))
+  order: Comparison = if span.is_inclusive { :le } else { :lt }
+  var entries = Piecewise.fixed(graph.select(order, span.low.start(), span.high.start(), one, zero))
+  for turn in @turns(edit graph, span, is_tested) {
+    Turn { after, is_entering } = turn else continue
+    last = @last_pass_within(edit graph, after)
+    entries.bend(edit graph, last, if is_entering { :add } else { :sub }, Series.fixed(one))
+  }
+
+  entries
+}
+
+// There's a turn where one end passes the other, and where an end wraps around. The counter never
+// gets back to its start, so each of those happens at most once.
+fn Sweep.turns(self, edit graph: Graph, span: Span, is_tested: Bool) -> [Turn?; 3] {
+  // In every pass, the turns so far say whether the inner loop is entered.
+  claim graph.extends(old graph)
+  claim every words: Words, travel: u64 {
+    moved = @along(travel)
+    width = graph.width
+    if graph.allows(words) and @gets_to(width, words, moved, is_tested) {
+      span.entry(width, words, moved)
+        == span.entry(width, words, 0)
+          + effect_of(result[0], width, words, travel)
+          + effect_of(result[1], width, words, travel)
+          + effect_of(result[2], width, words, travel)
+    }
+  } by {
+    word_is_in_range(graph, words, span.low.terms[0])
+    word_is_in_range(graph, words, span.high.terms[0])
+  }
+
+  counters = @counter_range(graph, is_tested)
+  (behind, ahead) = @ends(span)
+  [
+    @crossing(edit graph, span, counters),
+    @wrapping(edit graph, behind, counters, is_entering: true),
+    @wrapping(edit graph, ahead, counters, is_entering: false),
+  ]
+}
+
+// Returns none if the ends keep their distance, or the counter can't go far enough.
+fn Sweep.crossing(self, edit graph: Graph, span: Span, counters: Range?) -> Turn? {
+  claim graph.extends(old graph)
+  claim every words: Words, travel: u64 {
+    (width, (behind, ahead)) = (graph.width, @ends(span))
+    distance = span.exact_distance(width, words, 0)
+    if graph.allows(words) and is_in_reach(counters, travel) {
+      effect_of(result, width, words, travel)
+        == if (behind.terms.size > 1) == (ahead.terms.size > 1) {
+          0
+        } else if behind.terms.size > 1 {
+          if travel > width.magnitude(width.word_for(distance - 1)) { -1 } else { 0 }
+        } else {
+          if travel > width.magnitude(width.word_for(-distance)) { 1 } else { 0 }
+        }
+    }
+  } by {
+    word_is_in_range(graph, words, span.low.terms[0])
+    word_is_in_range(graph, words, span.high.terms[0])
+  }
+
+  gap = graph.binary(:sub, span.high.start(), span.low.start())
+  distance = graph.with_number(:add, gap, Int(span.is_inclusive))
+  (behind, ahead) = @ends(span)
+  is_entering = ahead.degree() > 0
+  if (behind.degree() > 0) == is_entering { return none }
+
+  after = if is_entering { graph.negative(distance) } else { graph.with_number(:sub, distance, 1) }
+  is_out_of_reach = counters is some(range)
+    and graph.constant(after) is some(word)
+    and graph.width.unsigned(word) >= i128(range.high) - range.low
+  if is_out_of_reach { none } else { Turn { after, is_entering } }
+}
+
+// Returns none if the end never wraps around.
+fn Sweep.wrapping(
+  self,
+  edit graph: Graph,
+  end: Series,
+  counters: Range?,
+  is_entering: Bool,
+) -> Turn? {
+  claim graph.extends(old graph)
+  claim every words: Words, travel: u64 {
+    moved = @along(travel)
+    width = graph.width
+    if graph.allows(words) and @stays_in(counters, words, moved) {
+      laps = laps_of(end, width, words, moved)
+      effect_of(result, width, words, travel) == if is_entering { laps } else { -laps }
+    }
+  } by {
+    if end.terms.size > 1 { word_is_in_range(graph, words, end.terms[0]) }
+  }
+
+  if end.degree() == 0 { return none }
+  if counters is some(range) and @range_of(graph, end, range) is not none { return none }
+  edge = graph.number(if @is_rising { graph.width.max } else { graph.width.min })
+  (from, to) = if @is_rising { (end.start(), edge) } else { (edge, end.start()) }
+  Turn { after: graph.binary(:sub, to, from), is_entering }
+}
+
+// The last pass in which the counter has gone no further than an unsigned amount. A loop whose step
+// is 0 can only end at its first test, and then any stride will do.
+fn Sweep.last_pass_within(self, edit graph: Graph, amount: NodeId) -> NodeId {
+  claim graph.extends(old graph)
+  claim every words: Words, passes: u64 {
+    (width, stride) = (graph.width, @along(words.of(@step)))
+    if graph.allows(words) and stride > 0 {
+      (passes > width.magnitude(words.of(result)))
+        == (passes * stride > width.magnitude(words.of(amount)))
+    }
+  } by {
+    word_is_in_range(old graph, words, @step)
+    word_is_in_range(graph, words, amount)
+  }
+
+  may_stand_still = graph.ranges[@step].has(0)
+  stride = if @is_rising { @step } else { graph.negative(@step) }
+  divisor = if may_stand_still { graph.nonzero(stride) } else { stride }
+  graph.binary(:udiv, amount, divisor)
+}
+
+// The end that's behind, the way that the counter goes, and then the one that's ahead.
+fn Sweep.ends(self, span: Span) -> (Series, Series) {
+  if @is_rising { (span.low, span.high) } else { (span.high, span.low) }
+}
+
 // The counter's values at the test, or just those that pass it. Returns none if it may wrap, which
 // isn't a skip under `!=`, or if none passes.
 fn Sweep.counter_range(self, graph: Graph, is_tested: Bool) -> Range? {
+  claim if result is not none { @comparison is not :eq | :ne }
+  claim every words: Words, travel: u64 {
+    moved = @along(travel)
+    if graph.allows(words) and @gets_to(graph.width, words, moved, is_tested) {
+      @stays_in(result, words, moved)
+    }
+  } by {
+    if result is not none {
+      word_is_in_range(graph, words, @start)
+      word_is_in_range(graph, words, @limit)
+    }
+  }
+
   if @comparison is :eq | :ne { return none }
   (starts, onward) = (graph.ranges[@start], if @is_rising { Comparison.ge } else { Comparison.le })
   reached = try Range.full(graph.width).narrow(onward, starts)
   passing = try reached.narrow(@comparison, graph.ranges[@limit])
   if is_tested { return passing }
-  starts.join(range.apply(:add, graph.width, passing, graph.ranges[@step])).narrow(onward, starts)
+
+  stepped = starts.join(range.apply(:add, graph.width, passing, graph.ranges[@step]))
+  prove every words: Words, travel: u64 {
+    moved = @along(travel)
+    if graph.allows(words) and @gets_to(graph.width, words, moved, is_tested) {
+      @stays_in(stepped.narrow(onward, starts), words, moved)
+    }
+  } by {
+    (start, step, counter) = (words.of(@start), words.of(@step), words.of(@start) + @along(travel))
+    word_is_in_range(graph, words, @start)
+    word_is_in_range(graph, words, @step)
+    word_is_in_range(graph, words, @limit)
+    if travel > 0 {
+      range.narrowing_keeps(Range.full(graph.width), onward, starts, counter - step, start)
+      range.narrowing_keeps(
+        reached,
+        @comparison,
+        graph.ranges[@limit],
+        counter - step,
+        words.of(@limit),
+      )
+      range.apply_is_sound(:add, graph.width, passing, graph.ranges[@step], counter - step, step)
+    }
+
+    range.narrowing_keeps(stepped, onward, starts, start, start)
+    range.narrowing_keeps(stepped, onward, starts, counter, start)
+  }
+
+  stepped.narrow(onward, starts)
 }
 
 // The values of one end of a span. Returns none if it may wrap around as the counter moves.
 fn Sweep.range_of(self, graph: Graph, end: Series, counters: Range) -> Range? {
+  claim every words: Words, travel: u64 {
+    moved = @along(travel)
+    if graph.allows(words) and @stays_in(counters, words, moved) and result is some(range) {
+      is_within(range, end_after(end, graph.width, words, moved))
+        and laps_of(end, graph.width, words, moved) == 0
+    }
+  } by {
+    word_is_in_range(graph, words, end.terms[0])
+  }
+
   if end.degree() == 0 { return graph.ranges[end.start()] }
   offset = try exact_offset(graph, end.start(), @start, counters)
   Range { low: counters.low + offset, high: counters.high + offset }
 }
 
 // Returns c if the node is `base + c`, and adding c wraps no word of the range around.
-fn exact_offset(graph: Graph, id: NodeId, base: NodeId, words: Range) -> Int? {
+fn exact_offset(graph: Graph, id: NodeId, base: NodeId, bases: Range) -> Int? {
+  claim if result is some(offset) {
+    graph.width.min <= bases.low + offset and bases.high + offset <= graph.width.max
+  }
+
+  claim every words: Words {
+    if graph.allows(words) and is_within(bases, words.of(base)) and result is some(offset) {
+      words.of(id) == words.of(base) + offset
+    }
+  } by {
+    word_is_in_range(graph, words, id)
+    word_is_in_range(graph, words, base)
+    word.machine_arithmetic_wraps(graph.width, split(graph, id).1, split(graph, base).1)
+  }
+
   ((part, number), (base_part, base_number)) = (split(graph, id), split(graph, base))
   if part != base_part { return none }
   offset = graph.width.wrap(number -% base_number)
-  fits = graph.width.has(i128(words.low) + offset) and graph.width.has(i128(words.high) + offset)
+  fits = graph.width.has(i128(bases.low) + offset) and graph.width.has(i128(bases.high) + offset)
   if fits { offset } else { none }
 }
 
 // Takes a node apart into what isn't known, and a number that's added to that.
 fn split(graph: Graph, id: NodeId) -> (NodeId?, Int) {
+  claim every words: Words {
+    if graph.allows(words) {
+      rest = if result.0 is some(part) { words.of(part) } else { 0 }
+      graph.width.has(result.1)
+        and graph.width.min <= rest <= graph.width.max
+        and words.of(id) == graph.width.word_for(rest + result.1)
+    }
+  } by {
+    word_is_in_range(graph, words, id)
+    if result.0 is some(part) { word_is_in_range(graph, words, part) }
+  }
+
   if graph.constant(id) is some(number) { return (none, number) }
   if graph.nodes[id] is :binary(:add, left, right) and graph.constant(right) is some(number) {
     return (left, number)
