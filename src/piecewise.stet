@@ -94,9 +94,6 @@ fn if_past(edit graph: Graph, count: NodeId, last: NodeId, value: NodeId) -> Nod
       is_past = graph.width.magnitude(words.of(count)) > graph.width.magnitude(words.of(last))
       words.of(result) == if is_past { words.of(value) } else { 0 }
     }
-  } by {
-    word_is_in_range(graph, words, count)
-    word_is_in_range(graph, words, last)
   }
 
   top_bit = graph.width.min

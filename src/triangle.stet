@@ -98,12 +98,6 @@ fn Sweep.is_never_negative(self, graph: Graph, span: Span, is_tested: Bool) -> B
     if result and graph.allows(words) and @gets_to(graph.width, words, moved, is_tested) {
       span.exact_distance(graph.width, words, moved) >= 0
     }
-  } by {
-    if result {
-      word_is_in_range(graph, words, span.low.terms[0])
-      word_is_in_range(graph, words, span.high.terms[0])
-      word_is_in_range(graph, words, @limit)
-    }
   }
 
   counters = @counter_range(graph, is_tested) else return false
@@ -221,8 +215,6 @@ fn Sweep.wrapping(
       laps = laps_of(end, width, words, moved)
       effect_of(result, width, words, travel) == if is_entering { laps } else { -laps }
     }
-  } by {
-    if end.terms.size > 1 { word_is_in_range(graph, words, end.terms[0]) }
   }
 
   if end.degree() == 0 { return none }
@@ -242,9 +234,6 @@ fn Sweep.last_pass_within(self, edit graph: Graph, amount: NodeId) -> NodeId {
       (passes > width.magnitude(words.of(result)))
         == (passes * stride > width.magnitude(words.of(amount)))
     }
-  } by {
-    word_is_in_range(old graph, words, @step)
-    word_is_in_range(graph, words, amount)
   }
 
   may_stand_still = graph.ranges[@step].has(0)
@@ -268,10 +257,7 @@ fn Sweep.counter_range(self, graph: Graph, is_tested: Bool) -> Range? {
       @stays_in(result, words, moved)
     }
   } by {
-    if result is not none {
-      word_is_in_range(graph, words, @start)
-      word_is_in_range(graph, words, @limit)
-    }
+    if result is not none { word_is_in_range(graph, words, @start) }
   }
 
   if @comparison is :eq | :ne { return none }
@@ -318,8 +304,6 @@ fn Sweep.range_of(self, graph: Graph, end: Series, counters: Range) -> Range? {
       is_within(range, end_after(end, graph.width, words, moved))
         and laps_of(end, graph.width, words, moved) == 0
     }
-  } by {
-    word_is_in_range(graph, words, end.terms[0])
   }
 
   if end.degree() == 0 { return graph.ranges[end.start()] }
@@ -337,10 +321,6 @@ fn exact_offset(graph: Graph, id: NodeId, base: NodeId, bases: Range) -> Int? {
     if graph.allows(words) and is_within(bases, words.of(base)) and result is some(offset) {
       words.of(id) == words.of(base) + offset
     }
-  } by {
-    word_is_in_range(graph, words, id)
-    word_is_in_range(graph, words, base)
-    word.machine_arithmetic_wraps(graph.width, split(graph, id).1, split(graph, base).1)
   }
 
   ((part, number), (base_part, base_number)) = (split(graph, id), split(graph, base))
@@ -359,9 +339,6 @@ fn split(graph: Graph, id: NodeId) -> (NodeId?, Int) {
         and graph.width.min <= rest <= graph.width.max
         and words.of(id) == graph.width.word_for(rest + result.1)
     }
-  } by {
-    word_is_in_range(graph, words, id)
-    if result.0 is some(part) { word_is_in_range(graph, words, part) }
   }
 
   if graph.constant(id) is some(number) { return (none, number) }
