@@ -58,3 +58,12 @@ awk 'BEGIN {
   print "add i, i, 1\njump top\ndone:\nret s\nend"
 }' > long.loop
 expect_same long.loop 101
+
+# A loop around 500 others that count up to its counter. Each begins to run in a different pass.
+awk 'BEGIN {
+  print "func f(n) i64\nset s, 0\nset i, 0\ntop:\njge i, n, done"
+  for (k = 0; k < 500; k++)
+    printf "set j, %d\nt%d:\njge j, i, d%d\nadd s, s, i\nadd j, j, 1\njump t%d\nd%d:\n", k, k, k, k, k
+  print "add i, i, 1\njump top\ndone:\nret s\nend"
+}' > triangles.loop
+expect_same triangles.loop 300
