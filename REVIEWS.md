@@ -66,3 +66,72 @@ passed a step limit weren't followed to their end.
 
 README.md's list of what's proved was checked against the claims. It said too much in two places, which are
 corrected: sums of formulas that bend, and the choice of a triangle's plain distance, are only tested.
+
+## 2027-01-07, a second review, at 0633cd8
+
+One small new bug: a loop is kept that README.md says is replaced. No wrong result or panic was seen.
+The code hasn't changed since the review above, so its bug and questions are still open.
+
+### Bug: a limit that's doubled by `add m, n, n` doesn't get its loop replaced
+
+    func evens(n) i64
+        add m, n, n
+        set s, 0
+        set i, 0
+    top:
+        jeq i, m, done
+        add s, s, i
+        add i, i, 2
+        jump top
+    done:
+        ret s
+    end
+
+**The right answer:** it's replaced, with no option. README.md says that a step of 2 can miss `i != n`, and
+that "a limit that has been doubled" gets such a loop replaced. m is even for every n, even if the sum wraps,
+so i always lands on it. With `mul m, n, 2` or `shl m, n, 1`, it takes 8 steps.
+
+**What it did:** for n = 1000000, `compare` says `the optimized evens returned 999999000000 after 4,000,005
+steps`, just as many as the original. `explain` says "i might skip past its limit, and never equal it" and
+"Kept: it can't be shown to end". It's also kept with `jge` or `jgt` for `jeq`. `--guard` does replace it.
+
+### For the owner to decide
+
+- **Many loops that are entered by a jump to their bottom test take minutes,** if each has its own sum.
+  `optimize` took 4 s for 300 of them, and 130 s for the 1,000 below. With their tests at the top, it wrote the
+  same code in 0.6 s. Compilers often use this layout, but a class is unlikely to have so many in one function.
+
+      awk 'BEGIN {
+        print "func f(n) i64"
+        for (k = 0; k < 1000; k++) {
+          printf "set a%d, 0\nset i, 0\njump test%d\nbody%d:\nadd a%d, a%d, i\n", k, k, k, k, k
+          printf "add i, i, 1\ntest%d:\njlt i, n, body%d\n", k, k
+          sums = sums ", a" k
+        }
+        print "ret n" sums "\nend"
+      }'
+
+- **A loop that divides by its counter is "Kept: it might divide by zero",** even under
+  `i = 1; i < n`, where i is never 0. That's safe, but a student may ask when it could happen.
+- **Prints can be lost if a run is interrupted while its output goes to a file or a pipe.** `print 7` and
+  then an endless loop leaves the file empty after Ctrl-C. A terminal shows the 7 at once.
+- **`run` and `compare` exit with 101 if their output can't be written,** as with `> /dev/full`. They do say
+  so. `optimize` exits with 2 there, and README.md lists only 1 and 2.
+
+### What was tried
+
+- **Inner counts that are too large to run.** 196,000 triangles at 16, 32 and 64 bits, with `--guard`, and with
+  starts, steps and offsets near where they wrap or bend. 2.1 million results agreed with a model that steps the
+  outer loop, for up to 100 passes, and counts the inner one by subtraction.
+- **Running forever.** 33,400 random functions at 8 and 16 bits, on 40 inputs each, with and without `--guard`,
+  in a new interpreter that detects a cycle. They had nests up to four deep, loops side by side, two jumps back
+  and shuffled blocks. Of 154,000 runs that never end, none ended once optimized, and every run that ended gave
+  the same results. 7% of the runs passed a step limit, and weren't decided.
+- **"Every loop that's replaced today is still replaced".** That held of those functions' 225,000 loops, against
+  a build of ef7bb20, from before the ticket. `--guard` changed none of their warnings, and the output read back.
+- About 45 loops and nests by hand, including README.md's ways to get a loop replaced, and triangles with a
+  rectangular loop around, between or inside them.
+- 30,000 functions in a file, 10,000 exits from a loop, a chain of 2,000 variables, and nests 100 deep.
+- Odd spellings of numbers, options and output paths.
+
+Printed formulas weren't worked out again, and README.md's list of what's proved wasn't checked again.
