@@ -386,3 +386,40 @@ test "compare --guard gets through a triangle whose outer loop needs a check" wi
       == both_stopped("stairs", "300", "500000500000\n", "")
   })
 }
+
+// A loop with its test at the bottom, which goes on by `jump`.
+fn repeating(counter: Str, start: Str, jump: Str, limit: Str, work: Str, step: Str) -> Text {
+  """
+    set {counter}, {start}
+    top_{counter}:
+    {work}
+    add {counter}, {counter}, {step}
+    {jump} {counter}, {limit}, top_{counter}
+    """
+}
+
+const full_row = counting("j", "0", "jgt", "i", "add s, s, 1", "1")
+
+test "a j <= i triangle is replaced if the outer test is at the bottom, or is !=" with scenarios {
+  rows =
+    summing("rows(n) i64", "{repeating("i", "0", "jlt", "n", full_row, "1")}\n{print_and_spin}")
+  up = counting("i", "0", "jeq", "1000", full_row, "1")
+  down =
+    repeating("a", "1000", "jgt", "0", counting("b", "1000", "jlt", "a", "add s, s, 1", "-1"), "-1")
+  up_and_down = summing("up_and_down() i64", "{up}\nprint s\n{down}\n{print_and_spin}")
+  with_tool(() => {
+    expect run_command("compare - 1000000 --max-steps 300", input: rows)
+      == both_stopped("rows", "300", "500000500000\n", "")
+    expect run_command("compare - --max-steps 300", input: up_and_down)
+      == both_stopped("up_and_down", "300", "500500\n1001000\n", "")
+    expect not run_command("explain -", input: rows + up_and_down).stdout.contains("Warning")
+  })
+}
+
+test "a j <= i triangle is kept under i != n, where i can be the largest word" with scenarios {
+  input = summing("laps(n) i8", "{counting("i", "0", "jeq", "n", full_row, "1")}\n{print_and_spin}")
+  with_tool(() => {
+    expect run_command("compare - -128 --max-steps 100000", input: input)
+      == both_stopped("laps", "100,000", "", "")
+  })
+}
