@@ -1,0 +1,132 @@
+// Which loops have to be replaced. The other random tests pass if a loop is kept, since that's
+// always safe. These work out by other means that a loop can go, and fail if it stays.
+import ./machine
+import ./optimizer { function_of, optimized_and_reread }
+import ./report
+import ./word { Comparison }
+
+// Where a loop has its test.
+type Layout = top | before_step | bottom | bottom_then_jump
+
+// A loop that goes on while `counter comparison limit`.
+data Counting {
+  counter: Text,
+  start: Text,
+  comparison: Comparison,
+  limit: Text,
+  step: Text,
+  layout: Layout = :top,
+}
+
+fn Counting.around(self, work: Str) -> Text {
+  (top, done) = ("top_{@counter}", "done_{@counter}")
+  stay = "j{@comparison.name} {@counter}, {@limit}, {top}"
+  leave = "j{@comparison.negated().name} {@counter}, {@limit}, {done}"
+  step = "add {@counter}, {@counter}, {@step}"
+  body = match @layout {
+    :top => "{top}:\n{leave}\n{work}\n{step}\njump {top}"
+    :before_step => "{top}:\n{work}\n{leave}\n{step}\njump {top}"
+    :bottom => "{top}:\n{work}\n{step}\n{stay}"
+    :bottom_then_jump => "{top}:\n{work}\n{step}\n{leave}\njump {top}"
+  }
+
+  "set {@counter}, {@start}\n{body}\n{done}:"
+}
+
+// An 8-bit function that adds to s. `few` is from 0 to 3, and `many` from 0 to 63.
+fn summing(code: Str) -> Text { "set s, 0\nand few, b, 3\nand many, a, 63\n{code}\nret s" }
+
+fn explained(body: Str, may_guard: Bool = false) -> Text {
+  function = function_of(body)
+  report.text(function, optimizer.optimize(function, may_guard).findings)
+}
+
+fn is_replaced_without_warning(body: Str) -> Bool {
+  text = explained(body)
+  not text.contains("Kept") and not text.contains("Warning")
+}
+
+fn outer_loops(layout: Layout, sign: Int) -> List<Counting> {
+  var all = List<Counting>()
+  for start in ["0", "{sign}", "{-99 * sign}", "few"] {
+    for limit in ["{99 * sign}", "{126 * sign}", "many", "a"] {
+      for order in [Comparison.lt, :le, :ne] {
+        comparison = if sign > 0 { order } else { order.swapped() }
+        for step in [sign, 2 * sign, 3 * sign] {
+          all.push(Counting { counter: "i", start, comparison, limit, step: "{step}", layout })
+        }
+      }
+    }
+  }
+
+  all
+}
+
+// The lowest and the highest value that a loop's work sees in its counter, in any run.
+fn extremes(outer: Counting) -> (Int, Int)? {
+  function = function_of(summing(outer.around("print i")))
+  var seen = Set<Int>()
+  for a in -128..=127 {
+    for b in 0..4 {
+      _ = machine.run(function, [a, b], 2000, value => _ = seen.add(value))
+    }
+  }
+
+  (try seen.keys().min(), try seen.keys().max())
+}
+
+// j goes up or down from 0 to `i + offset`, and includes that.
+fn inclusive_row(offset: Int, is_rising: Bool) -> Text {
+  (comparison, step) = if is_rising { (Comparison.le, "1") } else { (Comparison.ge, "-1") }
+  row = Counting { counter: "j", start: "0", comparison, limit: "last", step }
+  "add last, i, {offset}\n{row.around("add s, s, 1")}"
+}
+
+// The furthest offset that keeps such a row's limit short of the last word, if it fits in a word.
+fn room_for(extremes: (Int, Int), is_rising: Bool) -> Int {
+  if is_rising { min(126 - extremes.1, 126) } else { max(-127 - extremes.0, -127) }
+}
+
+fn expect_same_outcomes(body: Str, may_guard: Bool = false) {
+  original = function_of(body)
+  optimized = optimized_and_reread(original, may_guard)
+  for a in [-128, -1, 0, 63, 126, 127] {
+    // An 8-bit nest of two that hasn't ended in this many steps never will.
+    expect machine.run(optimized, [a, a], 400_000, _ => {}).outcome
+      == machine.run(original, [a, a], 400_000, _ => {}).outcome
+  }
+}
+
+test "a triangle is replaced just if its inner limit can't be the last word, in any outer loop" {
+  set_time_limit(120s)
+  var replaced_count = 0
+  for outer in outer_loops(each(Layout.all), each(1, -1)) {
+    if not is_replaced_without_warning(summing(outer.around("add s, s, 1"))) { continue }
+    seen = extremes(outer) else continue
+    for is_rising in [true, false] {
+      (room, further) = (room_for(seen, is_rising), if is_rising { 1 } else { -1 })
+      if room * further >= 0 {
+        body = summing(outer.around(inclusive_row(room, is_rising)))
+        expect is_replaced_without_warning(body)
+        expect_same_outcomes(body)
+        replaced_count += 1
+      }
+
+      if room.abs() < 126 {
+        expect explained(summing(outer.around(inclusive_row(room + further, is_rising))))
+          .contains("Kept: it can't be shown to end")
+      }
+    }
+  }
+
+  expect replaced_count > 100
+}
+
+test "an inner loop is safe from a counter that has passed its test, even if that may skip" {
+  step = each("2", "b", "i")
+  outer = Counting { counter: "i", start: "1", comparison: :lt, limit: "a", step }
+  layout = each(Layout.top, :bottom, :bottom_then_jump)
+  body = summing(Counting { ..outer, layout }.around(inclusive_row(0, is_rising: true)))
+  inner = explained(body).split_text("\n\n")[1]
+  expect inner.contains("Replaced") and not inner.contains("Warning")
+}
