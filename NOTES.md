@@ -1,10 +1,7 @@
 # Notes
 
 ## Open questions
-- The ticket for triangles takes an inner count to be the distance from its start to its limit. That's
-  wrong in a pass where the start is already past the limit, as with `j < i - 2` while i is 0, or where
-  `i + 2` wraps. Rules 1 and 6 come first, so such a pass counts what really runs, and the formula gets a
-  part such as `if K > 2 then …`. Is that fine to show the class, or should such a nest be kept?
+None.
 
 ## Rules that must always hold
 1. The new code gives exactly the original's results, prints and divisions by zero for every input,
@@ -25,6 +22,9 @@
 - A warning means that a skip couldn't be ruled out, and not that some input is sure to cause it. Only
   each register's bounds and low zero bits are tracked, and not how two registers relate. Its example
   is the worst case that those allow, which the counter may never really reach.
+- An inner loop that would be kept or warned of is tried again with the values that the outer counters
+  can have there. Its report only uses those if that removes a warning or gets it replaced. Under `!=`,
+  a counter is only bounded if its start is known not to be past its limit.
 - With `!=` and an odd step, a counter that skips its limit still lands on it after wrapping around.
   That loop is reported, and replaced as well. With `<`, `<=`, `>` or `>=`, a counter that may wrap
   before it has passed its limit is kept, or fails its check, even if it would stop on a later lap.

@@ -15,6 +15,16 @@ pub fn Ranges.of(self, operand: Operand) -> Range {
   }
 }
 
+// Adds what's known of some registers in another way.
+pub fn Ranges.within(take self, bounds: Map<Register, Range>) -> Ranges {
+  var ranges = self
+  for register, bound in bounds {
+    ranges.known[register] = ranges.of(:register(register)).within(bound)
+  }
+
+  ranges
+}
+
 // Returns the ranges on entering each block, leaving out the edges that lead backward. So at a
 // loop's header, they hold before the first pass.
 pub fn on_entry(function: Function, flow: Flow, liveness: Liveness) -> List<Ranges> {

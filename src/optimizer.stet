@@ -1,7 +1,8 @@
 // Studies each loop of a function, from the inside out, and replaces those that it safely can.
+import ./bounds { Bounds }
 import ./bytecode { BlockId, Function, Register }
 import ./emit { Scratch }
-import ./facts
+import ./facts { Ranges }
 import ./flow { Flow, Liveness }
 import ./graph { Condition, Graph, NodeId }
 import ./guard { Guard }
@@ -50,17 +51,22 @@ pub fn optimize(original: Function, may_guard: Bool = false) -> Optimized {
   var function = original, scratch = Scratch.new(original)
   var findings = List<Finding>(), studied = Map<BlockId, InnerLoop>()
   var guards = Map<BlockId, Guard>()
-  for found in loops.find(flow) {
+  all_loops = loops.find(flow)
+  var bounds = Bounds.new(original, all_loops, liveness, entries)
+  for found in all_loops {
     header = found.header
     if found.is_tangled {
       findings.push(Finding { header, outcome: none })
       continue
     }
 
-    var study = Study.new(Pass.new(function, found, liveness, entries[header], studied))
+    var (study, entry) = closest_study(edit bounds, header, entries[header], liveness, ranges => {
+      Pass.new(function, found, liveness, ranges, studied)
+    })
+
     var verdict = replace_if_safe(edit function, edit scratch, found, edit study, liveness)
     if may_guard and verdict is :kept(_) {
-      var hopeful = Study.new(Pass.new(function, found, liveness, entries[header], studied, guards))
+      var hopeful = Study.new(Pass.new(function, found, liveness, entry, studied, guards))
       match guard_if_safe(edit guards, found, edit hopeful, liveness) {
         :kept(:might_not_end) => {}  // It can't have a check, so it's left as it was.
         :kept(obstacle) => verdict = :kept(obstacle)
@@ -83,7 +89,33 @@ pub fn optimize(original: Function, may_guard: Bool = false) -> Optimized {
   Optimized { function, findings }
 }
 
-fn Study.new(take traced: Pass) -> Study {
+// Studies a loop, and if that leaves doubts, tries again with its bounds. Returns the better study,
+// and the ranges that it started from.
+fn closest_study(
+  edit bounds: Bounds,
+  header: BlockId,
+  entry: Ranges,
+  liveness: Liveness,
+  trace: fn(Ranges) -> Pass,
+) -> (Study, Ranges) {
+  first = Study.new(trace(entry))
+  doubts = first.doubt_count(liveness)
+  if doubts > 0 and bounds.narrow(header, entry) is some(closer) {
+    second = Study.new(trace(closer))
+    if second.doubt_count(liveness) < doubts { return (second, closer) }
+  }
+
+  (first, entry)
+}
+
+// Counts the warnings, and one more if the loop has to be kept.
+fn Study.doubt_count(self, liveness: Liveness) -> Int {
+  warning_count = @trips.count(solved => solved is not some(:certain(_)))
+  _ = @plan(liveness) catch _ { return warning_count + 1 }
+  warning_count
+}
+
+pub fn Study.new(take traced: Pass) -> Study {
   var pass = traced, all_trips = List<Trips?>()
   var solution = variables.solve(edit pass)
   for exit in pass.exits {

@@ -99,6 +99,15 @@ pub fn Range.narrow(self, comparison: Comparison, other: Range) -> Range? {
   aligned(low, high, @zeros)
 }
 
+// The words that another range has too. If there are none, any range will do.
+pub fn Range.within(self, other: Range) -> Range {
+  claim every word: Int {
+    if @has(word) and other.has(word) { result.has(word) }
+  }
+
+  @narrow(:eq, other) else self
+}
+
 // Returns the answer to a comparison, if it's the same for all the words of both ranges.
 pub fn decide(comparison: Comparison, left: Range, right: Range) -> Bool? {
   claim every a: Int, b: Int {

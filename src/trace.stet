@@ -34,13 +34,14 @@ pub data Pass {
   exits: List<Exit> = [],
   effect: Effect? = none,
   has_inner_loop: Bool = false,
+  inner_starts: Map<BlockId, State> = Map(),  // On reaching each inner loop that's kept.
   // The selects in inner loops' arithmetic, such as their counts.
   inner_choices: Set<NodeId> = Set(),
   inner_checks: List<Condition> = [],  // All the above is only true of a pass in which these hold.
 }
 
 // What's true on all the paths to some place in the loop.
-type State { values: Values, last_exit: Size? = none }
+pub data State { values: Values, last_exit: Size? = none }
 
 // What became of an inner loop. A replacement's code is all in the loop's header.
 pub type InnerLoop = kept(written: Set<Register>) | replaced
@@ -80,7 +81,7 @@ pub fn Pass.new(
       [guard.exit]
     } else {
       block = function.blocks[id]
-      if inner_loops.get(id) is some(:kept(written)) { pass.forget(edit state, written) }
+      if inner_loops.get(id) is some(:kept(written)) { pass.forget(edit state, id, written) }
       pass.follow_body(edit state, entry, block.body, inner_loops.get(id) is some(:replaced))
       if block.ending is :branch(test, taken, otherwise) {
         if not inside.has(taken) { pass.add_exit(edit state, entry, test.negated(), id, taken) }
@@ -218,8 +219,9 @@ fn Pass.recompute(edit self, op: Op, left: NodeId, right: NodeId) -> NodeId {
 }
 
 // Inside an inner loop and after it, nothing is known of the registers that it writes.
-fn Pass.forget(edit self, edit state: State, written: Set<Register>) {
+fn Pass.forget(edit self, edit state: State, header: BlockId, written: Set<Register>) {
   @has_inner_loop = true
+  @inner_starts[header] = state
   for register, edit value in state.values {
     if written.has(register) { value = @graph.unknown() }
   }

@@ -296,6 +296,50 @@ fn Sweep.counter_range(self, graph: Graph, is_tested: Bool) -> Range? {
   stepped.narrow(onward, starts)
 }
 
+// The values of a series that's the counter plus a number. Returns none for any other, or if it may
+// wrap around.
+pub fn Sweep.range_beside(self, graph: Graph, series: Series, is_tested: Bool) -> Range? {
+  if series.terms[1..] != [@step] { return none }
+  @range_of(graph, series, try @stops(graph, is_tested))
+}
+
+// Like `counter_range`, but it ends at a value where the counter can stop.
+fn Sweep.stops(self, graph: Graph, is_tested: Bool) -> Range? {
+  claim every words: Words, passes: u64 {
+    moved = passes * words.of(@step)
+    if graph.allows(words) and @gets_to(graph.width, words, moved, is_tested) {
+      @stays_in(result, words, moved)
+    }
+  } by {
+    travel = @along(passes * words.of(@step))
+    if graph.allows(words) and @gets_to(graph.width, words, @along(travel), is_tested) {
+      prove 0 <= travel <= u64.max_value()
+      prove @stays_in(@counter_range(graph, is_tested), words, @along(u64(travel)))
+    }
+  }
+
+  counters = try @counter_range(graph, is_tested)
+  (some(start), some(step)) = (graph.constant(@start), graph.constant(@step)) else return counters
+  if @is_rising {
+    Range { ..counters, high: last_stop(start, step, counters.high) }
+  } else {
+    Range { ..counters, low: last_stop(start, step, counters.low) }
+  }
+}
+
+// How far a counter gets from its start toward an edge, without passing that.
+fn last_stop(start: Int, step: Int, edge: Int) -> Int {
+  claim min(start, edge) <= result <= max(start, edge)
+  claim every passes: u64 {
+    value = start + passes * step
+    if min(start, edge) <= value <= max(start, edge) {
+      min(start, result) <= value <= max(start, result)
+    }
+  }
+
+  if step == 0 { start } else { Int(edge - (i128(edge) - start) % step) }
+}
+
 // The values of one end of a span. Returns none if it may wrap around as the counter moves.
 fn Sweep.range_of(self, graph: Graph, end: Series, counters: Range) -> Range? {
   claim every words: Words, travel: u64 {

@@ -93,9 +93,14 @@ fn Solution.shape_of(self, edit graph: Graph, id: NodeId, inner_choices: Set<Nod
 // give a formula to an inner count that follows the counter.
 pub fn Solution.bounded_by(take self, edit pass: Pass, exit: Exit) -> Solution {
   if pass.inner_choices.all(id => @shapes[id] is :known(_)) { return self }
-  (some(left), some(right)) = (@series_of(exit.left), @series_of(exit.right)) else return self
-  sweep = Sweep.of(pass.graph, exit.comparison, left, right, exit.node_count) else return self
+  sweep = @sweep_to(pass.graph, exit) else return self
   solve(edit pass, sweep)
+}
+
+// The counter of a loop that's known to end by this exit without a skip.
+pub fn Solution.sweep_to(self, graph: Graph, exit: Exit) -> Sweep? {
+  (left, right) = (try @series_of(exit.left), try @series_of(exit.right))
+  Sweep.of(graph, exit.comparison, left, right, exit.node_count)
 }
 
 fn Solution.fixed_value(self, id: NodeId) -> NodeId? {
@@ -111,6 +116,9 @@ pub fn Solution.fixed_condition(self, condition: Condition) -> Condition? {
     right: try @fixed_value(condition.right),
   }
 }
+
+// The nodes before this one have all that the pass computes.
+pub fn Solution.node_count(self) -> Size { @shapes.size }
 
 // A node's value in the pass that follows K others, if that has no bend.
 pub fn Solution.series_of(self, id: NodeId) -> Series? {

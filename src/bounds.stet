@@ -1,0 +1,111 @@
+// Finds how far a loop's counter can go, and so what the loops inside it are entered with.
+// facts.stet only bounds a counter by an ordering that it has just passed, and not by `!=` or a
+// test at the bottom.
+import ./bytecode { BlockId, Function, Register }
+import ./facts { Ranges }
+import ./flow { Liveness }
+import ./loops { Loop }
+import ./optimizer { Study }
+import ./range { Range }
+import ./trace { Exit, InnerLoop, Pass }
+import ./triangle { Sweep }
+
+type Limits = Map<Register, Range>
+
+pub type Bounds {
+  function: read Function,
+  loops: [Loop],
+  liveness: read Liveness,
+  entries: [Ranges],
+  inner_headers: Set<BlockId>,
+  // This takes a study of each outer loop, so it's left until an inner one needs it.
+  by_header: Map<BlockId, Limits>? = none,
+}
+
+pub fn Bounds.new(
+  function: Function,
+  loops: [Loop],
+  liveness: Liveness,
+  entries: [Ranges],
+) -> Bounds {
+  headers = Set.of(loops.map(found => found.header))
+  inner_headers = Set.of(loops.flat_map(found => found.blocks[1..].filter(id => headers.has(id))))
+  Bounds { function, loops, liveness, entries, inner_headers }
+}
+
+// Narrows the ranges that a loop is entered with. Returns none if the loops around it add nothing.
+pub fn Bounds.narrow(edit self, header: BlockId, entry: Ranges) -> Ranges? {
+  if not @inner_headers.has(header) { return none }
+  if @by_header is none { @by_header = @find() }
+  closer = entry.within(try @by_header?.get(header))
+  if closer == entry { none } else { closer }
+}
+
+// Outer loops go first, since their bounds may decide how far an inner counter goes.
+fn Bounds.find(self) -> Map<BlockId, Limits> {
+  written = Map.of(@loops, found => (found.header, found.written_registers(@function)))
+  var by_header = Map<BlockId, Limits>()
+  for found in reverse @loops {
+    inner_headers = found.blocks[1..].filter(id => written.has(id))
+    if found.is_tangled or inner_headers.is_empty() { continue }
+    kept = Map.of(inner_headers, id => (id, InnerLoop.kept(written[id])))
+    entry = @entries[found.header].within(by_header.get(found.header) else Map())
+    add_limits(edit by_header, Study.new(Pass.new(@function, found, @liveness, entry, kept)))
+  }
+
+  by_header
+}
+
+// Goes by the first exit that's sure to be reached, or else by the last that every pass tests.
+fn add_limits(edit by_header: Map<BlockId, Limits>, study: Study) {
+  certain = study.trips.find_where(solved => solved is some(:certain(_)))
+  index = (certain else study.trips.find_last_where(solved => solved is not none)) else return
+  exit = study.pass.exits[index]
+  sweep = if certain is none { none } else { study.solution.sweep_to(study.pass.graph, exit) }
+  (before, after) = (of_nodes(study, exit, sweep, false), of_nodes(study, exit, sweep, true))
+  for header, start in study.pass.inner_starts {
+    ranges = if start.last_exit == index { after[..] } else { before[..] }
+    edit limits = by_header.get_or_insert(header, Map())
+    for register, id in start.values {
+      limits[register] = ranges[id].within(limits.get(register) else ranges[id])
+    }
+  }
+}
+
+// The range of each of a pass's values, in any pass, or in one that has got past the exit's test.
+// There's only a sweep if the loop ends without a skip.
+fn of_nodes(study: Study, exit: Exit, sweep: Sweep?, is_tested: Bool) -> List<Range> {
+  graph = study.pass.graph
+  var ranges = List<Range>()
+  for id in 0..study.solution.node_count() {
+    var found = match graph.nodes[id] {
+      :current(register) => carried(study.pass, exit, register) else graph.ranges[id]
+      :binary(op, left, right) => range.apply(op, graph.width, ranges[left], ranges[right])
+      :select(_, _, _, yes, no) => ranges[yes].join(ranges[no])
+      else => graph.ranges[id]
+    }
+
+    if sweep is some(counter) and study.solution.series_of(id) is some(series) {
+      found = found.within(counter.range_beside(graph, series, is_tested) else found)
+    }
+
+    ranges.push(found)
+  }
+
+  ranges
+}
+
+// A register that's tested after its last change starts each later pass with a value that passed.
+fn carried(pass: Pass, exit: Exit, register: Register) -> Range? {
+  (comparison, limit) = if pass.next[register] == exit.left {
+    (exit.comparison, exit.right)
+  } else if pass.next[register] == exit.right {
+    (exit.comparison.swapped(), exit.left)
+  } else {
+    return none
+  }
+
+  first = pass.graph.ranges[pass.inputs[register]]
+  passing = Range.full(pass.graph.width).narrow(comparison, pass.graph.ranges[limit])
+  first.join(passing else first)
+}
