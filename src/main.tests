@@ -423,3 +423,26 @@ test "a j <= i triangle is kept under i != n, where i can be the largest word" w
       == both_stopped("laps", "100,000", "", "")
   })
 }
+
+// The same, but it's tested before it's entered too, as `example countdown` is.
+fn tested_twice(counter: Str, limit: Str) -> Text {
+  repeated = repeating(counter, "0", "jlt", limit, "add s, s, 1", "1")
+  top = "top_{counter}:"
+  "{repeated.replace(top, "jge {counter}, {limit}, done_{counter}\n{top}")}\ndone_{counter}:"
+}
+
+test "a nest is replaced if its inner loop is tested on entry, and then at its bottom"
+    with scenarios {
+  grid = counting("i", "0", "jge", "n", tested_twice("j", "m"), "1")
+  pairs = counting("a", "0", "jge", "n", tested_twice("b", "a"), "1")
+  input =
+    summing("grid_and_pairs(n, m) i64", "{grid}\nprint s\nset s, 0\n{pairs}\n{print_and_spin}")
+  with_tool(() => {
+    for compare in ["compare", "compare --guard"] {
+      expect run_command("{compare} - 1000000 3000 --max-steps 300", input: input)
+        == both_stopped("grid_and_pairs", "300", "3000000000\n499999500000\n", "")
+      expect run_command("{compare} - 1000000 -5 --max-steps 300", input: input)
+        == both_stopped("grid_and_pairs", "300", "0\n499999500000\n", "")
+    }
+  })
+}
