@@ -1,12 +1,21 @@
 // Which loops have to be replaced. The other random tests pass if a loop is kept, since that's
 // always safe. These work out by other means that a loop can go, and fail if it stays.
+import random
 import ./machine
 import ./optimizer { function_of, optimized_and_reread }
 import ./report
 import ./word { Comparison }
 
 // Where a loop has its test.
-type Layout = top | before_step | bottom | bottom_then_jump
+type Layout =
+  | top
+  | before_step
+  | bottom
+  | bottom_then_jump
+  // These mean the same as `top`.
+  | twice
+  | twice_swapped
+  | twice_by_jumps
 
 // A loop that goes on while `counter comparison limit`.
 data Counting {
@@ -28,6 +37,12 @@ fn Counting.around(self, work: Str) -> Text {
     :before_step => "{top}:\n{work}\n{leave}\n{step}\njump {top}"
     :bottom => "{top}:\n{work}\n{step}\n{stay}"
     :bottom_then_jump => "{top}:\n{work}\n{step}\n{leave}\njump {top}"
+    :twice => "{leave}\n{top}:\n{work}\n{step}\n{stay}"
+    :twice_swapped => {
+      swapped = "j{@comparison.negated().swapped().name} {@limit}, {@counter}, {done}"
+      "{swapped}\nadd unread, a, 1\n{top}:\n{work}\n{step}\n{stay}\nleft_{@counter}:"
+    }
+    :twice_by_jumps => "{stay}\njump {done}\n{top}:\n{work}\n{step}\n{leave}\njump {top}"
   }
 
   "set {@counter}, {@start}\n{body}\n{done}:"
@@ -100,7 +115,10 @@ fn expect_same_outcomes(body: Str, may_guard: Bool = false) {
 test "a triangle is replaced just if its inner limit can't be the last word, in any outer loop" {
   set_time_limit(120s)
   var replaced_count = 0
-  for outer in outer_loops(each(Layout.all), each(1, -1)) {
+  for outer in outer_loops(
+    each(Layout.top, :before_step, :bottom, :bottom_then_jump, :twice),
+    each(1, -1),
+  ) {
     if not is_replaced_without_warning(summing(outer.around("add s, s, 1"))) { continue }
     seen = extremes(outer) else continue
     for is_rising in [true, false] {
@@ -129,4 +147,65 @@ test "an inner loop is safe from a counter that has passed its test, even if tha
   body = summing(Counting { ..outer, layout }.around(inclusive_row(0, is_rising: true)))
   inner = explained(body).split_text("\n\n")[1]
   expect inner.contains("Replaced") and not inner.contains("Warning")
+}
+
+fn pick(edit rng: random.Rng, choices: [Text]) -> Text { choices[rng.below(choices.size)] }
+
+// Most of these step toward their limit, and many follow the outer counter.
+fn random_counting(edit rng: random.Rng, counter: Str, outer: Str) -> Counting {
+  order = [Comparison.lt, :lt, :le, :le, :ne][rng.below(5)]
+  is_rising = rng.below(3) > 0
+  steps: List<Text> = if is_rising { ["1", "1", "1", "2", "3"] } else { ["-1", "-1", "-2"] }
+  ends: List<Text> = ["0", "1", "9", "a", "b", "few", "many", outer, outer]
+  Counting {
+    counter,
+    start: pick(edit rng, ends),
+    comparison: if is_rising { order } else { order.swapped() },
+    limit: pick(edit rng, ends),
+    step: if rng.below(10) == 0 { "b" } else { pick(edit rng, steps) },
+  }
+}
+
+// How far the outermost loop is replaced: 2 outright, 1 behind a check, and 0 if it's kept.
+fn outer_rank(body: Str, may_guard: Bool) -> Int {
+  match optimizer.optimize(function_of(body), may_guard).findings[0].outcome {
+    some((_, :replaced(_, _))) => 2
+    some((_, :guarded(_, _))) => 1
+    else => 0
+  }
+}
+
+// A random nest with its inner tests at the top, and the same with them in another layout.
+fn random_nests(edit rng: random.Rng, layout: Layout) -> (Text, Text) {
+  outer = Counting {
+    ..random_counting(edit rng, "i", "a"),
+    layout: Layout.all[rng.below(Layout.all.size)],
+  }
+
+  var plain = pick(edit rng, ["add s, s, 1", "add s, s, i", "add s, s, j", "set s, j"])
+  var other = plain
+  counters: List<Text> = if rng.below(4) == 0 { ["k", "j"] } else { ["j"] }
+  for counter in counters {
+    inner = random_counting(edit rng, counter, "i")
+    (plain, other) = (inner.around(plain), Counting { ..inner, layout }.around(other))
+  }
+
+  (summing(outer.around(plain)), summing(outer.around(other)))
+}
+
+test "inner loops that are tested twice serve a nest as well as ones that are tested at the top" {
+  set_time_limit(120s)
+  (layout, may_guard) = (each(Layout.twice, :twice_swapped, :twice_by_jumps), each(false, true))
+  var rng = random.new(13 + Int(layout)), replaced_count = 0
+  for _ in 0..2000 {
+    (plain, twice) = random_nests(edit rng, layout)
+    rank = outer_rank(twice, may_guard)
+    expect rank >= outer_rank(plain, may_guard)
+    if rank == 0 { continue }
+    replaced_count += 1
+    if rank == 2 { expect not explained(twice, may_guard).contains("Kept") }
+    if not twice.contains("top_k") { expect_same_outcomes(twice, may_guard) }
+  }
+
+  expect replaced_count > 200
 }
