@@ -84,7 +84,7 @@ type Stay { function: read Function, header: BlockId, visits: [Visit] }
 type Trial { passes: Int, next: Size, left: Int, right: Int, goes_on: Bool }
 
 // How often each kind of statement was compared with a run.
-type Tally = Map<Text, Int>
+pub type Tally = Map<Text, Int>
 
 fn stays_in(function: Function, found: Loop, visits: [Visit]) -> List<Stay> {
   var stays = List<Stay>(), from = 0
@@ -313,7 +313,7 @@ fn expect_true_reason(function: Function, found: Loop, text: Str) {
   }
 }
 
-fn expect_true_report(
+pub fn expect_true_report(
   function: Function,
   calls: [List<Int>],
   edit tally: Tally,

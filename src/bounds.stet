@@ -7,7 +7,7 @@ import ./flow { Liveness }
 import ./loops { Loop }
 import ./optimizer { Study }
 import ./range { Range }
-import ./trace { Exit, InnerLoop, Pass }
+import ./trace { Exit, Inner, InnerLoop, Pass }
 import ./triangle { Sweep }
 
 type Limits = Map<Register, Range>
@@ -33,6 +33,8 @@ pub fn Bounds.new(
   Bounds { function, loops, liveness, entries, inner_headers }
 }
 
+pub fn Bounds.is_inner(self, header: BlockId) -> Bool { @inner_headers.has(header) }
+
 // Narrows the ranges that a loop is entered with. Returns none if the loops around it add nothing.
 pub fn Bounds.narrow(edit self, header: BlockId, entry: Ranges) -> Ranges? {
   if not @inner_headers.has(header) { return none }
@@ -50,7 +52,9 @@ fn Bounds.find(self) -> Map<BlockId, Limits> {
     if found.is_tangled or inner_headers.is_empty() { continue }
     kept = Map.of(inner_headers, id => (id, InnerLoop.kept(written[id])))
     entry = @entries[found.header].within(by_header.get(found.header) else Map())
-    add_limits(edit by_header, Study.new(Pass.new(@function, found, @liveness, entry, kept)))
+    add_limits(edit by_header, Study.new(Pass.new(@function, found, @liveness, entry, Inner {
+      loops: kept,
+    })))
   }
 
   by_header

@@ -10,7 +10,7 @@ test "no run enters an inner loop with a register outside its bounds" {
     function = if round % 2 == 0 { fuzzer.triangle() } else { fuzzer.function() }
     flow = Flow.new(function)
     (all_loops, liveness) = (loops.find(flow), Liveness.new(function, flow))
-    entries = facts.on_entry(function, flow, liveness)
+    entries = facts.Facts.new(function, flow, liveness).on_entry
     var bounds = Bounds.new(function, all_loops, liveness, entries)
     narrowed = Map.of_pairs(all_loops.filter_map(found => {
       (found.header, try bounds.narrow(found.header, entries[found.header]))

@@ -84,3 +84,8 @@ pub fn Ending.operands(self) -> List<Operand> {
 }
 
 pub fn Test.negated(self) -> Test { Test { ..self, comparison: @comparison.negated() } }
+
+// The same test, with its operands the other way around.
+pub fn Test.swapped(self) -> Test {
+  Test { comparison: @comparison.swapped(), left: @right, right: @left }
+}

@@ -1,6 +1,6 @@
 // Finds the range of each register at each block. This is how a loop's counter is known to start
 // at 0, and how a test before the loop, such as `jgt n, 1000, too_big`, can show that it ends.
-import ./bytecode { BlockId, Expression, Function, Operand, Register, Test }
+import ./bytecode { BlockId, Expression, Function, Instruction, Operand, Register, Test }
 import ./flow { Flow, Liveness }
 import ./range { Range }
 import ./word { Width }
@@ -25,9 +25,15 @@ pub fn Ranges.within(take self, bounds: Map<Register, Range>) -> Ranges {
   ranges
 }
 
-// Returns the ranges on entering each block, leaving out the edges that lead backward. So at a
-// loop's header, they hold before the first pass.
-pub fn on_entry(function: Function, flow: Flow, liveness: Liveness) -> List<Ranges> {
+// The ranges at the start of each block.
+pub data Facts {
+  always: List<Ranges>,
+  // These leave out the edges that lead backward. So at a loop's header, they hold before the first
+  // pass.
+  on_entry: List<Ranges>,
+}
+
+pub fn Facts.new(function: Function, flow: Flow, liveness: Liveness) -> Facts {
   nothing_known = Ranges { width: function.width }
   var entering = List<Ranges?>.filled(function.blocks.size, none)
   var at_start = List<Ranges?>.filled(function.blocks.size, none)
@@ -50,20 +56,17 @@ pub fn on_entry(function: Function, flow: Flow, liveness: Liveness) -> List<Rang
     }
   }
 
-  entering.map(ranges => ranges else nothing_known)
+  Facts {
+    always: at_start.map(ranges => ranges else nothing_known),
+    on_entry: entering.map(ranges => ranges else nothing_known),
+  }
 }
 
 fn is_earlier(a: Size, b: Size) -> Bool { a < b }
 
 // Runs a block on ranges, and returns each edge that it may leave by.
 fn edges_from(function: Function, id: BlockId, take start: Ranges) -> List<(BlockId, Ranges)> {
-  var ranges = start
-  for instruction in function.blocks[id].body {
-    if instruction is :assign(target, expression) {
-      ranges.known[target] = ranges.evaluate(expression)
-    }
-  }
-
+  ranges = start.after(function.blocks[id].body)
   var edges = List<(BlockId, Ranges)>()
   match function.blocks[id].ending {
     :jump(target) => edges.push((target, ranges))
@@ -75,6 +78,17 @@ fn edges_from(function: Function, id: BlockId, take start: Ranges) -> List<(Bloc
   }
 
   edges
+}
+
+pub fn Ranges.after(take self, code: [Instruction]) -> Ranges {
+  var ranges = self
+  for instruction in code {
+    if instruction is :assign(target, expression) {
+      ranges.known[target] = ranges.evaluate(expression)
+    }
+  }
+
+  ranges
 }
 
 fn Ranges.evaluate(self, expression: Expression) -> Range {

@@ -4,7 +4,7 @@ import ./plain
 
 fn entry_ranges(function: Function) -> List<Ranges> {
   flow = Flow.new(function)
-  on_entry(function, flow, Liveness.new(function, flow))
+  Facts.new(function, flow, Liveness.new(function, flow)).on_entry
 }
 
 test "starting values, guards and outer loops all bound a register" {

@@ -7,7 +7,7 @@ import ./report
 import ./word { Comparison }
 
 // Where a loop has its test.
-type Layout =
+pub type Layout =
   | top
   | before_step
   | bottom
@@ -49,9 +49,9 @@ fn Counting.around(self, work: Str) -> Text {
 }
 
 // An 8-bit function that adds to s. `few` is from 0 to 3, and `many` from 0 to 63.
-fn summing(code: Str) -> Text { "set s, 0\nand few, b, 3\nand many, a, 63\n{code}\nret s" }
+pub fn summing(code: Str) -> Text { "set s, 0\nand few, b, 3\nand many, a, 63\n{code}\nret s" }
 
-fn explained(body: Str, may_guard: Bool = false) -> Text {
+pub fn explained(body: Str, may_guard: Bool = false) -> Text {
   function = function_of(body)
   report.text(function, optimizer.optimize(function, may_guard).findings)
 }
@@ -102,7 +102,7 @@ fn room_for(extremes: (Int, Int), is_rising: Bool) -> Int {
   if is_rising { min(126 - extremes.1, 126) } else { max(-127 - extremes.0, -127) }
 }
 
-fn expect_same_outcomes(body: Str, may_guard: Bool = false) {
+pub fn expect_same_outcomes(body: Str, may_guard: Bool = false) {
   original = function_of(body)
   optimized = optimized_and_reread(original, may_guard)
   for a in [-128, -1, 0, 63, 126, 127] {
@@ -176,7 +176,7 @@ fn outer_rank(body: Str, may_guard: Bool) -> Int {
 }
 
 // A random nest with its inner tests at the top, and the same with them in another layout.
-fn random_nests(edit rng: random.Rng, layout: Layout) -> (Text, Text) {
+pub fn random_nests(edit rng: random.Rng, layout: Layout) -> (Text, Text) {
   outer = Counting {
     ..random_counting(edit rng, "i", "a"),
     layout: Layout.all[rng.below(Layout.all.size)],

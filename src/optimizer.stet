@@ -1,13 +1,14 @@
 // Studies each loop of a function, from the inside out, and replaces those that it safely can.
 import ./bounds { Bounds }
-import ./bytecode { BlockId, Function, Register }
+import ./bytecode { BlockId, Function, Register, Test }
 import ./emit { Scratch }
-import ./facts { Ranges }
+import ./facts { Facts, Ranges }
 import ./flow { Flow, Liveness }
 import ./graph { Condition, Graph, NodeId }
 import ./guard { Guard }
 import ./loops { Loop }
-import ./trace { Exit, InnerLoop, Pass }
+import ./pretest { Pretest }
+import ./trace { Exit, Inner, Pass, Shortcut, Trust }
 import ./trips { Checked, Trips }
 import ./variables { Formula, Solution }
 
@@ -41,45 +42,49 @@ pub data Finding { header: BlockId, outcome: (Study, Verdict)? }
 // The findings are in the order of the source, and their blocks are the original function's.
 pub data Optimized { function: Function, findings: List<Finding> }
 
+// A function whose loops are being replaced.
+type Work {
+  original: read Function,
+  flow: read Flow,
+  liveness: read Liveness,
+  facts: read Facts,
+  bounds: Bounds,
+  may_guard: Bool,
+  function: Function,
+  scratch: Scratch,
+  inner: Inner = Inner {},
+}
+
 pub fn optimize(original: Function, may_guard: Bool = false) -> Optimized {
   // A replacement leaves the same values in the live registers, and reads no others. So what's
   // found here stays true as the loops are replaced.
   flow = Flow.new(original)
   liveness = Liveness.new(original, flow)
-  entries = facts.on_entry(original, flow, liveness)
-
-  var function = original, scratch = Scratch.new(original)
-  var findings = List<Finding>(), studied = Map<BlockId, InnerLoop>()
-  var guards = Map<BlockId, Guard>()
+  known = Facts.new(original, flow, liveness)
   all_loops = loops.find(flow)
-  var bounds = Bounds.new(original, all_loops, liveness, entries)
-  for found in all_loops {
-    header = found.header
-    if found.is_tangled {
-      findings.push(Finding { header, outcome: none })
-      continue
-    }
 
-    var (study, entry) = closest_study(edit bounds, header, entries[header], liveness, ranges => {
-      Pass.new(function, found, liveness, ranges, studied)
-    })
-
-    var verdict = replace_if_safe(edit function, edit scratch, found, edit study, liveness)
-    if may_guard and verdict is :kept(_) {
-      var hopeful = Study.new(Pass.new(function, found, liveness, entry, studied, guards))
-      match guard_if_safe(edit guards, found, edit hopeful, liveness) {
-        :kept(:might_not_end) => {}  // It can't have a check, so it's left as it was.
-        :kept(obstacle) => verdict = :kept(obstacle)
-        // What follows from the inner checks is only shown if this loop makes them too.
-        guarded => (study, verdict) = (hopeful.with_warning_of(study), guarded)
-      }
-    }
-
-    studied[header] = if verdict is :replaced(_, _) { :replaced } else { :kept(study.pass.written) }
-    findings.push(Finding { header, outcome: (study, verdict) })
+  var work = Work {
+    original,
+    flow,
+    liveness,
+    facts: known,
+    bounds: Bounds.new(original, all_loops, liveness, known.on_entry),
+    may_guard,
+    function: original,
+    scratch: Scratch.new(original),
   }
 
-  if not guards.is_empty() { guard.insert(edit function, edit scratch, guards) }
+  var findings = List<Finding>()
+  for found in all_loops {
+    outcome = if found.is_tangled { none } else { some(work.settle(found)) }
+    findings.push(Finding { header: found.header, outcome })
+  }
+
+  var function = take work.function
+  if not work.inner.guards.is_empty() {
+    guard.insert(edit function, edit work.scratch, work.inner.guards)
+  }
+
   if findings.any(finding => finding.outcome is some((_, :replaced(_, _)))) {
     function.arrange(Flow.new(function).order.sorted())  // This drops what nothing leads to.
     remove_dead_assignments(edit function)
@@ -89,20 +94,81 @@ pub fn optimize(original: Function, may_guard: Bool = false) -> Optimized {
   Optimized { function, findings }
 }
 
+// Replaces a loop, gives it a check, or keeps it.
+fn Work.settle(edit self, found: Loop) -> (Study, Verdict) {
+  with_pretest = if @bounds.is_inner(found.header) { @add_shortcut(found) } else { none }
+  var (study, entry) = @closest_study(found, @facts.on_entry[found.header])
+
+  // A pretest can show that a loop is never entered.
+  if with_pretest is some(whole) and not study.has_plan(@liveness) { study = whole }
+  var verdict = replace_if_safe(edit @function, edit @scratch, found, edit study, @liveness)
+  if @may_guard and verdict is :kept(_) {
+    match take @try_guard(found, entry) {
+      (_, :kept(:might_not_end)) => {}  // It can't have a check, so it's left as it was.
+      (_, :kept(obstacle)) => verdict = :kept(obstacle)
+      // What follows from the inner checks is only shown if this loop makes them too.
+      (hopeful, guarded) => (study, verdict) = (hopeful.with_warning_of(study), guarded)
+    }
+  }
+
+  @inner.loops[found.header] = if verdict is :replaced(_, _) {
+    :replaced
+  } else {
+    :kept(study.pass.written)
+  }
+
+  (study, verdict)
+}
+
+fn Work.try_guard(edit self, found: Loop, entry: Ranges) -> (Study, Verdict) {
+  var study = @study(found, entry, :guards_and_shortcuts)
+  var verdict = guard_if_safe(edit @inner.guards, found, edit study, @liveness)
+
+  // A shortcut may need a check that its loop can do without.
+  has_shortcut = found.blocks.any(id => @inner.shortcuts.has(id))
+  if has_shortcut and verdict is :kept(:inner_loop | :might_not_end) {
+    study = @study(found, entry, :guards)
+    verdict = guard_if_safe(edit @inner.guards, found, edit study, @liveness)
+  }
+
+  (study, verdict)
+}
+
+// If a loop has a pretest, those around it take the two as one loop that's tested at its top.
+// Returns the study of that one, if it needs no check.
+fn Work.add_shortcut(edit self, found: Loop) -> Study? {
+  Pretest { block, setup, stay } = try pretest.find(@original, @flow, @liveness, found)
+  start = @facts.always[block].after(@original.blocks[block].body + setup)
+  var (study, entry) = @closest_study(found, start, stay)
+  (plan, check) = (study.plan(@liveness), List<Condition>()) catch _ {
+    if not @may_guard { return none }
+    study = @study(found, entry, :guards_and_shortcuts, stay)
+    study.plan_with_check(@liveness) catch _ { return none }
+  }
+
+  @inner.shortcuts[block] = Shortcut { setup, guard: study.guard(found, plan, check) }
+  if check.is_empty() { study } else { none }
+}
+
+// With `at_top`, it's as if the loop made that test at its top, and none at its bottom.
+fn Work.study(self, found: Loop, entry: Ranges, trust: Trust, at_top: Test? = none) -> Study {
+  pass = Pass.new(@function, found, @liveness, entry, @inner, trust)
+  Study.new(if at_top is some(stay) { pass.tested_first(entry, stay) } else { pass })
+}
+
 // Studies a loop, and if that leaves doubts, tries again with its bounds. Returns the better study,
 // and the ranges that it started from.
-fn closest_study(
-  edit bounds: Bounds,
-  header: BlockId,
+fn Work.closest_study(
+  edit self,
+  found: Loop,
   entry: Ranges,
-  liveness: Liveness,
-  trace: fn(Ranges) -> Pass,
+  at_top: Test? = none,
 ) -> (Study, Ranges) {
-  first = Study.new(trace(entry))
-  doubts = first.doubt_count(liveness)
-  if doubts > 0 and bounds.narrow(header, entry) is some(closer) {
-    second = Study.new(trace(closer))
-    if second.doubt_count(liveness) < doubts { return (second, closer) }
+  first = @study(found, entry, :nothing, at_top)
+  doubts = first.doubt_count(@liveness)
+  if doubts > 0 and @bounds.narrow(found.header, entry) is some(closer) {
+    second = @study(found, closer, :nothing, at_top)
+    if second.doubt_count(@liveness) < doubts { return (second, closer) }
   }
 
   (first, entry)
@@ -110,9 +176,12 @@ fn closest_study(
 
 // Counts the warnings, and one more if the loop has to be kept.
 fn Study.doubt_count(self, liveness: Liveness) -> Int {
-  warning_count = @trips.count(solved => solved is not some(:certain(_)))
-  _ = @plan(liveness) catch _ { return warning_count + 1 }
-  warning_count
+  @trips.count(solved => solved is not some(:certain(_))) + Int(not @has_plan(liveness))
+}
+
+fn Study.has_plan(self, liveness: Liveness) -> Bool {
+  _ = @plan(liveness) catch _ { return false }
+  true
 }
 
 pub fn Study.new(take traced: Pass) -> Study {
@@ -249,16 +318,19 @@ fn guard_if_safe(
   liveness: Liveness,
 ) -> Verdict {
   (plan, check) = study.plan_with_check(liveness) catch obstacle { return :kept(obstacle) }
-  results = plan.nodes(edit study.pass.graph)
-  guards[guarded.header] = Guard {
-    graph: study.pass.graph,
+  guards[guarded.header] = study.guard(guarded, plan, check)
+  :guarded(plan, check)
+}
+
+fn Study.guard(edit self, guarded: Loop, plan: Plan, check: [Condition]) -> Guard {
+  results = plan.nodes(edit @pass.graph)
+  Guard {
+    graph: @pass.graph,
     check,
     results,
-    exit: study.pass.exits[0].to,
+    exit: @pass.exits[0].to,
     inside: Set.of(guarded.blocks),
   }
-
-  :guarded(plan, check)
 }
 
 // Removes what only served a replaced loop, such as `set i, 0`. A division stays, since it may

@@ -99,13 +99,14 @@ pub fn Range.narrow(self, comparison: Comparison, other: Range) -> Range? {
   aligned(low, high, @zeros)
 }
 
-// The words that another range has too. If there are none, any range will do.
+// The words that another range has too. If there are none, the word is never computed, and the
+// other range is as true of it as this one.
 pub fn Range.within(self, other: Range) -> Range {
   claim every word: Int {
     if @has(word) and other.has(word) { result.has(word) }
   }
 
-  @narrow(:eq, other) else self
+  @narrow(:eq, other) else other
 }
 
 // Returns the answer to a comparison, if it's the same for all the words of both ranges.

@@ -21,6 +21,7 @@ pub data Exit {
   previous: Size?,   // The latest exit that every path to this one has passed.
   node_count: Size,  // The nodes from here on are only computed by a pass that goes on.
   is_on_every_pass: Bool = false,
+  is_moved_to_top: Bool = false,  // It's at the bottom, but is taken together with a pretest.
 }
 
 pub type Effect = prints | might_divide_by_zero
@@ -46,15 +47,26 @@ pub data State { values: Values, last_exit: Size? = none }
 // What became of an inner loop. A replacement's code is all in the loop's header.
 pub type InnerLoop = kept(written: Set<Register>) | replaced
 
-// `inner_loops` lists them by their headers. A kept one that's in `guards` is taken to pass its
-// check.
+// What an inner loop and its pretest do together. The guard's check may be empty.
+pub data Shortcut { setup: List<Instruction>, guard: Guard }
+
+// What's known of the loops that have been studied.
+pub data Inner {
+  loops: Map<BlockId, InnerLoop> = Map(),     // By their headers.
+  guards: Map<BlockId, Guard> = Map(),        // The same, for kept ones that have a check.
+  shortcuts: Map<BlockId, Shortcut> = Map(),  // By their pretests.
+}
+
+// Which inner checks are taken to pass.
+pub type Trust = nothing | guards | guards_and_shortcuts
+
 pub fn Pass.new(
   function: Function,
   traced: Loop,
   liveness: Liveness,
   entry: Ranges,
-  inner_loops: Map<BlockId, InnerLoop>,
-  guards: Map<BlockId, Guard> = Map(),
+  inner: Inner,
+  trust: Trust = :nothing,
 ) -> Pass {
   require not traced.is_tangled
 
@@ -76,19 +88,28 @@ pub fn Pass.new(
   for id in traced.blocks {
     // Nothing leads to the old blocks of an inner loop that has been replaced.
     var state = waiting.swap_remove(id) else continue
-    targets: List<BlockId> = if guards.get(id) is some(guard) {
+    targets: List<BlockId> = if trust != :nothing and inner.guards.get(id) is some(guard) {
       pass.follow_guard(edit state, entry, guard)
       [guard.exit]
     } else {
       block = function.blocks[id]
-      if inner_loops.get(id) is some(:kept(written)) { pass.forget(edit state, id, written) }
-      pass.follow_body(edit state, entry, block.body, inner_loops.get(id) is some(:replaced))
-      if block.ending is :branch(test, taken, otherwise) {
-        if not inside.has(taken) { pass.add_exit(edit state, entry, test.negated(), id, taken) }
-        if not inside.has(otherwise) { pass.add_exit(edit state, entry, test, id, otherwise) }
+      if inner.loops.get(id) is some(:kept(written)) { pass.forget(edit state, id, written) }
+      pass.follow_body(edit state, entry, block.body, inner.loops.get(id) is some(:replaced))
+      match block.ending {
+        :branch(_, _, _)
+            if inner.shortcuts.get(id) is some(Shortcut { setup, guard })
+              and (guard.check.is_empty() or trust is :guards_and_shortcuts) => {
+          pass.follow_body(edit state, entry, setup, is_replacement: false)
+          pass.follow_guard(edit state, entry, guard)
+          [guard.exit]
+        }
+        :branch(test, taken, otherwise) => {
+          if not inside.has(taken) { pass.add_exit(edit state, entry, test.negated(), id, taken) }
+          if not inside.has(otherwise) { pass.add_exit(edit state, entry, test, id, otherwise) }
+          [taken, otherwise]
+        }
+        else => block.ending.targets()
       }
-
-      block.ending.targets()
     }
 
     // A state that goes back to an inner header is never read: `forget` has allowed for it.
@@ -104,6 +125,23 @@ pub fn Pass.new(
   }
 
   pass.finish(waiting[traced.header])
+  pass
+}
+
+// Turns the pass of a loop whose only test is at its bottom into that of one that's tested first.
+// Since that may make no pass, it carries all that's read afterward too.
+pub fn Pass.tested_first(take self, entry: Ranges, stay: Test) -> Pass {
+  var pass = self, first = State { values: Map() }
+  bottom = pass.exits.pop() else panic("a loop with a pretest has one exit")
+  pass.next = bottom.values
+  for register in bottom.values.keys().sorted() {
+    pass.inputs[register] = pass.graph.input(register, entry.of(:register(register)))
+    first.values[register] = pass.graph.current(register)
+  }
+
+  pass.add_exit(edit first, entry, stay, bottom.from, bottom.to)
+  edit top = pass.exits[0]
+  (top.node_count, top.is_on_every_pass, top.is_moved_to_top) = (0, true, true)
   pass
 }
 
@@ -149,7 +187,10 @@ fn Pass.follow_guard(edit self, edit state: State, entry: Ranges, guard: Guard) 
     @inner_checks.push(Condition { comparison, left: copies[left], right: copies[right] })
   }
 
-  for register, id in guard.results { state.values[register] = copies[id] }
+  // A replacement doesn't write a register that its loop leaves as it was.
+  for register, id in guard.results {
+    if @written.has(register) { state.values[register] = copies[id] }
+  }
 }
 
 fn Pass.read(edit self, state: State, entry: Ranges, operand: Operand) -> NodeId {

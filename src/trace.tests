@@ -15,7 +15,8 @@ pub fn trace_text(body: Str, width: Str = "i8") -> Pass {
   var found = loops.find(flow)
   outer = found.pop() else panic("the test has a loop")
   inner = Map.of(found, inner => (inner.header, InnerLoop.kept(inner.written_registers(function))))
-  Pass.new(function, outer, liveness, facts.on_entry(function, flow, liveness)[outer.header], inner)
+  entry = facts.Facts.new(function, flow, liveness).on_entry[outer.header]
+  Pass.new(function, outer, liveness, entry, Inner { loops: inner })
 }
 
 test "a pass gives each carried register in terms of the last" {

@@ -1,0 +1,68 @@
+// Finds a loop that's tested before it's entered, and then in the same way at its bottom. Those two
+// tests together do what one at the top would.
+import ./bytecode { BlockId, Function, Instruction, Operand, Test }
+import ./flow { Flow, Liveness }
+import ./loops { Loop }
+
+pub data Pretest {
+  block: BlockId,  // It ends with the first test.
+  // What's run between there and the loop. Running it before the test would change nothing.
+  setup: List<Instruction>,
+  stay: Test,  // The loop is entered, and goes on, if this passes.
+}
+
+pub fn find(function: Function, flow: Flow, liveness: Liveness, found: Loop) -> Pretest? {
+  inside = Set.of(found.blocks)
+  exits =
+    found.blocks.filter(id => function.blocks[id].ending.targets().any(to => not inside.has(to)))
+  [bottom] = exits else return none
+  last = try Fork.of(function, bottom, id => inside.has(id))
+  if landing(function, flow, last.onward) != found.header { return none }
+
+  // Walk back from the header, as long as there's just one way to get there.
+  var ways_in = flow.predecessors[found.header].filter(id => not inside.has(id))
+  var next = found.header, setup = List<Instruction>()
+  while ways_in[..] is [id] and function.blocks[id].ending is :jump(_) {
+    setup = function.blocks[id].body + setup
+    (next, ways_in) = (id, flow.predecessors[id])
+  }
+
+  [block] = ways_in else return none
+  first = try Fork.of(function, block, id => id == next)
+  is_same = first.test == last.test or first.test == last.test.swapped()
+  is_harmless = setup.all(instruction => {
+    :assign(target, _) = instruction else return true
+    is_tested = [last.test.left, last.test.right].has(Operand.register(target))
+    not is_tested and not liveness.at(last.away).has(target)
+  })
+
+  is_rejoined = landing(function, flow, first.away) == landing(function, flow, last.away)
+  if is_same and is_harmless and is_rejoined {
+    Pretest { block, setup, stay: last.test }
+  } else {
+    none
+  }
+}
+
+// A branch, which goes onward if its test passes.
+data Fork { test: Test, onward: BlockId, away: BlockId }
+
+fn Fork.of(function: Function, id: BlockId, is_onward: fn(BlockId) -> Bool) -> Fork? {
+  :branch(test, taken, otherwise) = function.blocks[id].ending else return none
+  if is_onward(taken) {
+    Fork { test, onward: taken, away: otherwise }
+  } else {
+    Fork { test: test.negated(), onward: otherwise, away: taken }
+  }
+}
+
+// Follows bare labels and jumps, as far as the next instruction or the start of a loop.
+fn landing(function: Function, flow: Flow, start: BlockId) -> BlockId {
+  var id = start
+  while function.blocks[id].body.is_empty() and function.blocks[id].ending is :jump(target) {
+    if flow.predecessors[id].any(from => flow.is_backward(from, id)) { break }
+    id = target
+  }
+
+  id
+}

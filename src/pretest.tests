@@ -1,0 +1,50 @@
+import random
+import ./audit { Tally, expect_true_report }
+import ./nests { Layout, expect_same_outcomes, explained, random_nests, summing }
+import ./optimizer { function_of }
+
+// An inner loop that goes on while j < i, with some code on the way in, and some on the way out.
+fn pairs(first_test: Str, setup: Str = "", after: Str = "") -> Text {
+  inner = "top_j:\nadd s, s, 1\nadd j, j, 1\njlt j, i, top_j"
+  row = "set j, 0\n{first_test}, done_j\n{setup}\n{inner}\n{after}\ndone_j:"
+  summing("set i, 0\ntop_i:\njge i, a, done_i\n{row}\nadd i, i, 1\njump top_i\ndone_i:")
+}
+
+test "the outer loop has the formula of a top test, and the inner one is shown as it's written" {
+  [outer, inner] = explained(pairs("jge j, i")).split_text("\n\n") else panic("there are two")
+  expect outer.contains("s = C(N, 2)")
+  expect inner.contains("Trip count: N + 1, where N = if 1 < i then i - 1 else 0")
+}
+
+test "a branch isn't taken for a pretest unless it does just what a test at the top would" {
+  body = each(
+    pairs("jgt j, i"),
+    pairs("jge j, b"),
+    pairs("jge j, i", setup: "add j, j, 2"),
+    pairs("jge j, i", setup: "add s, s, 2"),
+    pairs("jge j, i", after: "add s, s, 2"),
+    pairs("jeq b, 0, top_j\njge j, i"),
+    pairs("jge j, i").replace("jlt j, i, top_j", "jge j, i, done_j\nadd s, s, 1\njump top_j"),
+  )
+  expect_same_outcomes(body, may_guard: each(false, true))
+}
+
+test "an outer loop keeps its check if an inner one only needs one when it's tested at the top" {
+  row = "set j, 0\njge j, i, done_j\ntop_j:\nadd j, j, i\njlt j, i, top_j\ndone_j:"
+  outer = "set i, 0\ntop_i:\njgt i, many, done_i\n{row}\nadd i, i, few\njump top_i\ndone_i:"
+  text = explained(summing(outer), may_guard: true)
+  expect text.contains("Replaced when the check passes") and not text.contains("Kept")
+}
+
+test "thousands of reports on nests with pretests are true" {
+  set_time_limit(120s)
+  layout = each(Layout.twice, :twice_swapped, :twice_by_jumps)
+  var rng = random.new(14 + Int(layout)), tally = Tally()
+  for round in 0..1000 {
+    function = function_of(random_nests(edit rng, layout).1)
+    calls = List<List<Int>>.filled_by(2, _ => [rng.between(-4, 12), rng.between(-4, 12)])
+    expect_true_report(function, calls, edit tally, may_guard: round % 2 == 0)
+  }
+
+  expect (tally.get("a nest's check passes") else 0) >= 10
+}
