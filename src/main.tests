@@ -446,3 +446,21 @@ test "a nest is replaced if its inner loop is tested on entry, and then at its b
     }
   })
 }
+
+test "--guard replaces the textbook triangle behind its outer loop's check" with scenarios {
+  rows = counting("i", "1", "jgt", "n", counting("j", "1", "jgt", "i", "add s, s, 1", "1"), "1")
+  body = "{rows}\n{print_and_spin}"
+  (wide, narrow) = (summing("triangle(n) i64", body), summing("triangle(n) i8", body))
+  with_tool(() => {
+    expect run_command("compare --guard - 1000000 --max-steps 300", input: wide)
+      == both_stopped("triangle", "300", "500000500000\n", "")
+    expect run_command("compare --guard - 127 --max-steps 100000", input: narrow)
+      == both_stopped("triangle", "100,000", "", "")
+    expect run_command("compare - 1000000 --max-steps 300", input: wide)
+      == both_stopped("triangle", "300", "", "")
+
+    paragraphs = run_command("explain --guard -", input: wide).stdout.split_text("\n\n")
+    expect paragraphs[0].contains("\n  Check: n <= 9223372036854775806\n")
+    expect paragraphs[..2].all(text => text.contains("Warning"))
+  })
+}
