@@ -48,8 +48,11 @@ fn Counting.around(self, work: Str) -> Text {
   "set {@counter}, {@start}\n{body}\n{done}:"
 }
 
-// An 8-bit function that adds to s. `few` is from 0 to 3, and `many` from 0 to 63.
-pub fn summing(code: Str) -> Text { "set s, 0\nand few, b, 3\nand many, a, 63\n{code}\nret s" }
+// An 8-bit function that adds to s. `few` is from 0 to 3, `back` from -3 to 0, and `many` from 0
+// to 63.
+pub fn summing(code: Str) -> Text {
+  "set s, 0\nand few, b, 3\nsub back, 0, few\nand many, a, 63\n{code}\nret s"
+}
 
 pub fn explained(body: Str, may_guard: Bool = false) -> Text {
   function = function_of(body)
@@ -77,12 +80,15 @@ fn outer_loops(layout: Layout, sign: Int) -> List<Counting> {
   all
 }
 
-// The lowest and the highest value that a loop's work sees in its counter, in any run.
+// The lowest and the highest value that a loop's work sees in its counter, in any run in which it
+// needs no check, or passes it.
 fn extremes(outer: Counting) -> (Int, Int)? {
   function = function_of(summing(outer.around("print i")))
+  guarded = optimized_and_reread(function_of(summing(outer.around(""))), may_guard: true)
   var seen = Set<Int>()
   for a in -128..=127 {
     for b in 0..4 {
+      if machine.run(guarded, [a, b], 40, _ => {}).outcome is :out_of_steps { continue }
       _ = machine.run(function, [a, b], 2000, value => _ = seen.add(value))
     }
   }
@@ -138,6 +144,41 @@ test "a triangle is replaced just if its inner limit can't be the last word, in 
   }
 
   expect replaced_count > 100
+}
+
+// The comparisons that the outermost loop's check makes.
+fn outer_check(body: Str) -> List<Comparison>? {
+  outcome = optimizer.optimize(function_of(body), may_guard: true).findings[0].outcome
+  some((_, :guarded(_, check))) = outcome else return none
+  check.map(condition => condition.comparison)
+}
+
+test "an outer loop's own check serves for a triangle just if it keeps the inner limit short" {
+  set_time_limit(120s)
+  (layout, sign) = (each(Layout.top, :before_step, :bottom, :bottom_then_jump, :twice), each(1, -1))
+  is_rising = sign > 0
+  var replaced_count = 0
+  for known in outer_loops(layout, sign).filter(outer => outer.comparison is not :ne) {
+    for outer in [known, Counting { ..known, step: if is_rising { "few" } else { "back" } }] {
+      check = outer_check(summing(outer.around("add s, s, 1"))) else continue
+      room = room_for(extremes(outer) else continue, is_rising)
+
+      // Bounds can't tell how far a step that's in a register takes a counter past its limit.
+      offset = if outer != known and layout is :before_step { room - 2 * sign } else { room }
+      if offset * sign >= 0 {
+        body = summing(outer.around(inclusive_row(offset, is_rising)))
+        expect outer_check(body) == check
+        expect_same_outcomes(body, may_guard: true)
+        replaced_count += 1
+      }
+
+      if room.abs() < 126 {
+        expect outer_check(summing(outer.around(inclusive_row(room + sign, is_rising)))) is none
+      }
+    }
+  }
+
+  expect replaced_count > 10
 }
 
 test "an inner loop is safe from a counter that has passed its test, even if that may skip" {
