@@ -36,10 +36,13 @@ None.
   past its limit, so that its test is false of it on entry, skips nothing by that step. It may go all the
   way around with no warning, as `i != n` does if n is -1.
 - `--guard` never changes a warning. An outer loop's warning doesn't count on an inner check passing.
-- A nest's check lists each loop's condition, even if two are the same. If it fails, the outer loop runs,
-  and the inner ones still make their own checks.
-- If an inner check is the same in every pass, and the outer loop is kept anyway, its verdict gives the
-  other reason. One that can't be shown to end, even by a check, has the same verdict as without `--guard`.
+- A nest's check lists each loop's condition, even if two are the same, but none that changes from pass to
+  pass. If it fails, the outer loop runs, and the inner ones still make their own checks.
+- Whether an outer check means that a changing inner one passes is judged by the lowest and highest values
+  that the counter can have. So a nest is kept if `i != n` wraps around, and only happens to miss the word at
+  which the inner check fails.
+- If an inner check is the same in every pass, or follows from the outer one, and the outer loop is kept
+  anyway, its verdict gives the other reason. One that can't be shown to end, even by a check, has the same verdict as without `--guard`.
   A check only counts as the same if the two sides of each condition are.
 - A check is left out if any of its conditions compares two numbers and is false, even one that comes from
   an inner loop. Any other check is written, though it may never pass.

@@ -4,6 +4,7 @@
 import ./bytecode { BlockId, Function, Register }
 import ./facts { Ranges }
 import ./flow { Liveness }
+import ./graph { NodeId }
 import ./loops { Loop }
 import ./optimizer { Study }
 import ./range { Range }
@@ -76,40 +77,76 @@ fn add_limits(edit by_header: Map<BlockId, Limits>, study: Study) {
   }
 }
 
+// Whether each inner check that changes is sure to pass, in a loop that ends by this exit without a
+// skip.
+pub fn pass_changing_checks(study: Study, exit: Exit) -> Bool {
+  sweep = study.solution.sweep_to(study.pass.graph, exit)
+  (before, after) = (of_nodes(study, exit, sweep, false), of_nodes(study, exit, sweep, true))
+  for index, check in study.pass.inner_checks {
+    if study.solution.fixed_condition(check) is not none { continue }
+    ranges = if index >= exit.check_count { after[..] } else { before[..] }
+    if range.decide(check.comparison, ranges[check.left], ranges[check.right]) != true {
+      return false
+    }
+  }
+
+  true
+}
+
 // The range of each of a pass's values, in any pass, or in one that has got past the exit's test.
 // There's only a sweep if the loop ends without a skip.
 fn of_nodes(study: Study, exit: Exit, sweep: Sweep?, is_tested: Bool) -> List<Range> {
   graph = study.pass.graph
   var ranges = List<Range>()
   for id in 0..study.solution.node_count() {
-    var found = match graph.nodes[id] {
-      :current(register) => carried(study.pass, exit, register) else graph.ranges[id]
+    found = match graph.nodes[id] {
+      :current(register) => carried(study, exit, sweep, register) else graph.ranges[id]
       :binary(op, left, right) => range.apply(op, graph.width, ranges[left], ranges[right])
       :select(_, _, _, yes, no) => ranges[yes].join(ranges[no])
       else => graph.ranges[id]
     }
 
-    if sweep is some(counter) and study.solution.series_of(id) is some(series) {
-      found = found.within(counter.range_beside(graph, series, is_tested) else found)
-    }
-
-    ranges.push(found)
+    ranges.push(found.within(swept(study, sweep, id, is_tested) else found))
   }
 
   ranges
 }
 
+// The range of a value that moves with the counter.
+fn swept(study: Study, sweep: Sweep?, id: NodeId, is_tested: Bool) -> Range? {
+  (try sweep).range_beside(study.pass.graph, try study.solution.series_of(id), is_tested)
+}
+
 // A register that's tested after its last change starts each later pass with a value that passed.
-fn carried(pass: Pass, exit: Exit, register: Register) -> Range? {
-  (comparison, limit) = if pass.next[register] == exit.left {
+fn carried(study: Study, exit: Exit, sweep: Sweep?, register: Register) -> Range? {
+  (graph, next) = (study.pass.graph, study.pass.next[register])
+  (comparison, limit) = if next == exit.left {
     (exit.comparison, exit.right)
-  } else if pass.next[register] == exit.right {
+  } else if next == exit.right {
     (exit.comparison.swapped(), exit.left)
   } else {
     return none
   }
 
-  first = pass.graph.ranges[pass.inputs[register]]
-  passing = Range.full(pass.graph.width).narrow(comparison, pass.graph.ranges[limit])
+  var first = graph.ranges[study.pass.inputs[register]]
+  if sweep is not none and endless_start(study.pass, register) is some(word) {
+    first = first.narrow(:ne, Range.exactly(word)) else first
+  }
+
+  passing = swept(study, sweep, next, is_tested: true)
+    else Range.full(graph.width).narrow(comparison, graph.ranges[limit])
   first.join(passing else first)
+}
+
+// The last word only passes a pretest such as `i <= n` if every word does, and then the loop never
+// ends.
+fn endless_start(pass: Pass, register: Register) -> Int? {
+  stay = try pass.pretest
+  test = try [stay, stay.swapped()].first_where(each => each.left == :register(register))
+  if test.right is :register(limit) and pass.written.has(limit) { return none }
+  match test.comparison {
+    :le => pass.graph.width.max
+    :ge => pass.graph.width.min
+    else => none
+  }
 }

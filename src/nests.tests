@@ -181,6 +181,15 @@ test "an outer loop's own check serves for a triangle just if it keeps the inner
   expect replaced_count > 10
 }
 
+test "a counter that starts anywhere is only kept short by its check if it's tested first" {
+  (layout, is_served) = each((Layout.top, true), (Layout.twice, true), (Layout.bottom, false))
+  (comparison, step) = each((Comparison.le, "1"), (:ge, "-1"))
+  outer = Counting { counter: "i", start: "b", comparison, limit: "a", step, layout }
+  body = summing(outer.around(inclusive_row(0, is_rising: comparison is :le)))
+  expect (outer_check(body) is not none) == is_served
+  expect_same_outcomes(body, may_guard: true)
+}
+
 test "an inner loop is safe from a counter that has passed its test, even if that may skip" {
   step = each("2", "b", "i")
   outer = Counting { counter: "i", start: "1", comparison: :lt, limit: "a", step }

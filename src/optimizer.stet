@@ -152,8 +152,10 @@ fn Work.add_shortcut(edit self, found: Loop) -> Study? {
 
 // With `at_top`, it's as if the loop made that test at its top, and none at its bottom.
 fn Work.study(self, found: Loop, entry: Ranges, trust: Trust, at_top: Test? = none) -> Study {
-  pass = Pass.new(@function, found, @liveness, entry, @inner, trust)
-  Study.new(if at_top is some(stay) { pass.tested_first(entry, stay) } else { pass })
+  var pass = Pass.new(@function, found, @liveness, entry, @inner, trust)
+  if at_top is some(stay) { return Study.new(pass.tested_first(entry, stay)) }
+  pass.pretest = pretest.find(@original, @flow, @liveness, found)?.stay
+  Study.new(pass)
 }
 
 // Studies a loop, and if that leaves doubts, tries again with its bounds. Returns the better study,
@@ -233,7 +235,8 @@ fn Study.plan_with_check(edit self, liveness: Liveness) -> (Plan, List<Condition
   }
 
   inner_checks = @pass.inner_checks.filter_map(condition => @solution.fixed_condition(condition))
-  if @pass.effect is none and inner_checks.size < @pass.inner_checks.size { fail :inner_loop }
+  has_changing_check = inner_checks.size < @pass.inner_checks.size
+  if @pass.effect is none and has_changing_check and not @own_check_serves() { fail :inner_loop }
 
   exit = copy @only_exit()
   Checked { count, check } = @checked_count(exit) else fail :might_not_end
@@ -243,6 +246,14 @@ fn Study.plan_with_check(edit self, liveness: Liveness) -> (Plan, List<Condition
   // A loop that passes a check of its own ends without a skip.
   if not check.is_empty() { @solution = @solution.bounded_by(edit @pass, exit) }
   (Plan { count, results: @results_at(exit, liveness) }, conditions)
+}
+
+// Whether the loop has a check of its own, and passing it means that each inner check that changes
+// passes in every pass.
+fn Study.own_check_serves(edit self) -> Bool {
+  [exit] = copy @pass.exits else return false
+  own = @checked_count(exit) else return false
+  not own.check.is_empty() and bounds.pass_changing_checks(self, exit)
 }
 
 // Returns the loop's way out, if it has just one and does nothing but compute.

@@ -36,6 +36,16 @@ test "an outer loop keeps its check if an inner one only needs one when it's tes
   expect text.contains("Replaced when the check passes") and not text.contains("Kept")
 }
 
+// In each of these, i can be 127 in the first pass, though the outer loop would end.
+test "a pretest says nothing of a counter if it reads another register, or a limit that changes" {
+  row = "set j, 0\ntop_j:\njgt j, i, done_j\nadd s, s, 1\nadd j, j, 1\njump top_j\ndone_j:"
+  (test, rest) = each(("t, few", "set t, i"), ("i, m", "set m, few"))
+  outer = "jgt {test}, done_i\ntop_i:\n{row}\nadd i, i, 2\n{rest}\njle {test}, top_i\ndone_i:"
+  body = summing("set i, a\nset m, a\nset t, 0\n{outer}")
+  expect_same_outcomes(body, may_guard: each(false, true))
+  expect explained(body).split_text("\n\n")[1].contains("Kept: it can't be shown to end")
+}
+
 test "thousands of reports on nests with pretests are true" {
   set_time_limit(120s)
   layout = each(Layout.twice, :twice_swapped, :twice_by_jumps)

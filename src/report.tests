@@ -179,7 +179,9 @@ test "an outer loop gets no check if it finds an inner one to be false" {
 
 test "an outer loop that's kept shows no formula that needs an inner check" {
   (limit, more, reason) = each(
-    ("i", "", "a loop inside it was kept"),
+    ("x", "add x, x, 1", "a loop inside it was kept"),
+    ("i", "print s", "it prints"),
+    ("i", "jeq s, 50, i_done", "a loop inside it was kept"),
     ("b", "sub i, i, 2", "a loop inside it was kept"),
     ("b", "print s", "it prints"),
     ("b", "mul x, x, 3", "x is read afterward, and has no formula"),

@@ -18,8 +18,9 @@ pub data Exit {
   left: NodeId,
   right: NodeId,
   values: Values,
-  previous: Size?,   // The latest exit that every path to this one has passed.
-  node_count: Size,  // The nodes from here on are only computed by a pass that goes on.
+  previous: Size?,    // The latest exit that every path to this one has passed.
+  node_count: Size,   // The nodes from here on are only computed by a pass that goes on.
+  check_count: Size,  // Likewise for the inner checks.
   is_on_every_pass: Bool = false,
   is_moved_to_top: Bool = false,  // It's at the bottom, but is taken together with a pretest.
 }
@@ -35,6 +36,7 @@ pub data Pass {
   exits: List<Exit> = [],
   effect: Effect? = none,
   has_inner_loop: Bool = false,
+  pretest: Test? = none,  // The test at its bottom, if that was also passed on the way in.
   inner_starts: Map<BlockId, State> = Map(),  // On reaching each inner loop that's kept.
   // The selects in inner loops' arithmetic, such as their counts.
   inner_choices: Set<NodeId> = Set(),
@@ -141,7 +143,8 @@ pub fn Pass.tested_first(take self, entry: Ranges, stay: Test) -> Pass {
 
   pass.add_exit(edit first, entry, stay, bottom.from, bottom.to)
   edit top = pass.exits[0]
-  (top.node_count, top.is_on_every_pass, top.is_moved_to_top) = (0, true, true)
+  (top.node_count, top.check_count) = (0, 0)
+  (top.is_on_every_pass, top.is_moved_to_top) = (true, true)
   pass
 }
 
@@ -287,6 +290,7 @@ fn Pass.add_exit(
     values: state.values,
     previous,
     node_count: @graph.nodes.size,
+    check_count: @inner_checks.size,
   })
 }
 

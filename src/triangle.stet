@@ -303,28 +303,42 @@ pub fn Sweep.range_beside(self, graph: Graph, series: Series, is_tested: Bool) -
   @range_of(graph, series, try @stops(graph, is_tested))
 }
 
-// Like `counter_range`, but it ends at a value where the counter can stop.
+// Like `counter_range`, but it ends at a value where the counter can stop. One that passes the test
+// has room for its next step.
 fn Sweep.stops(self, graph: Graph, is_tested: Bool) -> Range? {
   claim every words: Words, passes: u64 {
     moved = passes * words.of(@step)
-    if graph.allows(words) and @gets_to(graph.width, words, moved, is_tested) {
+    if graph.allows(words)
+        and @gets_to(graph.width, words, moved, is_tested)
+        and (not is_tested or @steps_on(graph.width, words, moved)) {
       @stays_in(result, words, moved)
     }
   } by {
     travel = @along(passes * words.of(@step))
     if graph.allows(words) and @gets_to(graph.width, words, @along(travel), is_tested) {
+      word_is_in_range(graph, words, @step)
       prove 0 <= travel <= u64.max_value()
       prove @stays_in(@counter_range(graph, is_tested), words, @along(u64(travel)))
     }
   }
 
   counters = try @counter_range(graph, is_tested)
-  (some(start), some(step)) = (graph.constant(@start), graph.constant(@step)) else return counters
-  if @is_rising {
-    Range { ..counters, high: last_stop(start, step, counters.high) }
-  } else {
-    Range { ..counters, low: last_stop(start, step, counters.low) }
+  steps = graph.ranges[@step]
+  var edge = if @is_rising { counters.high } else { counters.low }
+  if is_tested {
+    edge = if @is_rising {
+      min(edge, graph.width.max - max(steps.low, 1))
+    } else {
+      max(edge, graph.width.min - min(steps.high, -1))
+    }
   }
+
+  if graph.constant(@start) is some(start) and graph.constant(@step) is some(step) {
+    edge = last_stop(start, step, edge)
+  }
+
+  (low, high) = if @is_rising { (counters.low, edge) } else { (edge, counters.high) }
+  if low <= high { Range { low, high } } else { none }
 }
 
 // How far a counter gets from its start toward an edge, without passing that.

@@ -86,18 +86,24 @@ test "other nests have no formula for what their inner loop adds up" {
   expect lines[1] == "s has no formula" and lines[lines.size - 1].starts_with("Kept")
 }
 
-test "with --guard, a triangle may have checks that are the same in every pass" {
+test "with --guard, an inner check may be the same in every pass, or follow from the outer one" {
   (inner, formula, check) = each(
     ("j = 0; j < i; 1", "K + C(K, 2)", "L <= 126"),
+    ("j = 1; j <= i; 1", "K + C(K, 2)", "L <= 126"),
     ("j = i; j <= i_limit; 1", "L * K - C(K, 2)", "L <= 126 and L <= 126"),
   )
   lines = outer_report(nest("i = 1; i <= a; 1", inner), may_guard: true)
   expect lines[1] == "s = {formula}" and lines.has("Check: {check}")
 }
 
-test "a triangle stays kept if its inner check changes from pass to pass" {
-  outer = each("i = 1; i <= a; 1", "i = a; i > 0; -1")
-  lines = outer_report(nest(outer, "j = 0; j <= i; 1"), may_guard: true)
+test "a triangle stays kept if its inner check changes, and no outer check implies it" {
+  (outer, inner) = each(
+    ("i = 1; i <= a; 1", "j = 0; j <= i + 1; 1"),
+    ("i = b; i <= a; 1", "j = 0; j >= i; -1"),
+    ("i = 1; i != a; 2", "j = 0; j <= i; 1"),
+    ("i = a; i > 0; -1", "j = 0; j <= i; 1"),
+  )
+  lines = outer_report(nest(outer, inner), may_guard: true)
   expect lines[1] == "s has no formula" and lines.last() == "Kept: a loop inside it was kept."
 }
 

@@ -15,6 +15,12 @@ spec fn Sweep.gets_to(self, width: Width, words: Words, moved: Int, is_tested: B
   moved == 0 or 0 < @along(step) <= @along(moved) and @comparison.holds(start + moved - step, limit)
 }
 
+// From there, the counter's next step goes the right way, and doesn't wrap around.
+spec fn Sweep.steps_on(self, width: Width, words: Words, moved: Int) -> Bool {
+  step = words.of(@step)
+  @along(step) > 0 and width.min <= words.of(@start) + moved + step <= width.max
+}
+
 // Turns a distance along the counter's way into a change in its value, or back.
 spec fn Sweep.along(self, amount: Int) -> Int {
   if @is_rising { amount } else { -amount }
