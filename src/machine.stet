@@ -26,7 +26,19 @@ type Step =
 
 type Code { steps: List<Step> = [], slots: List<Int>, results: List<Slot> = [] }
 
-pub fn run(function: Function, arguments: [Int], max_steps: Int, print: fn(Int)) -> Run {
+// This many steps take some milliseconds.
+const steps_between_pauses = 1 << 20
+
+pub fn carry_on() {}
+
+// Calls `pause` every so often, for whatever can't wait until an endless run has ended.
+pub fn run(
+  function: Function,
+  arguments: [Int],
+  max_steps: Int,
+  print: fn(Int),
+  pause: fn() = carry_on,
+) -> Run {
   require arguments.size == function.parameter_count
   require arguments.all(argument => function.width.has(argument))
 
@@ -34,32 +46,36 @@ pub fn run(function: Function, arguments: [Int], max_steps: Int, print: fn(Int))
   code = Code.new(function)
   var slots = copy code.slots, next: Address = 0
   slots[..arguments.size].copy_from(arguments)
-  for done in 0..max_steps {
-    step = code.steps[next]
-    next += 1
-    match step {
-      :set(to, from) => slots[to] = slots[from]
-      :add(to, a, b) => slots[to] = width.wrap(slots[a] +% slots[b])
-      :sub(to, a, b) => slots[to] = width.wrap(slots[a] -% slots[b])
-      :mul(to, a, b) => slots[to] = width.wrap(slots[a] *% slots[b])
-      :binary(op, to, a, b) => {
-        slots[to] = op.apply(width, slots[a], slots[b])
-          else return Run { outcome: :divided_by_zero, steps: done + 1 }
-      }
-      :select(comparison, to, a, b, yes, no) => {
-        slots[to] = if comparison.holds(slots[a], slots[b]) { slots[yes] } else { slots[no] }
-      }
-      :print(from) => print(slots[from])
-      :jump(target) => next = target
-      :jump_if_equal(a, b, target) => if slots[a] == slots[b] { next = target }
-      :jump_if_unequal(a, b, target) => if slots[a] != slots[b] { next = target }
-      :jump_if_less(a, b, target) => if slots[a] < slots[b] { next = target }
-      :jump_if_at_most(a, b, target) => if slots[a] <= slots[b] { next = target }
-      :ret(first, count) => {
-        results = code.results[first..first + count].map(slot => slots[slot])
-        return Run { outcome: :returned(results), steps: done + 1 }
+  for first_step in 0..max_steps by steps_between_pauses {
+    for done in first_step..first_step + min(steps_between_pauses, max_steps - first_step) {
+      step = code.steps[next]
+      next += 1
+      match step {
+        :set(to, from) => slots[to] = slots[from]
+        :add(to, a, b) => slots[to] = width.wrap(slots[a] +% slots[b])
+        :sub(to, a, b) => slots[to] = width.wrap(slots[a] -% slots[b])
+        :mul(to, a, b) => slots[to] = width.wrap(slots[a] *% slots[b])
+        :binary(op, to, a, b) => {
+          slots[to] = op.apply(width, slots[a], slots[b])
+            else return Run { outcome: :divided_by_zero, steps: done + 1 }
+        }
+        :select(comparison, to, a, b, yes, no) => {
+          slots[to] = if comparison.holds(slots[a], slots[b]) { slots[yes] } else { slots[no] }
+        }
+        :print(from) => print(slots[from])
+        :jump(target) => next = target
+        :jump_if_equal(a, b, target) => if slots[a] == slots[b] { next = target }
+        :jump_if_unequal(a, b, target) => if slots[a] != slots[b] { next = target }
+        :jump_if_less(a, b, target) => if slots[a] < slots[b] { next = target }
+        :jump_if_at_most(a, b, target) => if slots[a] <= slots[b] { next = target }
+        :ret(first, count) => {
+          results = code.results[first..first + count].map(slot => slots[slot])
+          return Run { outcome: :returned(results), steps: done + 1 }
+        }
       }
     }
+
+    pause()
   }
 
   Run { outcome: :out_of_steps, steps: max_steps }

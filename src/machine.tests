@@ -50,3 +50,14 @@ test "the machine agrees with the plain interpreter" (seed: Int, width: Width) {
   finished = run(function, arguments, 100_000, number => printed.push(number))
   expect plain.Behavior { outcome: finished.outcome, printed } == expected
 }
+
+test "a long run pauses, and still counts each step" {
+  max_steps = 3 * steps_between_pauses + each(-1, 0, 1)
+  function = parser.parse("func f(a) i64\ntop:\nsub a, a, 1\njgt a, 0, top\nret a\nend")[0]
+  var pause_count = 0
+  expect run(function, [1 << 40], max_steps, _ => {}, () => pause_count += 1)
+    == Run { outcome: :out_of_steps, steps: max_steps }
+  expect pause_count >= 3
+  expect run(function, [steps_between_pauses], Int.max_value(), _ => {})
+    == Run { outcome: :returned([0]), steps: 2 * steps_between_pauses + 1 }
+}

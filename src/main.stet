@@ -119,7 +119,16 @@ fn function_to_call(functions: [Function], call: Call, arguments: [Int]) -> Func
 // Runs a function and says how it ended. Returns true if it returned.
 fn run_and_show(title: Str, function: Function, arguments: [Int], call: Call) -> Bool {
   max_steps = call.max_steps else Int.max_value()
-  run = machine.run(function, arguments, max_steps, number => Console.print("{number}"))
+
+  // Prints to a file or a pipe are buffered, and the run may never end.
+  run = machine.run(
+    function,
+    arguments,
+    max_steps,
+    number => Console.print("{number}"),
+    pause: () => _ = Stdout.flush(),
+  )
+
   ending = match run.outcome {
     :returned([]) => "returned"
     :returned(results) => "returned {results.map(number => "{number}").join(", ")}"
