@@ -464,3 +464,13 @@ test "--guard replaces the textbook triangle behind its outer loop's check" with
     expect paragraphs[..2].all(text => text.contains("Warning"))
   })
 }
+
+test "a limit that's doubled by adding is even" with scenarios {
+  evens = counting("i", "0", each("jeq", "jge"), "m", "add s, s, i", "2")
+  input = summing("evens(n) i64", "add m, n, n\n{evens}\n{print_and_spin}")
+  with_tool(() => {
+    expect run_command("compare - 1000000 --max-steps 300", input: input)
+      == both_stopped("evens", "300", "999999000000\n", "")
+    expect not run_command("explain -", input: input).stdout.contains("Warning")
+  })
+}
