@@ -59,10 +59,11 @@ pub fn explained(body: Str, may_guard: Bool = false) -> Text {
   report.text(function, optimizer.optimize(function, may_guard).findings)
 }
 
-fn is_replaced_without_warning(body: Str) -> Bool {
-  text = explained(body)
-  not text.contains("Kept") and not text.contains("Warning")
+fn complaint_count(body: Str) -> Int {
+  explained(body).lines().count(line => line.contains("Kept") or line.contains("Warning"))
 }
+
+fn is_replaced_without_warning(body: Str) -> Bool { complaint_count(body) == 0 }
 
 fn outer_loops(layout: Layout, sign: Int) -> List<Counting> {
   var all = List<Counting>()
@@ -258,4 +259,38 @@ test "inner loops that are tested twice serve a nest as well as ones that are te
   }
 
   expect replaced_count > 200
+}
+
+test "a loop does as well with a value that's added to itself as with one that's multiplied by 2" {
+  set_time_limit(120s)
+  var rng = random.new(15), replaced_count = 0
+  for _ in 0..3000 {
+    // The limit, the start or the step is doubled, before the loop or in each pass.
+    (plain, even) = (random_counting(edit rng, "j", "i"), Text("even"))
+    inner = Counting {
+      ..plain,
+      start: pick(edit rng, [plain.start, even, "0"]),
+      limit: pick(edit rng, [plain.limit, even, even]),
+      step: pick(edit rng, [plain.step, even, "2", "-2", "4"]),
+      layout: Layout.all[rng.below(Layout.all.size)],
+    }
+
+    doubled = pick(edit rng, ["a", "b", "few", "many", "i"])
+    doubling = "add even, {doubled}, {doubled}\n"
+    again = if rng.below(2) == 0 { "add even, even, even\n" } else { "" }
+    work = if rng.below(3) == 0 { "{doubling}{again}add s, s, j" } else { Text("add s, s, j") }
+    code = "{doubling}{again}{inner.around(work)}"
+    outer = random_counting(edit rng, "i", "a")
+    added = summing(if rng.below(2) == 0 { outer.around(code) } else { "set i, b\n{code}" })
+    multiplied = added
+      .replace(doubling, "mul even, {doubled}, 2\n")
+      .replace("add even, even, even", "mul even, even, 2")
+
+    expect complaint_count(added) <= complaint_count(multiplied)
+    if complaint_count(added) > 0 { continue }
+    replaced_count += 1
+    expect_same_outcomes(added)
+  }
+
+  expect replaced_count > 500
 }
