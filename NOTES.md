@@ -22,9 +22,9 @@ None.
 - A warning means that a skip couldn't be ruled out, and not that some input is sure to cause it. Only
   each register's bounds and low zero bits are tracked, and not how two registers relate. Its example
   is the worst case that those allow, which the counter may never really reach.
-- An inner loop that would be kept or warned of is tried again with the values that the outer counters
-  can have there. Its report only uses those if that removes a warning or gets it replaced. Under `!=`,
-  a counter is only bounded if its start is known not to be past its limit.
+- A loop that would be kept or warned of gets a closer look, which knows what values the outer counters
+  can have there, and that `add m, n, n` is even. Its report only uses that if it removes a warning or gets
+  the loop replaced. Under `!=`, a counter is only bounded if its start is known not to be past its limit.
 - An inner loop's two tests are the same if they compare the same operands in the same way, from either
   side. `jle m, 0` isn't the same as `jge j, m`, even if j is 0. The first has to lead where the loop does,
   and code between it and the loop can't set what's tested or read afterward. The inner loop is still

@@ -1,12 +1,13 @@
-// Finds how far a loop's counter can go, and so what the loops inside it are entered with.
-// facts.stet only bounds a counter by an ordering that it has just passed, and not by `!=` or a
-// test at the bottom.
+// Takes a closer look at the ranges that a loop is entered with. Mostly that's to find how far the
+// counters around it can go, since facts.stet only bounds one by an ordering that it has just
+// passed, and not by `!=` or a test at the bottom.
 import ./bytecode { BlockId, Function, Register }
-import ./facts { Ranges }
-import ./flow { Liveness }
+import ./facts { Facts, Ranges }
+import ./flow { Flow, Liveness }
 import ./graph { NodeId }
 import ./loops { Loop }
 import ./optimizer { Study }
+import ./pretest { Pretest }
 import ./range { Range }
 import ./trace { Exit, Inner, InnerLoop, Pass }
 import ./triangle { Sweep }
@@ -15,47 +16,77 @@ type Limits = Map<Register, Range>
 
 pub type Bounds {
   function: read Function,
+  flow: read Flow,
   loops: [Loop],
   liveness: read Liveness,
-  entries: [Ranges],
+  facts: read Facts,
   inner_headers: Set<BlockId>,
-  // This takes a study of each outer loop, so it's left until an inner one needs it.
+  has_doubling: Bool,
+  // These take a while to find, so they're left until some loop needs them.
+  with_doubling: Facts? = none,
   by_header: Map<BlockId, Limits>? = none,
 }
 
 pub fn Bounds.new(
   function: Function,
+  flow: Flow,
   loops: [Loop],
   liveness: Liveness,
-  entries: [Ranges],
+  facts: Facts,
 ) -> Bounds {
   headers = Set.of(loops.map(found => found.header))
   inner_headers = Set.of(loops.flat_map(found => found.blocks[1..].filter(id => headers.has(id))))
-  Bounds { function, loops, liveness, entries, inner_headers }
+  has_doubling = function.blocks.any(block => {
+    block.body.any(each => each is :assign(_, :binary(:add, left, right)) and left == right)
+  })
+
+  Bounds { function, flow, loops, liveness, facts, inner_headers, has_doubling }
 }
 
 pub fn Bounds.is_inner(self, header: BlockId) -> Bool { @inner_headers.has(header) }
 
-// Narrows the ranges that a loop is entered with. Returns none if the loops around it add nothing.
-pub fn Bounds.narrow(edit self, header: BlockId, entry: Ranges) -> Ranges? {
-  if not @inner_headers.has(header) { return none }
-  if @by_header is none { @by_header = @find() }
-  closer = entry.within(try @by_header?.get(header))
-  if closer == entry { none } else { closer }
+// The ranges at a first look, on entry to a loop or just before its pretest.
+pub fn Bounds.entry(self, header: BlockId, before: Pretest?) -> Ranges {
+  entry_by(@facts, @function, header, before)
+}
+
+// The same at a closer look. Returns none if that adds nothing.
+pub fn Bounds.closer_entry(edit self, header: BlockId, before: Pretest?) -> Ranges? {
+  if not @has_doubling and not @is_inner(header) { return none }
+  if @has_doubling and @with_doubling is none {
+    @with_doubling = Facts.new(@function, @flow, @liveness, sees_doubling: true)
+  }
+
+  var closer = @entry_with_doubling(header, before)
+  if @is_inner(header) {
+    if @by_header is none { @by_header = @find_limits() }
+    if @by_header?.get(header) is some(limits) { closer = closer.within(limits) }
+  }
+
+  if closer == @entry(header, before) { none } else { closer }
+}
+
+fn Bounds.entry_with_doubling(self, header: BlockId, before: Pretest?) -> Ranges {
+  entry = @entry(header, before)
+  facts = @with_doubling else return entry
+  entry.within(entry_by(facts, @function, header, before).known)
+}
+
+fn entry_by(facts: Facts, function: Function, header: BlockId, before: Pretest?) -> Ranges {
+  Pretest { block, setup, .. } = before else return facts.on_entry[header]
+  facts.always[block].after(function.blocks[block].body + setup)
 }
 
 // Outer loops go first, since their bounds may decide how far an inner counter goes.
-fn Bounds.find(self) -> Map<BlockId, Limits> {
+fn Bounds.find_limits(self) -> Map<BlockId, Limits> {
   written = Map.of(@loops, found => (found.header, found.written_registers(@function)))
   var by_header = Map<BlockId, Limits>()
   for found in reverse @loops {
     inner_headers = found.blocks[1..].filter(id => written.has(id))
     if found.is_tangled or inner_headers.is_empty() { continue }
-    kept = Map.of(inner_headers, id => (id, InnerLoop.kept(written[id])))
-    entry = @entries[found.header].within(by_header.get(found.header) else Map())
-    add_limits(edit by_header, Study.new(Pass.new(@function, found, @liveness, entry, Inner {
-      loops: kept,
-    })))
+    inner = Inner { loops: Map.of(inner_headers, id => (id, InnerLoop.kept(written[id]))) }
+    entry = @entry_with_doubling(found.header, none).within(by_header.get(found.header) else Map())
+    add_limits(edit by_header, Study.new(Pass.new(@function, found, @liveness, entry, inner)))
   }
 
   by_header
@@ -101,6 +132,7 @@ fn of_nodes(study: Study, exit: Exit, sweep: Sweep?, is_tested: Bool) -> List<Ra
   for id in 0..study.solution.node_count() {
     found = match graph.nodes[id] {
       :current(register) => carried(study, exit, sweep, register) else graph.ranges[id]
+      :binary(:add, left, right) if left == right => range.doubled(graph.width, ranges[left])
       :binary(op, left, right) => range.apply(op, graph.width, ranges[left], ranges[right])
       :select(_, _, _, yes, no) => ranges[yes].join(ranges[no])
       else => graph.ranges[id]

@@ -1,19 +1,18 @@
-import ./flow { Flow }
 import ./fuzz { Fuzzer }
 import ./plain
 import ./word { Width }
 
-test "no run enters an inner loop with a register outside its bounds" {
+test "no run enters a loop with a register outside its bounds" {
   set_time_limit(120s)
   var fuzzer = Fuzzer.new(12, each(Width.all)), entry_count = 0
   for round in 0..3000 {
     function = if round % 2 == 0 { fuzzer.triangle() } else { fuzzer.function() }
     flow = Flow.new(function)
     (all_loops, liveness) = (loops.find(flow), Liveness.new(function, flow))
-    entries = facts.Facts.new(function, flow, liveness).on_entry
-    var bounds = Bounds.new(function, all_loops, liveness, entries)
+    known = Facts.new(function, flow, liveness)
+    var bounds = Bounds.new(function, flow, all_loops, liveness, known)
     narrowed = Map.of_pairs(all_loops.filter_map(found => {
-      (found.header, try bounds.narrow(found.header, entries[found.header]))
+      (found.header, try bounds.closer_entry(found.header, none))
     }))
 
     if narrowed.is_empty() { continue }

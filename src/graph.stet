@@ -185,6 +185,10 @@ pub fn Graph.binary(edit self, op: Op, left: NodeId, right: NodeId) -> NodeId {
   }
 
   if @simplified(op, left, right) is some(id) { return id }
+  if op is :add and left == right {
+    return @intern(:binary(op, left, right), range.doubled(@width, @ranges[left]))
+  }
+
   @intern(:binary(op, left, right), range.apply(op, @width, @ranges[left], @ranges[right]))
 }
 

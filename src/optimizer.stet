@@ -1,6 +1,6 @@
 // Studies each loop of a function, from the inside out, and replaces those that it safely can.
 import ./bounds { Bounds }
-import ./bytecode { BlockId, Function, Register, Test }
+import ./bytecode { BlockId, Function, Register }
 import ./emit { Scratch }
 import ./facts { Facts, Ranges }
 import ./flow { Flow, Liveness }
@@ -47,7 +47,6 @@ type Work {
   original: read Function,
   flow: read Flow,
   liveness: read Liveness,
-  facts: read Facts,
   bounds: Bounds,
   may_guard: Bool,
   function: Function,
@@ -67,8 +66,7 @@ pub fn optimize(original: Function, may_guard: Bool = false) -> Optimized {
     original,
     flow,
     liveness,
-    facts: known,
-    bounds: Bounds.new(original, all_loops, liveness, known.on_entry),
+    bounds: Bounds.new(original, flow, all_loops, liveness, known),
     may_guard,
     function: original,
     scratch: Scratch.new(original),
@@ -97,7 +95,7 @@ pub fn optimize(original: Function, may_guard: Bool = false) -> Optimized {
 // Replaces a loop, gives it a check, or keeps it.
 fn Work.settle(edit self, found: Loop) -> (Study, Verdict) {
   with_pretest = if @bounds.is_inner(found.header) { @add_shortcut(found) } else { none }
-  var (study, entry) = @closest_study(found, @facts.on_entry[found.header])
+  var (study, entry) = @closest_study(found)
 
   // A pretest can show that a loop is never entered.
   if with_pretest is some(whole) and not study.has_plan(@liveness) { study = whole }
@@ -137,38 +135,37 @@ fn Work.try_guard(edit self, found: Loop, entry: Ranges) -> (Study, Verdict) {
 // If a loop has a pretest, those around it take the two as one loop that's tested at its top.
 // Returns the study of that one, if it needs no check.
 fn Work.add_shortcut(edit self, found: Loop) -> Study? {
-  Pretest { block, setup, stay } = try pretest.find(@original, @flow, @liveness, found)
-  start = @facts.always[block].after(@original.blocks[block].body + setup)
-  var (study, entry) = @closest_study(found, start, stay)
+  first = try pretest.find(@original, @flow, @liveness, found)
+  var (study, entry) = @closest_study(found, first)
   (plan, check) = (study.plan(@liveness), List<Condition>()) catch _ {
     if not @may_guard { return none }
-    study = @study(found, entry, :guards_and_shortcuts, stay)
+    study = @study(found, entry, :guards_and_shortcuts, first)
     study.plan_with_check(@liveness) catch _ { return none }
   }
 
-  @inner.shortcuts[block] = Shortcut { setup, guard: study.guard(found, plan, check) }
+  @inner.shortcuts[first.block] = Shortcut {
+    setup: first.setup,
+    guard: study.guard(found, plan, check),
+  }
+
   if check.is_empty() { study } else { none }
 }
 
 // With `at_top`, it's as if the loop made that test at its top, and none at its bottom.
-fn Work.study(self, found: Loop, entry: Ranges, trust: Trust, at_top: Test? = none) -> Study {
+fn Work.study(self, found: Loop, entry: Ranges, trust: Trust, at_top: Pretest? = none) -> Study {
   var pass = Pass.new(@function, found, @liveness, entry, @inner, trust)
-  if at_top is some(stay) { return Study.new(pass.tested_first(entry, stay)) }
+  if at_top is some(first) { return Study.new(pass.tested_first(entry, first.stay)) }
   pass.pretest = pretest.find(@original, @flow, @liveness, found)?.stay
   Study.new(pass)
 }
 
-// Studies a loop, and if that leaves doubts, tries again with its bounds. Returns the better study,
-// and the ranges that it started from.
-fn Work.closest_study(
-  edit self,
-  found: Loop,
-  entry: Ranges,
-  at_top: Test? = none,
-) -> (Study, Ranges) {
+// Studies a loop, and if that leaves doubts, takes a closer look at its ranges. Returns the better
+// study, and the ranges that it started from.
+fn Work.closest_study(edit self, found: Loop, at_top: Pretest? = none) -> (Study, Ranges) {
+  entry = @bounds.entry(found.header, at_top)
   first = @study(found, entry, :nothing, at_top)
   doubts = first.doubt_count(@liveness)
-  if doubts > 0 and @bounds.narrow(found.header, entry) is some(closer) {
+  if doubts > 0 and @bounds.closer_entry(found.header, at_top) is some(closer) {
     second = @study(found, closer, :nothing, at_top)
     if second.doubt_count(@liveness) < doubts { return (second, closer) }
   }

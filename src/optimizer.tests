@@ -337,3 +337,8 @@ test "the formulas are true of kept loops too" (seed: Int, width: Width) {
     expect_true_study(function, finding.header, study, [fuzzer.word(), fuzzer.word()])
   }
 }
+
+test "a loop is still replaced if it would take an odd double to reach it" {
+  odd = "set i, 0\ntop:\njeq i, b, done\nadd i, i, m\njump top\ndone:"
+  expect obstacles("add m, a, a\njne m, 1, done\n{odd}\nret b") == []
+}

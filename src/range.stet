@@ -106,7 +106,7 @@ pub fn Range.within(self, other: Range) -> Range {
     if @has(word) and other.has(word) { result.has(word) }
   }
 
-  @narrow(:eq, other) else other
+  aligned(max(@low, other.low), min(@high, other.high), max(@zeros, other.zeros)) else other
 }
 
 // Returns the answer to a comparison, if it's the same for all the words of both ranges.
@@ -156,6 +156,15 @@ pub fn apply(op: Op, width: Width, left: Range, right: Range) -> Range {
     }
     else => Range.full(width)
   }
+}
+
+// The range of a word that's added to itself. That's even, which a sum of two may not be.
+pub fn doubled(width: Width, range: Range) -> Range {
+  claim every a: Int {
+    if width.has(a) and range.has(a) { result.has(width.word_for(a + a)) }
+  }
+
+  apply(:mul, width, range, Range.exactly(2))
 }
 
 // The range of a word whose exact value, before it wraps, is from `low` to `high`.
