@@ -8,7 +8,7 @@ import ./graph { Condition, Graph, NodeId }
 import ./guard { Guard }
 import ./loops { Loop }
 import ./pretest { Pretest }
-import ./trace { Exit, Inner, Pass, Shortcut, Trust }
+import ./trace { Exit, Inner, Pass, Route, Shortcut }
 import ./trips { Checked, Trips }
 import ./variables { Formula, Solution }
 
@@ -94,11 +94,13 @@ pub fn optimize(original: Function, may_guard: Bool = false) -> Optimized {
 
 // Replaces a loop, gives it a check, or keeps it.
 fn Work.settle(edit self, found: Loop) -> (Study, Verdict) {
-  with_pretest = if @bounds.is_inner(found.header) { @add_shortcut(found) } else { none }
   var (study, entry) = @closest_study(found)
+  if not study.has_plan(@liveness) and @has_shortcut(found) {
+    plain = @study(found, entry, Route { takes_shortcuts: false })
+    if plain.has_plan(@liveness) { study = plain }
+  }
 
-  // A pretest can show that a loop is never entered.
-  if with_pretest is some(whole) and not study.has_plan(@liveness) { study = whole }
+  if @bounds.is_inner(found.header) { @add_shortcut(found, edit study) }
   var verdict = replace_if_safe(edit @function, edit @scratch, found, edit study, @liveness)
   if @may_guard and verdict is :kept(_) {
     match take @try_guard(found, entry) {
@@ -119,41 +121,45 @@ fn Work.settle(edit self, found: Loop) -> (Study, Verdict) {
 }
 
 fn Work.try_guard(edit self, found: Loop, entry: Ranges) -> (Study, Verdict) {
-  var study = @study(found, entry, :guards_and_shortcuts)
-  var verdict = guard_if_safe(edit @inner.guards, found, edit study, @liveness)
-
-  // A shortcut may need a check that its loop can do without.
-  has_shortcut = found.blocks.any(id => @inner.shortcuts.has(id))
-  if has_shortcut and verdict is :kept(:inner_loop | :might_not_end) {
-    study = @study(found, entry, :guards)
-    verdict = guard_if_safe(edit @inner.guards, found, edit study, @liveness)
+  var plain = @study(found, entry, Route { passes_checks: true, takes_shortcuts: false })
+  verdict = guard_if_safe(edit @inner.guards, found, edit plain, @liveness)
+  if verdict is :kept(_) and @has_shortcut(found) {
+    var study = @study(found, entry, Route { passes_checks: true })
+    other = guard_if_safe(edit @inner.guards, found, edit study, @liveness)
+    if other is not :kept(:inner_loop) { return (study, other) }
   }
 
-  (study, verdict)
+  (plain, verdict)
 }
 
+// A shortcut doesn't know that its loop's pretest has passed, so it may need a check, or change a
+// register, where the loop doesn't. So a loop around it is tried both ways.
+fn Work.has_shortcut(self, found: Loop) -> Bool { found.blocks.any(id => @inner.shortcuts.has(id)) }
+
 // If a loop has a pretest, those around it take the two as one loop that's tested at its top.
-// Returns the study of that one, if it needs no check.
-fn Work.add_shortcut(edit self, found: Loop) -> Study? {
-  first = try pretest.find(@original, @flow, @liveness, found)
+// The loop's own study stands, unless it has no plan and that one does, as when it's never entered.
+fn Work.add_shortcut(edit self, found: Loop, edit own: Study) {
+  first = pretest.find(@original, @flow, @liveness, found) else return
   var (study, entry) = @closest_study(found, first)
   (plan, check) = (study.plan(@liveness), List<Condition>()) catch _ {
-    if not @may_guard { return none }
-    study = @study(found, entry, :guards_and_shortcuts, first)
-    study.plan_with_check(@liveness) catch _ { return none }
+    if not @may_guard { return }
+    study = @study(found, entry, Route { passes_checks: true }, first)
+    study.plan_with_check(@liveness) catch _ { return }
   }
 
+  is_only_way = check.is_empty() and not own.has_plan(@liveness)
   @inner.shortcuts[first.block] = Shortcut {
     setup: first.setup,
     guard: study.guard(found, plan, check),
+    is_only_way,
   }
 
-  if check.is_empty() { study } else { none }
+  if is_only_way { own = study }
 }
 
 // With `at_top`, it's as if the loop made that test at its top, and none at its bottom.
-fn Work.study(self, found: Loop, entry: Ranges, trust: Trust, at_top: Pretest? = none) -> Study {
-  var pass = Pass.new(@function, found, @liveness, entry, @inner, trust)
+fn Work.study(self, found: Loop, entry: Ranges, route: Route, at_top: Pretest? = none) -> Study {
+  var pass = Pass.new(@function, found, @liveness, entry, @inner, route)
   if at_top is some(first) { return Study.new(pass.tested_first(entry, first.stay)) }
   pass.pretest = pretest.find(@original, @flow, @liveness, found)?.stay
   Study.new(pass)
@@ -163,19 +169,21 @@ fn Work.study(self, found: Loop, entry: Ranges, trust: Trust, at_top: Pretest? =
 // study, and the ranges that it started from.
 fn Work.closest_study(edit self, found: Loop, at_top: Pretest? = none) -> (Study, Ranges) {
   entry = @bounds.entry(found.header, at_top)
-  first = @study(found, entry, :nothing, at_top)
+  first = @study(found, entry, Route {}, at_top)
   doubts = first.doubt_count(@liveness)
   if doubts > 0 and @bounds.closer_entry(found.header, at_top) is some(closer) {
-    second = @study(found, closer, :nothing, at_top)
+    second = @study(found, closer, Route {}, at_top)
     if second.doubt_count(@liveness) < doubts { return (second, closer) }
   }
 
   (first, entry)
 }
 
-// Counts the warnings, and one more if the loop has to be kept.
+// Counts the warnings, and one more each if the loop has an effect, and if it has to be kept.
 fn Study.doubt_count(self, liveness: Liveness) -> Int {
-  @trips.count(solved => solved is not some(:certain(_))) + Int(not @has_plan(liveness))
+  @trips.count(solved => solved is not some(:certain(_)))
+    + Int(@pass.effect is not none)
+    + Int(not @has_plan(liveness))
 }
 
 fn Study.has_plan(self, liveness: Liveness) -> Bool {

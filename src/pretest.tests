@@ -36,6 +36,20 @@ test "an outer loop keeps its check if an inner one only needs one when it's tes
   expect text.contains("Replaced when the check passes") and not text.contains("Kept")
 }
 
+test "an outer loop is still replaced if an inner one's pretest shows that it adds nothing" {
+  row = "set j, 0\njne j, i, done_j\ntop_j:\nadd s, s, i\nadd j, j, 1\njeq j, i, top_j\ndone_j:"
+  outer = "set i, 0\ntop_i:\njge i, a, done_i\n{row}\nadd s, s, b\nadd i, i, 1\njump top_i\ndone_i:"
+  expect not explained(summing(outer)).contains("Kept")
+  expect not explained(summing(outer.replace("jge", "jgt")), may_guard: true).contains("Kept")
+}
+
+test "a loop that's never entered leaves a register alone, in an outer loop that's kept" {
+  row = "set j, 9\njge j, 0, done_j\ntop_j:\nset s, j\nadd j, j, b\njlt j, 0, top_j\ndone_j:"
+  body = summing("top_i:\nadd s, s, 1\n{row}\nprint s\nadd a, a, 1\njlt a, 9, top_i")
+  expect explained(body).count("Kept") == 1
+  expect_same_outcomes(body, may_guard: each(false, true))
+}
+
 // In each of these, i can be 127 in the first pass, though the outer loop would end.
 test "a pretest says nothing of a counter if it reads another register, or a limit that changes" {
   row = "set j, 0\ntop_j:\njgt j, i, done_j\nadd s, s, 1\nadd j, j, 1\njump top_j\ndone_j:"

@@ -50,7 +50,12 @@ pub data State { values: Values, last_exit: Size? = none }
 pub type InnerLoop = kept(written: Set<Register>) | replaced
 
 // What an inner loop and its pretest do together. The guard's check may be empty.
-pub data Shortcut { setup: List<Instruction>, guard: Guard }
+pub data Shortcut {
+  setup: List<Instruction>,
+  guard: Guard,
+  // The loop was replaced by this too, and may now keep a value that wasn't live at its header.
+  is_only_way: Bool = false,
+}
 
 // What's known of the loops that have been studied.
 pub data Inner {
@@ -59,8 +64,12 @@ pub data Inner {
   shortcuts: Map<BlockId, Shortcut> = Map(),  // By their pretests.
 }
 
-// Which inner checks are taken to pass.
-pub type Trust = nothing | guards | guards_and_shortcuts
+// How a pass gets through the loops inside it.
+pub data Route { passes_checks: Bool = false, takes_shortcuts: Bool = true }
+
+fn Route.takes(self, shortcut: Shortcut) -> Bool {
+  shortcut.is_only_way or @takes_shortcuts and (@passes_checks or shortcut.guard.check.is_empty())
+}
 
 pub fn Pass.new(
   function: Function,
@@ -68,7 +77,7 @@ pub fn Pass.new(
   liveness: Liveness,
   entry: Ranges,
   inner: Inner,
-  trust: Trust = :nothing,
+  route: Route = Route {},
 ) -> Pass {
   require not traced.is_tangled
 
@@ -90,7 +99,7 @@ pub fn Pass.new(
   for id in traced.blocks {
     // Nothing leads to the old blocks of an inner loop that has been replaced.
     var state = waiting.swap_remove(id) else continue
-    targets: List<BlockId> = if trust != :nothing and inner.guards.get(id) is some(guard) {
+    targets: List<BlockId> = if route.passes_checks and inner.guards.get(id) is some(guard) {
       pass.follow_guard(edit state, entry, guard)
       [guard.exit]
     } else {
@@ -98,12 +107,10 @@ pub fn Pass.new(
       if inner.loops.get(id) is some(:kept(written)) { pass.forget(edit state, id, written) }
       pass.follow_body(edit state, entry, block.body, inner.loops.get(id) is some(:replaced))
       match block.ending {
-        :branch(_, _, _)
-            if inner.shortcuts.get(id) is some(Shortcut { setup, guard })
-              and (guard.check.is_empty() or trust is :guards_and_shortcuts) => {
-          pass.follow_body(edit state, entry, setup, is_replacement: false)
-          pass.follow_guard(edit state, entry, guard)
-          [guard.exit]
+        :branch(_, _, _) if inner.shortcuts.get(id) is some(shortcut) and route.takes(shortcut) => {
+          pass.follow_body(edit state, entry, shortcut.setup, is_replacement: false)
+          pass.follow_guard(edit state, entry, shortcut.guard)
+          [shortcut.guard.exit]
         }
         :branch(test, taken, otherwise) => {
           if not inside.has(taken) { pass.add_exit(edit state, entry, test.negated(), id, taken) }
