@@ -1,7 +1,9 @@
 # Notes
 
 ## Open questions
-None.
+- An outer check serves for a nest if passing it means that the inner check passes in every pass. That's
+  judged by the lowest and highest values that the counter can have. So a nest is still kept if its counter
+  gets past the word at which the inner check fails, and only happens to step over it. Is that close enough?
 
 ## Rules that must always hold
 1. The new code gives exactly the original's results, prints and divisions by zero for every input,
@@ -28,7 +30,8 @@ None.
 - An inner loop's two tests are the same if they compare the same operands in the same way, from either
   side. `jle m, 0` isn't the same as `jge j, m`, even if j is 0. The first has to lead where the loop does,
   and code between it and the loop can't set what's tested or read afterward. The inner loop is still
-  reported as it's written, unless it would be kept and the first test shows that it needn't be.
+  reported as it's written, unless it would be kept and the first test shows that it needn't be. In a nest
+  three deep, a loop that's never entered or never repeats may make the two layouts differ in what's kept.
 - With `!=` and an odd step, a counter that skips its limit still lands on it after wrapping around.
   That loop is reported, and replaced as well. With `<`, `<=`, `>` or `>=`, a counter that may wrap
   before it has passed its limit is kept, or fails its check, even if it would stop on a later lap.
@@ -38,12 +41,9 @@ None.
 - `--guard` never changes a warning. An outer loop's warning doesn't count on an inner check passing.
 - A nest's check lists each loop's condition, even if two are the same, but none that changes from pass to
   pass. If it fails, the outer loop runs, and the inner ones still make their own checks.
-- Whether an outer check means that a changing inner one passes is judged by the lowest and highest values
-  that the counter can have. So a nest is kept if `i != n` wraps around, and only happens to miss the word at
-  which the inner check fails.
 - If an inner check is the same in every pass, or follows from the outer one, and the outer loop is kept
-  anyway, its verdict gives the other reason. One that can't be shown to end, even by a check, has the same verdict as without `--guard`.
-  A check only counts as the same if the two sides of each condition are.
+  anyway, its verdict gives the other reason. One that can't be shown to end, even by a check, has the same
+  verdict as without `--guard`. A check only counts as the same if the two sides of each condition are.
 - A check is left out if any of its conditions compares two numbers and is false, even one that comes from
   an inner loop. Any other check is written, though it may never pass.
 - What a triangle adds up only has a formula if the outer loop is sure to end without a skip, or has a

@@ -67,3 +67,13 @@ awk 'BEGIN {
   print "add i, i, 1\njump top\ndone:\nret s\nend"
 }' > triangles.loop
 expect_same triangles.loop 300
+
+# The same, but each inner loop goes as far as the counter, and is tested on entry and at its bottom. The outer
+# test is at the bottom too.
+awk 'BEGIN {
+  print "func f(n) i64\nset s, 0\nset i, 0\ntop:"
+  for (k = 0; k < 500; k++)
+    printf "set j, %d\njgt j, i, d%d\nt%d:\nadd s, s, i\nadd j, j, 1\njle j, i, t%d\nd%d:\n", k, k, k, k, k
+  print "add i, i, 1\njge i, n, done\njump top\ndone:\nret s\nend"
+}' > pretests.loop
+expect_same pretests.loop 300
