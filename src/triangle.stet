@@ -314,12 +314,7 @@ fn Sweep.stops(self, graph: Graph, is_tested: Bool) -> Range? {
       @stays_in(result, words, moved)
     }
   } by {
-    travel = @along(passes * words.of(@step))
-    if graph.allows(words) and @gets_to(graph.width, words, @along(travel), is_tested) {
-      word_is_in_range(graph, words, @step)
-      prove 0 <= travel <= u64.max_value()
-      prove @stays_in(@counter_range(graph, is_tested), words, @along(u64(travel)))
-    }
+    if result is not none { word_is_in_range(graph, words, @step) }
   }
 
   counters = try @counter_range(graph, is_tested)
