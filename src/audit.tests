@@ -489,7 +489,9 @@ test "--guard changes no warning, and nothing about a loop that's replaced witho
 
   expect before.size == after.size
   for index, text in before {
-    if not text.contains("  Kept") { expect after[index] == text }
+    is_tangled = text.contains("not studied")
+    if is_tangled or not text.contains("  Kept") { expect after[index] == text }
+    if is_tangled { continue }  // Its warning belongs to no exit.
     expect Account.read(after[index]).exits.map(exit => exit.warning)
       == Account.read(text).exits.map(exit => exit.warning)
   }
