@@ -1,24 +1,18 @@
 # Notes
 
-## Open questions
-- An outer check serves for a nest if passing it means that the inner check passes in every pass. That's
-  judged by the lowest and highest values that the counter can have. So a nest is still kept if its counter
-  gets past the word at which the inner check fails, and only happens to step over it. Is that close enough?
-
 ## Rules that must always hold
 1. The new code gives exactly the original's results, prints and divisions by zero for every input,
    even when numbers wrap around or a loop runs zero times. It runs forever just when the original would.
-2. A loop that might never end is never removed. With `--guard`, it stays for when its check fails.
-3. A loop that prints, or might divide by zero, is never removed, and gets no check.
-4. I'm told when a counter might skip past its limit.
-5. A replaced loop takes the same number of steps whatever its count, and so does one whose check passes.
-   So a replaced triangular nest takes the same number whatever n is.
-6. The formulas that I show the class are true of the loop. If it has a check, they're for when that
+2. A loop that prints, might divide by zero or might never end is never removed. Only the last kind can
+   get a check from `--guard`, and it stays for when that fails.
+3. I'm told when a counter might skip past its limit.
+4. A replaced loop or nest takes the same number of steps whatever its counts, and so does one whose
+   check passes.
+5. The formulas that I show the class are true of the loop. If it has a check, they're for when that
    passes, and otherwise they always hold.
-7. The code that's written can be read back and run.
-8. The check that I show the class is the one that the code makes, and a loop's own check passes just
+6. The check that I show the class is the one that the code makes, and a loop's own check passes just
    when it would end without a skip.
-9. A loop that an earlier version replaced is still replaced, unless its check could never pass.
+7. The code that's written can be read back and run.
 
 ## Other rules
 - A warning means that a skip couldn't be ruled out, and not that some input is sure to cause it. Only
@@ -39,15 +33,16 @@
   past its limit, so that its test is false of it on entry, skips nothing by that step. It may go all the
   way around with no warning, as `i != n` does if n is -1.
 - `--guard` never changes a warning. An outer loop's warning doesn't count on an inner check passing.
-- A nest's check lists each loop's condition, even if two are the same, but none that changes from pass to
-  pass. If it fails, the outer loop runs, and the inner ones still make their own checks.
+- A nest's check lists each loop's condition, even if two are the same. If it fails, the outer loop runs,
+  and the inner ones still make their own checks.
+- Whether an outer check implies an inner one that changes is judged by the lowest and highest values
+  that the counter can have. So a nest is kept if its counter gets past the word at which the inner check
+  fails, and only happens to step over it.
 - If an inner check is the same in every pass, or follows from the outer one, and the outer loop is kept
   anyway, its verdict gives the other reason. One that can't be shown to end, even by a check, has the same
   verdict as without `--guard`. A check only counts as the same if the two sides of each condition are.
-- A check is left out if any of its conditions compares two numbers and is false, even one that comes from
-  an inner loop. Any other check is written, though it may never pass.
-- What a triangle adds up only has a formula if the outer loop is sure to end without a skip, or has a
-  check. Otherwise the counter might wrap again and again, and the formula would be false.
+- A nest gets no check if an inner loop's condition comes to compare two numbers and is false. A check
+  with no such condition is written, though it may never pass.
 - A product of two changing values has no formula if its degree would pass 64. A chain of variables
   that each grow by the last can be any length.
 - A loop with more than one way in is reported and kept, without formulas, and so is a loop around it.
@@ -58,5 +53,4 @@
 - A step is one instruction. A `jump` to the very next label is dropped, and isn't counted.
 - Numbers in code and arguments have to fit the function's width as signed words.
 - `run` and `compare` have no step limit unless one is given.
-- `optimize` refuses to save over its input, even by a link or by `< FILE`. It can't tell where a pipe's
-  text came from.
+- `optimize` refuses to save over its input, even by a link or by `< FILE`.
