@@ -1,5 +1,5 @@
 // These tests run the real main on a simulated machine.
-import server/scenarios { CommandResult, read_file, run_command }
+import server/scenarios { CommandResult, read_file, run_command, write_file }
 import ./fuzz { Fuzzer }
 import ./report
 
@@ -472,5 +472,323 @@ test "a limit that's doubled by adding is even" with scenarios {
     expect run_command("compare - 1000000 --max-steps 300", input: input)
       == both_stopped("evens", "300", "999999000000\n", "")
     expect not run_command("explain -", input: input).stdout.contains("Warning")
+  })
+}
+
+// An 8-bit function that returns s after these lines.
+fn returning(signature: Str, lines: Str) -> Text { summing("{signature} i8", "{lines}\nret s") }
+
+test "a loop that's tested twice is shown as it's written, unless that would keep it"
+    with scenarios {
+  unentered = "set j, 9\njge j, 0, done_j\ntop_j:\nset s, j\nadd j, j, d\njlt j, 0, top_j\ndone_j:"
+  input = returning("pairs(n)", counting("i", "0", "jge", "n", tested_twice("j", "i"), "1"))
+    + returning("never(n, d)", counting("i", "0", "jge", "n", "add s, s, 1\n{unentered}", "1"))
+  with_tool(() => {
+    expect run_command("explain -", input: input) == CommandResult {
+      stdout: """
+        pairs, loop at line 4:
+          After K passes:
+            s = C(K, 2)
+            i = K
+          It goes on while i < n.
+          Trip count: N = if 0 < n then n else 0
+          When it ends:
+            s = C(N, 2)
+          Replaced by 5 instructions.
+
+        pairs, loop at line 8:
+          After K passes:
+            s = s₀ + K
+            j = K
+          It goes on while j < i.
+          Trip count: N + 1, where N = if 1 < i then i - 1 else 0
+          When it ends:
+            s = s₀ + 1 + N
+          Replaced by 4 instructions.
+
+        never, loop at line 21:
+          After K passes:
+            s = K
+            i = K
+          It goes on while i < n.
+          Trip count: N = if 0 < n then n else 0
+          When it ends:
+            s = N
+          Replaced by 1 instruction.
+
+        never, loop at line 26:
+          After K passes:
+            j = 9 + d * K
+            s = if K == 0 then s₀ else 9 - d + d * K
+          It goes on while j < 0.
+          Trip count: N = 0
+          When it ends:
+            s = if N == 0 then s₀ else 9 - d + d * N
+          Removed, since it changes nothing that's read afterward.
+
+        {report.legend}
+        """,
+    }
+  })
+}
+
+test "an outer check doesn't serve for a counter that only steps over the bad word" with scenarios {
+  row = counting("j", "1", "jgt", "i", "add s, s, 1", "1")
+  longer = "add m, i, 5\n{counting("j", "1", "jgt", "m", "add s, s, 1", "1")}"
+  input = returning("triangle(n)", counting("i", "1", "jgt", "n", row, "1"))
+    + returning("steps_over(n)", counting("i", "0", "jgt", "n", longer, "3"))
+  with_tool(() => {
+    expect run_command("explain --guard -", input: input) == CommandResult {
+      stdout: """
+        triangle, loop at line 4:
+          After K passes:
+            s = K + C(K, 2)
+            i = 1 + K
+          It goes on while i <= n.
+          Trip count, unless it skips: N = if 1 <= n then n else 0
+          Warning: i might skip past its limit. If n is 127, it could wrap from 127 to -128.
+          Check: n <= 126
+          When it ends:
+            s = N + C(N, 2)
+          Replaced when the check passes, and kept for when it fails.
+
+        triangle, loop at line 7:
+          After K passes:
+            s = s₀ + K
+            j = 1 + K
+          It goes on while j <= i.
+          Trip count, unless it skips: N = i
+          Warning: j might skip past its limit. If i is 127, it could wrap from 127 to -128.
+          Check: i <= 126
+          When it ends:
+            s = s₀ + N
+          Replaced when the check passes, and kept for when it fails.
+
+        steps_over, loop at line 21:
+          After K passes:
+            s has no formula
+            i = 3 * K
+          It goes on while i <= n.
+          Trip count, unless it skips: N = if 0 <= n then udiv(n, 3) + 1 else 0
+          Warning: i might skip past its limit. If n is 127, it could wrap from 126 to -127.
+          Kept: a loop inside it was kept.
+
+        steps_over, loop at line 25:
+          After K passes:
+            s = s₀ + K
+            j = 1 + K
+          It goes on while j <= m.
+          Trip count, unless it skips: N = if 1 <= m then m else 0
+          Warning: j might skip past its limit. If m is 127, it could wrap from 127 to -128.
+          Check: m <= 126
+          When it ends:
+            s = s₀ + N
+          Replaced when the check passes, and kept for when it fails.
+
+        {guard_legend}
+        """,
+    }
+  })
+}
+
+test "explain shows a formula that bends, and those that take a closer look" with scenarios {
+  late_row = counting("j", "2", "jge", "i", "add s, s, 1", "1")
+  input = [
+    returning("bends(n)", counting("i", "0", "jge", "n", late_row, "1")),
+    returning("rows(n)", repeating("i", "0", "jlt", "n", full_row, "1")),
+    returning("evens(n)", "add m, n, n\n{counting("i", "0", "jeq", "m", "add s, s, i", "2")}"),
+  ].join("")
+  with_tool(() => {
+    expect run_command("explain -", input: input) == CommandResult {
+      stdout: """
+        bends, loop at line 4:
+          After K passes:
+            s = (if K > 2 then 3 - 2 * K + C(K, 2) else 0)
+            i = K
+          It goes on while i < n.
+          Trip count: N = if 0 < n then n else 0
+          When it ends:
+            s = (if N > 2 then 3 - 2 * N + C(N, 2) else 0)
+          Replaced by 10 instructions.
+
+        bends, loop at line 7:
+          After K passes:
+            s = s₀ + K
+            j = 2 + K
+          It goes on while j < i.
+          Trip count: N = if 2 < i then i - 2 else 0
+          When it ends:
+            s = s₀ + N
+          Replaced by 3 instructions.
+
+        rows, loop at line 21:
+          After K passes:
+            s = K + C(K, 2)
+            i = K
+          It goes on while i < n.
+          Trip count: N + 1, where N = if 1 < n then n - 1 else 0
+          When it ends:
+            s = 1 + 2 * N + C(N, 2)
+          Replaced by 9 instructions.
+
+        rows, loop at line 23:
+          After K passes:
+            s = s₀ + K
+            j = K
+          It goes on while j <= i.
+          Trip count: N = i + 1
+          When it ends:
+            s = s₀ + N
+          Replaced by 2 instructions.
+
+        evens, loop at line 37:
+          After K passes:
+            s = 2 * C(K, 2)
+            i = 2 * K
+          It goes on while i != m.
+          Trip count: N = shr(m, 1)
+          When it ends:
+            s = 2 * C(N, 2)
+          Replaced by 6 instructions.
+
+        {report.legend}
+        """,
+    }
+  })
+}
+
+test "explain shows laps, two ways out, a division by the counter and two ways in" with scenarios {
+  tangle = "jeq n, 0, step\ntop:\njge s, 9, done\nstep:\nadd s, s, 2\njump top\ndone:"
+  input = [
+    returning("laps(n)", counting("i", "0", "jeq", "n", "add s, s, 1", "3")),
+    returning("early(n, m)", counting("i", "0", "jge", "n", "jeq i, m, done_i\nadd s, s, 1", "1")),
+    returning("shares(n)", counting("i", "1", "jge", "n", "div t, n, i\nadd s, s, 1", "1")),
+    returning("tangled(n)", tangle),
+  ].join("")
+  with_tool(() => {
+    expect run_command("explain -", input: input) == CommandResult {
+      stdout: """
+        laps, loop at line 4:
+          After K passes:
+            s = K
+            i = 3 * K
+          It goes on while i != n.
+          Trip count: N = n * -85
+          Warning: i might skip past its limit. It then wraps around until it lands on it, which N allows for.
+          When it ends:
+            s = N
+          Replaced by 1 instruction.
+
+        early, loop at line 15:
+          After K passes:
+            s = K
+            i = K
+          It goes on while i < n.
+          Trip count, if no other exit comes first: N = if 0 < n then n else 0
+          It goes on while i != m.
+          Trip count, if no other exit comes first: N, and one more as far as the test, where N = m
+          Kept: it has more than one way out.
+
+        shares, loop at line 27:
+          After K passes:
+            s = K
+            i = 1 + K
+          It goes on while i < n.
+          Trip count: N = if 1 < n then n - 1 else 0
+          Kept: it might divide by zero.
+
+        tangled, loop at line 41:
+          Warning: if it has a counter, that might skip past its limit.
+          Kept, and not studied: it has more than one way in, or a loop inside it has.
+
+        {report.legend}
+        """,
+    }
+  })
+}
+
+test "optimize --guard checks a nest in front of it, and its inner loop after its first test"
+    with scenarios {
+  row = "set j, 1\njgt j, m, done_j\ntop_j:\nadd s, s, 1\nadd j, j, 1\njle j, m, top_j\ndone_j:"
+  input = returning("table(n, m)", counting("i", "1", "jgt", "n", row, "1"))
+  with_tool(() => {
+    expect run_command("optimize --guard -", input: input) == CommandResult {
+      stdout: """
+        ; table, loop at line 4:
+        ;   After K passes:
+        ;     s = (if 1 <= m then m else 0) * K
+        ;     i = 1 + K
+        ;   It goes on while i <= n.
+        ;   Trip count, unless it skips: N = if 1 <= n then n else 0
+        ;   Warning: i might skip past its limit. If n is 127, it could wrap from 127 to -128.
+        ;   Check: n <= 126 and m <= 126
+        ;   When it ends:
+        ;     s = (if 1 <= m then m else 0) * N
+        ;   Replaced when the check passes, and kept for when it fails.
+        ;
+        ; table, loop at line 8:
+        ;   After K passes:
+        ;     s = s₀ + K
+        ;     j = 1 + K
+        ;   It goes on while j <= m.
+        ;   Trip count, unless it skips: N + 1, where N = if 2 <= m then m - 1 else 0
+        ;   Warning: j might skip past its limit. If m is 127, it could wrap from 127 to -128.
+        ;   Check: m <= 126
+        ;   When it ends:
+        ;     s = s₀ + 1 + N
+        ;   Replaced when the check passes, and kept for when it fails.
+        func table(n, m) i8
+            set s, 0
+            set i, 1
+            jgt n, 126, top_i
+            jgt m, 126, top_i
+            ifle t1, 1, m, m, 0
+            ifle t2, 1, n, n, 0
+            mul s, t1, t2
+            jump done_i
+        top_i:
+            jgt i, n, done_i
+            set j, 1
+            jgt j, m, done_j
+            jgt m, 126, top_j
+            add t1, s, 1
+            add t2, m, -1
+            ifle t3, 2, m, t2, 0
+            add s, t1, t3
+            jump done_j
+        top_j:
+            add s, s, 1
+            add j, j, 1
+            jle j, m, top_j
+        done_j:
+            add i, i, 1
+            jump top_i
+        done_i:
+            ret s
+        end
+
+        {listing.comment(guard_legend)}
+        """,
+    }
+  })
+}
+
+test "a file that optimize wouldn't save over still runs, as far as its division by zero"
+    with scenarios {
+  two = returning("below(n)", counting("i", "0", "jge", "n", "add s, s, i", "1"))
+    + returning("shares(n)", counting("i", "2", "jlt", "0", "div t, n, i\nprint t", "-1"))
+  with_tool(() => {
+    write_file("two.loop", two)
+    expect run_command("optimize two.loop -o ./two.loop")
+      == refusal("--out is the input, whose loops would be lost")
+    expect run_command("run two.loop -f shares -7")
+      == CommandResult { exit_code: 1, stdout: "-3\n-7\nshares divided by zero after 14 steps\n" }
+  })
+}
+
+test "a register that only some paths set is refused" with scenarios {
+  input = "func f(n) i8\njeq n, 0, done\nset x, 1\ndone:\nret x\nend\n"
+  with_tool(() => {
+    expect run_command("explain -", input: input) == refusal("-:1: x might be read before it's set")
   })
 }
