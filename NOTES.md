@@ -23,9 +23,10 @@
   the loop replaced. Under `!=`, a counter is only bounded if its start is known not to be past its limit.
 - An inner loop's two tests are the same if they compare the same operands in the same way, from either
   side. `jle m, 0` isn't the same as `jge j, m`, even if j is 0. The first has to lead where the loop does,
-  and code between it and the loop can't set what's tested or read afterward. The inner loop is still
-  reported as it's written, unless it would be kept and the first test shows that it needn't be. In a nest
-  three deep, a loop that's never entered or never repeats may make the two layouts differ in what's kept.
+  and code between it and the loop can't set what's tested or read afterward. Every pass has to make the
+  second test. The inner loop is still reported as it's written, unless it would be kept and the first test
+  shows that it needn't be. In a nest three deep, a loop that's never entered or never repeats may make the
+  two layouts differ in what's kept.
 - With `!=` and an odd step, a counter that skips its limit still lands on it after wrapping around.
   That loop is reported, and replaced as well. With `<`, `<=`, `>` or `>=`, a counter that may wrap
   before it has passed its limit is kept, or fails its check, even if it would stop on a later lap.

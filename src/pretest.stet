@@ -18,6 +18,7 @@ pub fn find(function: Function, flow: Flow, liveness: Liveness, found: Loop) -> 
   [bottom] = exits else return none
   last = try Fork.of(function, bottom, id => inside.has(id))
   if landing(function, flow, last.onward) != found.header { return none }
+  if not is_only_way_back(flow, bottom, found.header) { return none }
 
   // Walk back from the header, as long as there's just one way to get there.
   var ways_in = flow.predecessors[found.header].filter(id => not inside.has(id))
@@ -42,6 +43,17 @@ pub fn find(function: Function, flow: Flow, liveness: Liveness, found: Loop) -> 
   } else {
     none
   }
+}
+
+// Whether every path back to the header comes straight from this block, so that no pass avoids it.
+fn is_only_way_back(flow: Flow, bottom: BlockId, header: BlockId) -> Bool {
+  var ways_back = flow.predecessors[header].filter(id => flow.is_backward(id, header))
+  while ways_back[..] is [id] {
+    if id == bottom { return true }
+    ways_back = flow.predecessors[id]
+  }
+
+  false
 }
 
 // A branch, which goes onward if its test passes.

@@ -29,6 +29,18 @@ test "a branch isn't taken for a pretest unless it does just what a test at the 
   expect_same_outcomes(body, may_guard: each(false, true))
 }
 
+test "a loop with a pretest is kept if a pass can go back without its bottom test" {
+  bottom = each(
+    "jeq j, few, top_j\njlt j, i, top_j",
+    "jeq j, few, again\njge j, i, done_j\nagain:\njump top_j",
+    "jeq b, 63, top_j\njlt j, i, top_j",  // This one may never end.
+  )
+  (body, may_guard) = (pairs("jge j, i").replace("jlt j, i, top_j", bottom), each(false, true))
+  expect_same_outcomes(body, may_guard)
+  expect explained(body, may_guard).count("Kept") == 2
+  expect explained(body, may_guard).contains("Only some passes test that j < i")
+}
+
 test "an outer loop keeps its check if an inner one only needs one when it's tested at the top" {
   row = "set j, 0\njge j, i, done_j\ntop_j:\nadd j, j, i\njlt j, i, top_j\ndone_j:"
   outer = "set i, 0\ntop_i:\njgt i, many, done_i\n{row}\nadd i, i, few\njump top_i\ndone_i:"
@@ -71,4 +83,17 @@ test "thousands of reports on nests with pretests are true" {
   }
 
   expect (tally.get("a nest's check passes") else 0) >= 10
+}
+
+test "a random nest does the same if an inner pass may go back early" {
+  set_time_limit(120s)
+  layout = each(Layout.twice, :twice_swapped, :twice_by_jumps)
+  var rng = random.new(16 + Int(layout)), tally = Tally()
+  for round in 0..200 {
+    body = random_nests(edit rng, layout).1.replace("add j, j,", "jeq s, few, top_j\nadd j, j,")
+    may_guard = round % 2 == 0
+    if not body.contains("top_k") { expect_same_outcomes(body, may_guard) }
+    call: List<Int> = [rng.between(-4, 12), rng.between(-4, 12)]
+    expect_true_report(function_of(body), [call], edit tally, may_guard)
+  }
 }
