@@ -6,9 +6,9 @@ import ./facts { Facts, Ranges }
 import ./flow { Flow, Liveness }
 import ./graph { NodeId }
 import ./loops { Loop }
-import ./optimizer { Study }
 import ./pretest { Pretest }
 import ./range { Range }
+import ./study { Study }
 import ./trace { Exit, Inner, InnerLoop, Pass }
 import ./triangle { Sweep }
 

@@ -2,8 +2,9 @@ import ./bytecode { Function }
 import ./fuzz { Fuzzer }
 import ./listing
 import ./machine
-import ./optimizer { Obstacle, function_of, optimized_and_reread }
+import ./optimizer { function_of, optimized_and_reread }
 import ./plain
+import ./plans { Obstacle }
 import ./word { Comparison, Width }
 
 // Why each loop is kept, or none if it's replaced, with or without a check.

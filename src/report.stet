@@ -3,7 +3,9 @@ import ./bytecode { Function, Operand }
 import ./graph { NodeId }
 import ./listing { operand_text }
 import ./notation { Notation }
-import ./optimizer { Finding, Obstacle, Study, Verdict }
+import ./optimizer { Finding, Verdict }
+import ./plans { Obstacle }
+import ./study { Study }
 import ./trace { Exit }
 import ./trips { Trips }
 
