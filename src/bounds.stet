@@ -5,11 +5,12 @@ import ./bytecode { BlockId, Function, Register }
 import ./facts { Facts, Ranges }
 import ./flow { Flow, Liveness }
 import ./graph { NodeId }
+import ./inner { Inner, InnerLoop }
 import ./loops { Loop }
 import ./pretest { Pretest }
 import ./range { Range }
 import ./study { Study }
-import ./trace { Exit, Inner, InnerLoop, Pass }
+import ./trace { Exit, Pass }
 import ./triangle { Sweep }
 
 type Limits = Map<Register, Range>

@@ -1,23 +1,17 @@
 // Puts a check and a loop's arithmetic in front of the loop, which stays for when the check fails.
-import ./bytecode { Block, BlockId, Ending, Function, Register }
+import ./bytecode { Block, BlockId, Ending, Function }
 import ./emit { Scratch }
-import ./graph { Condition, Graph, NodeId }
+import ./summary { Summary }
 
-// If all the conditions hold on entry to the loop, it leaves these results and goes to `exit`.
-pub data Guard {
-  graph: Graph,
-  check: List<Condition>,
-  results: Map<Register, NodeId>,
-  exit: BlockId,
-  inside: Set<BlockId>,  // The loop's blocks.
-}
+// `inside` has the loop's blocks.
+pub data Guard { summary: Summary, inside: Set<BlockId> } where summary.needs_check()
 
 // `guards` lists them by their loops' headers. This gives the blocks new ids.
 pub fn insert(edit function: Function, edit scratch: Scratch, guards: Map<BlockId, Guard>) {
   old_count = function.blocks.size
   var added = Map<BlockId, List<BlockId>>()
   for header, guard in guards {
-    added[header] = add_blocks(edit function, edit scratch, header, guard)
+    added[header] = add_blocks(edit function, edit scratch, header, guard.summary)
   }
 
   // Each way into a loop now leads to its check. A jump back from inside it doesn't.
@@ -47,10 +41,10 @@ fn add_blocks(
   edit function: Function,
   edit scratch: Scratch,
   header: BlockId,
-  guard: Guard,
+  summary: Summary,
 ) -> List<BlockId> {
   (first, line) = (function.blocks.size, function.blocks[header].line)
-  (code, tests) = emit.tests(edit function, edit scratch, guard.graph, guard.check)
+  (code, tests) = emit.tests(edit function, edit scratch, summary.graph, summary.conditions)
   for index, test in tests {
     ending = Ending.branch(test.negated(), header, first + index + 1)
     function.blocks.push(Block {
@@ -61,8 +55,8 @@ fn add_blocks(
     })
   }
 
-  body = emit.assignments(edit function, edit scratch, guard.graph, guard.results)
-  function.blocks.push(Block { label: none, line, body, ending: :jump(guard.exit) })
+  body = emit.assignments(edit function, edit scratch, summary.graph, summary.results)
+  function.blocks.push(Block { label: none, line, body, ending: :jump(summary.exit) })
   List.filled_by(tests.size + 1, index => first + index)
 }
 

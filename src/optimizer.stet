@@ -7,11 +7,12 @@ import ./facts { Facts, Ranges }
 import ./flow { Flow, Liveness }
 import ./graph { Condition }
 import ./guard { Guard }
+import ./inner { Inner, Route }
 import ./loops { Loop }
 import ./plans { Obstacle, Plan }
-import ./pretest { Pretest }
+import ./pretest { Pretest, Shortcut }
 import ./study { Study }
-import ./trace { Inner, Pass, Route, Shortcut }
+import ./trace { Pass }
 
 pub type Verdict =
   | replaced(Plan, instruction_count: Size)
@@ -131,7 +132,7 @@ fn Work.add_shortcut(edit self, found: Loop, edit own: Study) {
   is_only_way = check.is_empty() and not plans.has_outright(own, @liveness)
   @inner.shortcuts[first.block] = Shortcut {
     setup: first.setup,
-    guard: guard_for(edit study, found, plan, check),
+    summary: plan.summary(edit study, check),
     is_only_way,
   }
 
@@ -200,17 +201,10 @@ fn guard_if_safe(
   liveness: Liveness,
 ) -> Verdict {
   (plan, check) = plans.with_check(edit study, liveness) catch obstacle { return :kept(obstacle) }
-  guards[guarded.header] = guard_for(edit study, guarded, plan, check)
-  :guarded(plan, check)
-}
-
-fn guard_for(edit study: Study, guarded: Loop, plan: Plan, check: [Condition]) -> Guard {
-  results = plan.nodes(edit study.pass.graph)
-  Guard {
-    graph: study.pass.graph,
-    check,
-    results,
-    exit: study.pass.exits[0].to,
+  guards[guarded.header] = Guard {
+    summary: plan.summary(edit study, check),
     inside: Set.of(guarded.blocks),
   }
+
+  :guarded(plan, check)
 }

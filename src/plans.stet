@@ -4,6 +4,7 @@ import ./bytecode { Register }
 import ./flow { Liveness }
 import ./graph { Condition, Graph, NodeId }
 import ./study { Study }
+import ./summary { Summary }
 import ./trace { Exit }
 import ./trips { Checked }
 import ./variables { Formula }
@@ -116,4 +117,9 @@ pub fn Plan.nodes(self, edit graph: Graph) -> Map<Register, NodeId> {
 pub fn has_outright(study: Study, liveness: Liveness) -> Bool {
   _ = outright(study, liveness) catch _ { return false }
   true
+}
+
+pub fn Plan.summary(self, edit study: Study, check: [Condition]) -> Summary {
+  results = @nodes(edit study.pass.graph)
+  Summary { graph: study.pass.graph, conditions: check, results, exit: study.pass.exits[0].to }
 }

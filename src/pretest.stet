@@ -3,12 +3,22 @@
 import ./bytecode { BlockId, Function, Instruction, Operand, Test }
 import ./flow { Flow, Liveness }
 import ./loops { Loop }
+import ./summary { Summary }
 
 pub data Pretest {
   block: BlockId,  // It ends with the first test.
   // What's run between there and the loop. Running it before the test would change nothing.
   setup: List<Instruction>,
   stay: Test,  // The loop is entered, and goes on, if this passes.
+}
+
+// What an inner loop and its pretest do together. A pass of an outer loop follows this in place of
+// both, since it would otherwise fork at the pretest, and know nothing of what the two ways leave.
+pub data Shortcut {
+  setup: List<Instruction>,
+  summary: Summary,
+  // The loop was replaced by this too, and may now keep a value that wasn't live at its header.
+  is_only_way: Bool = false,
 }
 
 pub fn find(function: Function, flow: Flow, liveness: Liveness, found: Loop) -> Pretest? {

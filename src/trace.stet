@@ -3,8 +3,9 @@ import ./bytecode { BlockId, Expression, Function, Instruction, Operand, Registe
 import ./facts { Ranges }
 import ./flow { Liveness }
 import ./graph { Condition, Graph, NodeId, Words, word_is_in_range }
-import ./guard { Guard }
+import ./inner { Inner, Route }
 import ./loops { Loop }
+import ./summary { Summary }
 import ./word { Comparison, Op }
 
 // The values of the live registers that the loop writes.
@@ -46,31 +47,6 @@ pub data Pass {
 // What's true on all the paths to some place in the loop.
 pub data State { values: Values, last_exit: Size? = none }
 
-// What became of an inner loop. A replacement's code is all in the loop's header.
-pub type InnerLoop = kept(written: Set<Register>) | replaced
-
-// What an inner loop and its pretest do together. The guard's check may be empty.
-pub data Shortcut {
-  setup: List<Instruction>,
-  guard: Guard,
-  // The loop was replaced by this too, and may now keep a value that wasn't live at its header.
-  is_only_way: Bool = false,
-}
-
-// What's known of the loops that have been studied.
-pub data Inner {
-  loops: Map<BlockId, InnerLoop> = Map(),     // By their headers.
-  guards: Map<BlockId, Guard> = Map(),        // The same, for kept ones that have a check.
-  shortcuts: Map<BlockId, Shortcut> = Map(),  // By their pretests.
-}
-
-// How a pass gets through the loops inside it.
-pub data Route { passes_checks: Bool = false, takes_shortcuts: Bool = true }
-
-fn Route.takes(self, shortcut: Shortcut) -> Bool {
-  shortcut.is_only_way or @takes_shortcuts and (@passes_checks or shortcut.guard.check.is_empty())
-}
-
 pub fn Pass.new(
   function: Function,
   traced: Loop,
@@ -99,18 +75,18 @@ pub fn Pass.new(
   for id in traced.blocks {
     // Nothing leads to the old blocks of an inner loop that has been replaced.
     var state = waiting.swap_remove(id) else continue
-    targets: List<BlockId> = if route.passes_checks and inner.guards.get(id) is some(guard) {
-      pass.follow_guard(edit state, entry, guard)
-      [guard.exit]
+    targets: List<BlockId> = if inner.guard_at(id, route) is some(guard) {
+      pass.follow_summary(edit state, entry, guard.summary)
+      [guard.summary.exit]
     } else {
       block = function.blocks[id]
       if inner.loops.get(id) is some(:kept(written)) { pass.forget(edit state, id, written) }
       pass.follow_body(edit state, entry, block.body, inner.loops.get(id) is some(:replaced))
       match block.ending {
-        :branch(_, _, _) if inner.shortcuts.get(id) is some(shortcut) and route.takes(shortcut) => {
+        :branch(_, _, _) if inner.shortcut_from(id, route) is some(shortcut) => {
           pass.follow_body(edit state, entry, shortcut.setup, is_replacement: false)
-          pass.follow_guard(edit state, entry, shortcut.guard)
-          [shortcut.guard.exit]
+          pass.follow_summary(edit state, entry, shortcut.summary)
+          [shortcut.summary.exit]
         }
         :branch(test, taken, otherwise) => {
           if not inside.has(taken) { pass.add_exit(edit state, entry, test.negated(), id, taken) }
@@ -177,14 +153,14 @@ fn Pass.follow_body(
 
 // Copies an inner loop's check and results from its own graph, for the values that it's entered
 // with.
-fn Pass.follow_guard(edit self, edit state: State, entry: Ranges, guard: Guard) {
-  tested = guard.check.flat_map(condition => [condition.left, condition.right])
+fn Pass.follow_summary(edit self, edit state: State, entry: Ranges, summary: Summary) {
+  tested = summary.conditions.flat_map(condition => [condition.left, condition.right])
   var copies = Map<NodeId, NodeId>()
-  for id in guard.graph.needed_for(tested + guard.results.values()) {
-    copies[id] = match guard.graph.nodes[id] {
+  for id in summary.graph.needed_for(tested + summary.results.values()) {
+    copies[id] = match summary.graph.nodes[id] {
       :number(number) => @graph.number(number)
       :input(register) => @read(state, entry, :register(register))
-      :binary(op, left, right) if guard.graph.is_made_nonzero(right) =>
+      :binary(op, left, right) if summary.graph.is_made_nonzero(right) =>
         @graph.binary(op, copies[left], copies[right])
       :binary(op, left, right) => @recompute(op, copies[left], copies[right])
       :select(comparison, left, right, yes, no) =>
@@ -193,12 +169,12 @@ fn Pass.follow_guard(edit self, edit state: State, entry: Ranges, guard: Guard) 
     }
   }
 
-  for Condition { comparison, left, right } in guard.check {
+  for Condition { comparison, left, right } in summary.conditions {
     @inner_checks.push(Condition { comparison, left: copies[left], right: copies[right] })
   }
 
   // A replacement doesn't write a register that its loop leaves as it was.
-  for register, id in guard.results {
+  for register, id in summary.results {
     if @written.has(register) { state.values[register] = copies[id] }
   }
 }

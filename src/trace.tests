@@ -1,5 +1,6 @@
 import ./facts
 import ./flow { Flow }
+import ./inner { InnerLoop }
 import ./loops
 import ./parser
 
