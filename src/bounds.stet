@@ -10,7 +10,7 @@ import ./loops { Loop }
 import ./pretest { Pretest }
 import ./range { Range }
 import ./study { Study }
-import ./trace { Exit, Pass }
+import ./trace { Exit, Pass, Tracer }
 import ./triangle { Sweep }
 
 type Limits = Map<Register, Range>
@@ -87,7 +87,8 @@ fn Bounds.find_limits(self) -> Map<BlockId, Limits> {
     if found.is_tangled or inner_headers.is_empty() { continue }
     inner = Inner { loops: Map.of(inner_headers, id => (id, InnerLoop.kept(written[id]))) }
     entry = @entry_with_doubling(found.header, none).within(by_header.get(found.header) else Map())
-    add_limits(edit by_header, Study.new(Pass.new(@function, found, @liveness, entry, inner)))
+    pass = Tracer.new(@function, found, @liveness, entry, inner).as_written()
+    add_limits(edit by_header, Study.new(pass))
   }
 
   by_header

@@ -1,5 +1,5 @@
 // Finds a function's loops.
-import ./bytecode { BlockId, Function, Register }
+import ./bytecode { BlockId, Function, Register, Test }
 import ./flow { Flow }
 
 pub data Loop {
@@ -7,6 +7,9 @@ pub data Loop {
   blocks: List<BlockId>,  // In the flow's order, so the header is first. Inner loops are included.
   is_tangled: Bool,       // It, or a loop inside it, can be entered other than by its header.
 }
+
+// The branch that ends `from` leaves a loop for `to`, unless `stay` passes.
+pub data WayOut { from: BlockId, to: BlockId, stay: Test }
 
 // An inner loop comes before the loop that it's in.
 pub fn find(flow: Flow) -> List<Loop> {

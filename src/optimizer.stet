@@ -12,7 +12,7 @@ import ./loops { Loop }
 import ./plans { Obstacle, Plan }
 import ./pretest { Pretest, Shortcut }
 import ./study { Study }
-import ./trace { Pass }
+import ./trace { Tracer }
 
 pub type Verdict =
   | replaced(Plan, instruction_count: Size)
@@ -141,9 +141,15 @@ fn Work.add_shortcut(edit self, found: Loop, edit own: Study) {
 
 // With `at_top`, it's as if the loop made that test at its top, and none at its bottom.
 fn Work.study(self, found: Loop, entry: Ranges, route: Route, at_top: Pretest? = none) -> Study {
-  var pass = Pass.new(@function, found, @liveness, entry, @inner, route)
-  if at_top is some(first) { return Study.new(pass.tested_first(entry, first.stay)) }
-  pass.pretest = pretest.find(@original, @flow, @liveness, found)?.stay
+  tracer = Tracer.new(@function, found, @liveness, entry, @inner, route)
+  if at_top is some(first) {
+    var pass = tracer.tested_first(first.way_out)
+    pass.exits[0].is_moved_to_top = true
+    return Study.new(pass)
+  }
+
+  var pass = tracer.as_written()
+  pass.pretest = pretest.find(@original, @flow, @liveness, found)?.way_out.stay
   Study.new(pass)
 }
 

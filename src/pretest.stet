@@ -2,14 +2,14 @@
 // tests together do what one at the top would.
 import ./bytecode { BlockId, Function, Instruction, Operand, Test }
 import ./flow { Flow, Liveness }
-import ./loops { Loop }
+import ./loops { Loop, WayOut }
 import ./summary { Summary }
 
 pub data Pretest {
   block: BlockId,  // It ends with the first test.
   // What's run between there and the loop. Running it before the test would change nothing.
   setup: List<Instruction>,
-  stay: Test,  // The loop is entered, and goes on, if this passes.
+  way_out: WayOut,  // At the bottom. The loop is only entered if this test passes too.
 }
 
 // What an inner loop and its pretest do together. A pass of an outer loop follows this in place of
@@ -49,7 +49,7 @@ pub fn find(function: Function, flow: Flow, liveness: Liveness, found: Loop) -> 
 
   is_rejoined = landing(function, flow, first.away) == landing(function, flow, last.away)
   if is_same and is_harmless and is_rejoined {
-    Pretest { block, setup, stay: last.test }
+    Pretest { block, setup, way_out: WayOut { from: bottom, to: last.away, stay: last.test } }
   } else {
     none
   }

@@ -4,7 +4,7 @@ import ./facts { Ranges }
 import ./flow { Liveness }
 import ./graph { Condition, Graph, NodeId, Words, word_is_in_range }
 import ./inner { Inner, Route }
-import ./loops { Loop }
+import ./loops { Loop, WayOut }
 import ./summary { Summary }
 import ./word { Comparison, Op }
 
@@ -47,161 +47,223 @@ pub data Pass {
 // What's true on all the paths to some place in the loop.
 pub data State { values: Values, last_exit: Size? = none }
 
-pub fn Pass.new(
+fn State.only(self, live: Set<Register>) -> State {
+  State { values: @values.filter((register, _) => live.has(register)), last_exit: @last_exit }
+}
+
+// Builds a pass, as it walks the loop's blocks.
+pub type Tracer {
+  function: read Function,
+  traced: read Loop,
+  inside: Set<BlockId>,
+  liveness: read Liveness,
+  entry: read Ranges,
+  inner: read Inner,
+  route: Route,
+  pass: Pass,
+}
+
+pub fn Tracer.new(
   function: Function,
   traced: Loop,
   liveness: Liveness,
   entry: Ranges,
   inner: Inner,
   route: Route = Route {},
-) -> Pass {
+) -> Tracer {
   require not traced.is_tangled
 
-  var pass = Pass {
+  pass = Pass {
     header: traced.header,
     graph: Graph.new(function.width),
     written: traced.written_registers(function),
   }
 
-  var first = State { values: Map() }
-  for register in liveness.at(traced.header).keys().sorted() {
-    if not pass.written.has(register) { continue }
-    pass.inputs[register] = pass.graph.input(register, entry.of(:register(register)))
-    first.values[register] = pass.graph.current(register)
+  Tracer { function, traced, inside: Set.of(traced.blocks), liveness, entry, inner, route, pass }
+}
+
+// Follows a pass from the header back to the header.
+pub fn Tracer.as_written(take self) -> Pass {
+  var tracer = self, first = State { values: Map() }
+  header = tracer.traced.header
+  tracer.carry(edit first, tracer.liveness.at(header))
+  last = tracer.walk(first, tracer.traced.blocks, header)
+  tracer.pass.finish(last)
+  tracer.pass
+}
+
+// Follows a pass as if the loop's only test, which ends every pass, began it instead. Since there
+// may then be no pass, each register that has a value at that test is carried from the start.
+pub fn Tracer.tested_first(take self, way_out: WayOut) -> Pass {
+  var tracer = self, first = State { values: Map() }
+  bottom = tracer.function.blocks[way_out.from]
+  var at_test = copy tracer.liveness.at(way_out.from)
+  for instruction in bottom.body {
+    if instruction is :assign(target, _) { at_test.add(target) }
   }
 
-  inside = Set.of(traced.blocks)
-  var waiting = Map.of_pairs([(traced.header, first)])
-  for id in traced.blocks {
+  tracer.carry(edit first, tracer.liveness.at(tracer.traced.header))
+  tracer.carry(edit first, at_test)
+  tracer.add_exit(edit first, way_out)
+
+  position = tracer.traced.blocks.find(way_out.from) else panic("a way out starts in its loop")
+  var last = tracer.walk(first, tracer.traced.blocks[..position], way_out.from)
+  tracer.follow_body(edit last, bottom.body, is_replacement: false)
+  tracer.pass.finish(last)
+  tracer.pass
+}
+
+// Carries these registers from pass to pass, if the loop writes them. A report lists them in the
+// order that they were first carried.
+fn Tracer.carry(edit self, edit first: State, registers: Set<Register>) {
+  for register in registers.keys().sorted() {
+    if not @pass.written.has(register) { continue }
+    @pass.inputs[register] = @pass.graph.input(register, @entry.of(:register(register)))
+    first.values[register] = @pass.graph.current(register)
+  }
+}
+
+// Follows every path from the header through these blocks, and returns the state that gets to
+// `goal`.
+fn Tracer.walk(edit self, take first: State, blocks: [BlockId], goal: BlockId) -> State {
+  var waiting = Map<BlockId, State>()
+  waiting[@traced.header] = first
+  for id in blocks {
     // Nothing leads to the old blocks of an inner loop that has been replaced.
     var state = waiting.swap_remove(id) else continue
-    targets: List<BlockId> = if inner.guard_at(id, route) is some(guard) {
-      pass.follow_summary(edit state, entry, guard.summary)
-      [guard.summary.exit]
-    } else {
-      block = function.blocks[id]
-      if inner.loops.get(id) is some(:kept(written)) { pass.forget(edit state, id, written) }
-      pass.follow_body(edit state, entry, block.body, inner.loops.get(id) is some(:replaced))
-      match block.ending {
-        :branch(_, _, _) if inner.shortcut_from(id, route) is some(shortcut) => {
-          pass.follow_body(edit state, entry, shortcut.setup, is_replacement: false)
-          pass.follow_summary(edit state, entry, shortcut.summary)
-          [shortcut.summary.exit]
-        }
-        :branch(test, taken, otherwise) => {
-          if not inside.has(taken) { pass.add_exit(edit state, entry, test.negated(), id, taken) }
-          if not inside.has(otherwise) { pass.add_exit(edit state, entry, test, id, otherwise) }
-          [taken, otherwise]
-        }
-        else => block.ending.targets()
-      }
-    }
+    targets = @follow_block(edit state, id)
 
     // A state that goes back to an inner header is never read: `forget` has allowed for it.
     for target in targets {
-      if not inside.has(target) { continue }
-      arriving = state.only(liveness.at(target))
+      if not @inside.has(target) { continue }
+      arriving = state.only(@liveness.at(target))
       waiting[target] = if waiting.get(target) is some(other) {
-        pass.merge(other, arriving)
+        @pass.merge(other, arriving)
       } else {
         arriving
       }
     }
   }
 
-  pass.finish(waiting[traced.header])
-  pass
+  waiting[goal]
 }
 
-// Turns the pass of a loop whose only test is at its bottom into that of one that's tested first.
-// Since that may make no pass, it carries all that's read afterward too.
-pub fn Pass.tested_first(take self, entry: Ranges, stay: Test) -> Pass {
-  var pass = self, first = State { values: Map() }
-  bottom = pass.exits.pop() else panic("a loop with a pretest has one exit")
-  pass.next = bottom.values
-  for register in bottom.values.keys().sorted() {
-    pass.inputs[register] = pass.graph.input(register, entry.of(:register(register)))
-    first.values[register] = pass.graph.current(register)
+// Returns the blocks that the pass may go on to.
+fn Tracer.follow_block(edit self, edit state: State, id: BlockId) -> List<BlockId> {
+  if @inner.guard_at(id, @route) is some(guard) {
+    @follow_summary(edit state, guard.summary)
+    return [guard.summary.exit]
   }
 
-  pass.add_exit(edit first, entry, stay, bottom.from, bottom.to)
-  edit top = pass.exits[0]
-  (top.node_count, top.check_count) = (0, 0)
-  (top.is_on_every_pass, top.is_moved_to_top) = (true, true)
-  pass
+  block = @function.blocks[id]
+  match @inner.loops.get(id) {
+    some(:replaced) => {
+      @follow_body(edit state, block.body, is_replacement: true)
+      return block.ending.targets()
+    }
+    some(:kept(written)) => @pass.forget(edit state, id, written)
+    none => {}
+  }
+
+  @follow_body(edit state, block.body, is_replacement: false)
+  @follow_ending(edit state, id)
 }
 
-fn State.only(self, live: Set<Register>) -> State {
-  State { values: @values.filter((register, _) => live.has(register)), last_exit: @last_exit }
+fn Tracer.follow_ending(edit self, edit state: State, from: BlockId) -> List<BlockId> {
+  if @inner.shortcut_from(from, @route) is some(shortcut) {
+    @follow_body(edit state, shortcut.setup, is_replacement: false)
+    @follow_summary(edit state, shortcut.summary)
+    return [shortcut.summary.exit]
+  }
+
+  ending = @function.blocks[from].ending
+  if ending is :branch(test, taken, otherwise) {
+    for (to, stay) in [(taken, test.negated()), (otherwise, test)] {
+      if not @inside.has(to) { @add_exit(edit state, WayOut { from, to, stay }) }
+    }
+  }
+
+  ending.targets()
 }
 
-fn Pass.follow_body(
-  edit self,
-  edit state: State,
-  entry: Ranges,
-  body: [Instruction],
-  is_replacement: Bool,
-) {
+fn Tracer.follow_body(edit self, edit state: State, body: [Instruction], is_replacement: Bool) {
   for instruction in body {
     match instruction {
-      :print(_) => @effect = :prints
+      :print(_) => @pass.effect = :prints
       :assign(target, expression) =>
-        state.values[target] = @evaluate(state, entry, expression, is_replacement)
+        state.values[target] = @evaluate(state, expression, is_replacement)
     }
   }
 }
 
 // Copies an inner loop's check and results from its own graph, for the values that it's entered
 // with.
-fn Pass.follow_summary(edit self, edit state: State, entry: Ranges, summary: Summary) {
+fn Tracer.follow_summary(edit self, edit state: State, summary: Summary) {
   tested = summary.conditions.flat_map(condition => [condition.left, condition.right])
   var copies = Map<NodeId, NodeId>()
   for id in summary.graph.needed_for(tested + summary.results.values()) {
     copies[id] = match summary.graph.nodes[id] {
-      :number(number) => @graph.number(number)
-      :input(register) => @read(state, entry, :register(register))
+      :number(number) => @pass.graph.number(number)
+      :input(register) => @read(state, :register(register))
       :binary(op, left, right) if summary.graph.is_made_nonzero(right) =>
-        @graph.binary(op, copies[left], copies[right])
-      :binary(op, left, right) => @recompute(op, copies[left], copies[right])
+        @pass.graph.binary(op, copies[left], copies[right])
+      :binary(op, left, right) => @pass.recompute(op, copies[left], copies[right])
       :select(comparison, left, right, yes, no) =>
-        @inner_choice(comparison, [left, right, yes, no].map(operand => copies[operand]))
+        @pass.inner_choice(comparison, [left, right, yes, no].map(operand => copies[operand]))
       :current(_) | :unknown(_) => panic("a formula is made only of numbers and inputs")
     }
   }
 
   for Condition { comparison, left, right } in summary.conditions {
-    @inner_checks.push(Condition { comparison, left: copies[left], right: copies[right] })
+    @pass.inner_checks.push(Condition { comparison, left: copies[left], right: copies[right] })
   }
 
   // A replacement doesn't write a register that its loop leaves as it was.
   for register, id in summary.results {
-    if @written.has(register) { state.values[register] = copies[id] }
+    if @pass.written.has(register) { state.values[register] = copies[id] }
   }
 }
 
-fn Pass.read(edit self, state: State, entry: Ranges, operand: Operand) -> NodeId {
+fn Tracer.read(edit self, state: State, operand: Operand) -> NodeId {
   match operand {
-    :number(number) => @graph.number(number)
-    :register(register) if @written.has(register) => state.values[register]
-    :register(register) => @graph.input(register, entry.of(operand))
+    :number(number) => @pass.graph.number(number)
+    :register(register) if @pass.written.has(register) => state.values[register]
+    :register(register) => @pass.graph.input(register, @entry.of(operand))
   }
 }
 
-fn Pass.evaluate(
+fn Tracer.evaluate(
   edit self,
   state: State,
-  entry: Ranges,
   expression: Expression,
   is_replacement: Bool,
 ) -> NodeId {
-  nodes = expression.operands().map(operand => @read(state, entry, operand))
+  nodes = expression.operands().map(operand => @read(state, operand))
   match expression {
     :operand(_) => nodes[0]
-    :select(test, _, _) if is_replacement => @inner_choice(test.comparison, nodes)
-    :select(test, _, _) => @graph.select(test.comparison, nodes[0], nodes[1], nodes[2], nodes[3])
-    :binary(op, _, _) if is_replacement => @recompute(op, nodes[0], nodes[1])
-    :binary(op, _, _) => @compute(op, nodes[0], nodes[1])
+    :select(test, _, _) if is_replacement => @pass.inner_choice(test.comparison, nodes)
+    :select(test, _, _) =>
+      @pass.graph.select(test.comparison, nodes[0], nodes[1], nodes[2], nodes[3])
+    :binary(op, _, _) if is_replacement => @pass.recompute(op, nodes[0], nodes[1])
+    :binary(op, _, _) => @pass.compute(op, nodes[0], nodes[1])
   }
+}
+
+fn Tracer.add_exit(edit self, edit state: State, way_out: WayOut) {
+  WayOut { from, to, stay } = way_out
+  (left, right) = (@read(state, stay.left), @read(state, stay.right))
+  previous = replace(edit state.last_exit, @pass.exits.size)
+  @pass.exits.push(Exit {
+    from,
+    to,
+    comparison: stay.comparison,
+    left,
+    right,
+    values: state.values,
+    previous,
+    node_count: @pass.graph.nodes.size,
+    check_count: @pass.inner_checks.size,
+  })
 }
 
 fn Pass.inner_choice(edit self, comparison: Comparison, operands: [NodeId]) -> NodeId {
@@ -252,29 +314,6 @@ fn Pass.forget(edit self, edit state: State, header: BlockId, written: Set<Regis
   for register, edit value in state.values {
     if written.has(register) { value = @graph.unknown() }
   }
-}
-
-fn Pass.add_exit(
-  edit self,
-  edit state: State,
-  entry: Ranges,
-  stay: Test,
-  from: BlockId,
-  to: BlockId,
-) {
-  (left, right) = (@read(state, entry, stay.left), @read(state, entry, stay.right))
-  previous = replace(edit state.last_exit, @exits.size)
-  @exits.push(Exit {
-    from,
-    to,
-    comparison: stay.comparison,
-    left,
-    right,
-    values: state.values,
-    previous,
-    node_count: @graph.nodes.size,
-    check_count: @inner_checks.size,
-  })
 }
 
 fn Pass.merge(edit self, first: State, second: State) -> State {

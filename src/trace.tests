@@ -17,7 +17,7 @@ pub fn trace_text(body: Str, width: Str = "i8") -> Pass {
   outer = found.pop() else panic("the test has a loop")
   inner = Map.of(found, inner => (inner.header, InnerLoop.kept(inner.written_registers(function))))
   entry = facts.Facts.new(function, flow, liveness).on_entry[outer.header]
-  Pass.new(function, outer, liveness, entry, Inner { loops: inner })
+  Tracer.new(function, outer, liveness, entry, Inner { loops: inner }).as_written()
 }
 
 test "a pass gives each carried register in terms of the last" {
