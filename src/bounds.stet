@@ -7,10 +7,10 @@ import ./flow { Flow, Liveness }
 import ./graph { NodeId }
 import ./inner { Inner, InnerLoop }
 import ./loops { Loop }
-import ./pretest { Pretest }
+import ./pretest { Pretest, View }
 import ./range { Range }
 import ./study { Study }
-import ./trace { Exit, Pass, Tracer }
+import ./trace { Exit, Tracer }
 import ./triangle { Sweep }
 
 type Limits = Map<Register, Range>
@@ -47,34 +47,34 @@ pub fn Bounds.new(
 pub fn Bounds.is_inner(self, header: BlockId) -> Bool { @inner_headers.has(header) }
 
 // The ranges at a first look, on entry to a loop or just before its pretest.
-pub fn Bounds.entry(self, header: BlockId, before: Pretest?) -> Ranges {
-  entry_by(@facts, @function, header, before)
+pub fn Bounds.entry(self, header: BlockId, view: View) -> Ranges {
+  entry_by(@facts, @function, header, view)
 }
 
 // The same at a closer look. Returns none if that adds nothing.
-pub fn Bounds.closer_entry(edit self, header: BlockId, before: Pretest?) -> Ranges? {
+pub fn Bounds.closer_entry(edit self, header: BlockId, view: View) -> Ranges? {
   if not @has_doubling and not @is_inner(header) { return none }
   if @has_doubling and @with_doubling is none {
     @with_doubling = Facts.new(@function, @flow, @liveness, sees_doubling: true)
   }
 
-  var closer = @entry_with_doubling(header, before)
+  var closer = @entry_with_doubling(header, view)
   if @is_inner(header) {
     if @by_header is none { @by_header = @find_limits() }
     if @by_header?.get(header) is some(limits) { closer = closer.within(limits) }
   }
 
-  if closer == @entry(header, before) { none } else { closer }
+  if closer == @entry(header, view) { none } else { closer }
 }
 
-fn Bounds.entry_with_doubling(self, header: BlockId, before: Pretest?) -> Ranges {
-  entry = @entry(header, before)
+fn Bounds.entry_with_doubling(self, header: BlockId, view: View) -> Ranges {
+  entry = @entry(header, view)
   facts = @with_doubling else return entry
-  entry.within(entry_by(facts, @function, header, before).known)
+  entry.within(entry_by(facts, @function, header, view).known)
 }
 
-fn entry_by(facts: Facts, function: Function, header: BlockId, before: Pretest?) -> Ranges {
-  Pretest { block, setup, .. } = before else return facts.on_entry[header]
+fn entry_by(facts: Facts, function: Function, header: BlockId, view: View) -> Ranges {
+  :joined(Pretest { block, setup, .. }) = view else return facts.on_entry[header]
   facts.always[block].after(function.blocks[block].body + setup)
 }
 
@@ -86,9 +86,10 @@ fn Bounds.find_limits(self) -> Map<BlockId, Limits> {
     inner_headers = found.blocks[1..].filter(id => written.has(id))
     if found.is_tangled or inner_headers.is_empty() { continue }
     inner = Inner { loops: Map.of(inner_headers, id => (id, InnerLoop.kept(written[id]))) }
-    entry = @entry_with_doubling(found.header, none).within(by_header.get(found.header) else Map())
-    pass = Tracer.new(@function, found, @liveness, entry, inner).as_written()
-    add_limits(edit by_header, Study.new(pass))
+    entry =
+      @entry_with_doubling(found.header, :alone).within(by_header.get(found.header) else Map())
+    tracer = Tracer.new(@function, found, @liveness, entry, inner)
+    add_limits(edit by_header, Study.new(tracer, :alone))
   }
 
   by_header
@@ -163,7 +164,7 @@ fn carried(study: Study, exit: Exit, sweep: Sweep?, register: Register) -> Range
   }
 
   var first = graph.ranges[study.pass.inputs[register]]
-  if sweep is not none and endless_start(study.pass, register) is some(word) {
+  if sweep is not none and endless_start(study, register) is some(word) {
     first = first.narrow(:ne, Range.exactly(word)) else first
   }
 
@@ -174,8 +175,9 @@ fn carried(study: Study, exit: Exit, sweep: Sweep?, register: Register) -> Range
 
 // The last word only passes a pretest such as `i <= n` if every word does, and then the loop never
 // ends.
-fn endless_start(pass: Pass, register: Register) -> Int? {
-  stay = try pass.pretest
+fn endless_start(study: Study, register: Register) -> Int? {
+  :behind(pretest) = study.view else return none
+  (pass, stay) = (study.pass, pretest.way_out.stay)
   test = try [stay, stay.swapped()].first_where(each => each.left == :register(register))
   if test.right is :register(limit) and pass.written.has(limit) { return none }
   match test.comparison {

@@ -12,7 +12,7 @@ test "no run enters a loop with a register outside its bounds" {
     known = Facts.new(function, flow, liveness)
     var bounds = Bounds.new(function, flow, all_loops, liveness, known)
     narrowed = Map.of_pairs(all_loops.filter_map(found => {
-      (found.header, try bounds.closer_entry(found.header, none))
+      (found.header, try bounds.closer_entry(found.header, :alone))
     }))
 
     if narrowed.is_empty() { continue }

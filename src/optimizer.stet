@@ -10,7 +10,7 @@ import ./guard { Guard }
 import ./inner { Inner, Route }
 import ./loops { Loop }
 import ./plans { Obstacle, Plan }
-import ./pretest { Pretest, Shortcut }
+import ./pretest { Pretest, Shortcut, View }
 import ./study { Study }
 import ./trace { Tracer }
 
@@ -76,16 +76,20 @@ pub fn optimize(original: Function, may_guard: Bool = false) -> Optimized {
 
 // Replaces a loop, gives it a check, or keeps it.
 fn Work.settle(edit self, found: Loop) -> (Study, Verdict) {
-  var (study, entry) = @closest_study(found)
+  view = pretest.find(@original, @flow, @liveness, found).map(each => View.behind(each)) else :alone
+  var (study, entry) = @closest_study(found, view)
   if not plans.has_outright(study, @liveness) and @has_shortcut(found) {
-    plain = @study(found, entry, Route { takes_shortcuts: false })
+    plain = @study(found, entry, Route { takes_shortcuts: false }, view)
     if plans.has_outright(plain, @liveness) { study = plain }
   }
 
-  if @bounds.is_inner(found.header) { @add_shortcut(found, edit study) }
+  if @bounds.is_inner(found.header) and view is :behind(pretest) {
+    @add_shortcut(found, pretest, edit study)
+  }
+
   var verdict = replace_if_safe(edit @function, edit @scratch, found, edit study, @liveness)
   if @may_guard and verdict is :kept(_) {
-    match take @try_guard(found, entry) {
+    match take @try_guard(found, entry, view) {
       (_, :kept(:might_not_end)) => {}  // It can't have a check, so it's left as it was.
       (_, :kept(obstacle)) => verdict = :kept(obstacle)
       // What follows from the inner checks is only shown if this loop makes them too.
@@ -102,11 +106,11 @@ fn Work.settle(edit self, found: Loop) -> (Study, Verdict) {
   (study, verdict)
 }
 
-fn Work.try_guard(edit self, found: Loop, entry: Ranges) -> (Study, Verdict) {
-  var plain = @study(found, entry, Route { passes_checks: true, takes_shortcuts: false })
+fn Work.try_guard(edit self, found: Loop, entry: Ranges, view: View) -> (Study, Verdict) {
+  var plain = @study(found, entry, Route { passes_checks: true, takes_shortcuts: false }, view)
   verdict = guard_if_safe(edit @inner.guards, found, edit plain, @liveness)
   if verdict is :kept(_) and @has_shortcut(found) {
-    var study = @study(found, entry, Route { passes_checks: true })
+    var study = @study(found, entry, Route { passes_checks: true }, view)
     other = guard_if_safe(edit @inner.guards, found, edit study, @liveness)
     if other is not :kept(:inner_loop) { return (study, other) }
   }
@@ -120,18 +124,17 @@ fn Work.has_shortcut(self, found: Loop) -> Bool { found.blocks.any(id => @inner.
 
 // If a loop has a pretest, those around it take the two as one loop that's tested at its top.
 // The loop's own study stands, unless it has no plan and that one does, as when it's never entered.
-fn Work.add_shortcut(edit self, found: Loop, edit own: Study) {
-  first = pretest.find(@original, @flow, @liveness, found) else return
-  var (study, entry) = @closest_study(found, first)
+fn Work.add_shortcut(edit self, found: Loop, pretest: Pretest, edit own: Study) {
+  var (study, entry) = @closest_study(found, :joined(pretest))
   (plan, check) = (plans.outright(study, @liveness), List<Condition>()) catch _ {
     if not @may_guard { return }
-    study = @study(found, entry, Route { passes_checks: true }, first)
+    study = @study(found, entry, Route { passes_checks: true }, :joined(pretest))
     plans.with_check(edit study, @liveness) catch _ { return }
   }
 
   is_only_way = check.is_empty() and not plans.has_outright(own, @liveness)
-  @inner.shortcuts[first.block] = Shortcut {
-    setup: first.setup,
+  @inner.shortcuts[pretest.block] = Shortcut {
+    setup: pretest.setup,
     summary: plan.summary(edit study, check),
     is_only_way,
   }
@@ -139,28 +142,18 @@ fn Work.add_shortcut(edit self, found: Loop, edit own: Study) {
   if is_only_way { own = study }
 }
 
-// With `at_top`, it's as if the loop made that test at its top, and none at its bottom.
-fn Work.study(self, found: Loop, entry: Ranges, route: Route, at_top: Pretest? = none) -> Study {
-  tracer = Tracer.new(@function, found, @liveness, entry, @inner, route)
-  if at_top is some(first) {
-    var pass = tracer.tested_first(first.way_out)
-    pass.exits[0].is_moved_to_top = true
-    return Study.new(pass)
-  }
-
-  var pass = tracer.as_written()
-  pass.pretest = pretest.find(@original, @flow, @liveness, found)?.way_out.stay
-  Study.new(pass)
+fn Work.study(self, found: Loop, entry: Ranges, route: Route, view: View) -> Study {
+  Study.new(Tracer.new(@function, found, @liveness, entry, @inner, route), view)
 }
 
 // Studies a loop, and if that leaves flaws, takes a closer look at its ranges. Returns the better
 // study, and the ranges that it started from.
-fn Work.closest_study(edit self, found: Loop, at_top: Pretest? = none) -> (Study, Ranges) {
-  entry = @bounds.entry(found.header, at_top)
-  first = @study(found, entry, Route {}, at_top)
+fn Work.closest_study(edit self, found: Loop, view: View) -> (Study, Ranges) {
+  entry = @bounds.entry(found.header, view)
+  first = @study(found, entry, Route {}, view)
   flaws = flaw_count(first, @liveness)
-  if flaws > 0 and @bounds.closer_entry(found.header, at_top) is some(closer) {
-    second = @study(found, closer, Route {}, at_top)
+  if flaws > 0 and @bounds.closer_entry(found.header, view) is some(closer) {
+    second = @study(found, closer, Route {}, view)
     if flaw_count(second, @liveness) < flaws { return (second, closer) }
   }
 

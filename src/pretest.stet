@@ -12,6 +12,12 @@ pub data Pretest {
   way_out: WayOut,  // At the bottom. The loop is only entered if this test passes too.
 }
 
+// What a study makes of its loop's pretest.
+pub type View =
+  | alone            // There's none, or it's ignored.
+  | behind(Pretest)  // The loop is as it's written, and is known to have passed the pretest.
+  | joined(Pretest)  // The two are one loop that's tested at its top, and may make no pass.
+
 // What an inner loop and its pretest do together. A pass of an outer loop follows this in place of
 // both, since it would otherwise fork at the pretest, and know nothing of what the two ways leave.
 pub data Shortcut {

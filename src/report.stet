@@ -114,7 +114,7 @@ fn exit_lines(
 // N counts the times that the test lets the loop go on. Whatever is before the test runs once more.
 fn passes_text(function: Function, study: Study, exit: Exit) -> Str {
   is_at_top = exit.from == study.pass.header and function.blocks[exit.from].body.is_empty()
-  if is_at_top or exit.is_moved_to_top { return "N" }
+  if is_at_top or study.view is :joined(_) { return "N" }
   is_at_bottom = function.blocks[exit.from].ending.targets().any(target => {
     block = function.blocks[target]
     target == study.pass.header

@@ -1,16 +1,23 @@
 // What one pass of a loop shows: a formula for each variable, and a trip count for each exit.
-import ./trace { Pass }
+import ./pretest { View }
+import ./trace { Pass, Tracer }
 import ./trips { Trips }
 import ./variables { Solution }
 
 pub data Study {
+  view: View,
   pass: Pass,
   solution: Solution,
   trips: List<Trips?>,  // For each of the pass's exits, unless a pass can avoid it.
 }
 
-pub fn Study.new(take traced: Pass) -> Study {
-  var pass = traced, all_trips = List<Trips?>()
+pub fn Study.new(take tracer: Tracer, view: View) -> Study {
+  var pass = match view {
+    :alone | :behind(_) => tracer.as_written()
+    :joined(pretest) => tracer.tested_first(pretest.way_out)
+  }
+
+  var all_trips = List<Trips?>()
   var solution = variables.solve(edit pass)
   for exit in pass.exits {
     sides = (solution.side_of(pass, exit, exit.left), solution.side_of(pass, exit, exit.right))
@@ -26,7 +33,7 @@ pub fn Study.new(take traced: Pass) -> Study {
     solution = solution.bounded_by(edit pass, pass.exits[index])
   }
 
-  Study { pass, solution, trips: all_trips }
+  Study { view, pass, solution, trips: all_trips }
 }
 
 // A counter that depends on an inner loop might skip when that one's check fails.

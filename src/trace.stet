@@ -1,5 +1,5 @@
 // Follows one pass of a loop with symbolic values, down all of its paths at once.
-import ./bytecode { BlockId, Expression, Function, Instruction, Operand, Register, Test }
+import ./bytecode { BlockId, Expression, Function, Instruction, Operand, Register }
 import ./facts { Ranges }
 import ./flow { Liveness }
 import ./graph { Condition, Graph, NodeId, Words, word_is_in_range }
@@ -23,7 +23,6 @@ pub data Exit {
   node_count: Size,   // The nodes from here on are only computed by a pass that goes on.
   check_count: Size,  // Likewise for the inner checks.
   is_on_every_pass: Bool = false,
-  is_moved_to_top: Bool = false,  // It's at the bottom, but is taken together with a pretest.
 }
 
 pub type Effect = prints | might_divide_by_zero
@@ -37,7 +36,6 @@ pub data Pass {
   exits: List<Exit> = [],
   effect: Effect? = none,
   has_inner_loop: Bool = false,
-  pretest: Test? = none,  // The test at its bottom, if that was also passed on the way in.
   inner_starts: Map<BlockId, State> = Map(),  // On reaching each inner loop that's kept.
   // The selects in inner loops' arithmetic, such as their counts.
   inner_choices: Set<NodeId> = Set(),
