@@ -9,7 +9,7 @@ pub type InnerLoop = kept(written: Set<Register>) | replaced
 pub data Inner {
   loops: Map<BlockId, InnerLoop> = Map(),     // By their headers.
   guards: Map<BlockId, Guard> = Map(),        // The same, for kept ones that have a check.
-  shortcuts: Map<BlockId, Shortcut> = Map(),  // By the blocks that they leave from.
+  shortcuts: Map<BlockId, Shortcut> = Map(),  // By their pretests' blocks.
 }
 
 // How a pass gets through the loops inside it.

@@ -1,18 +1,18 @@
 // Studies each loop of a function, from the inside out, and replaces those that it safely can.
 import ./bounds { Bounds }
 import ./bytecode { BlockId, Function }
+import ./choice { Choice, Subject }
 import ./dead_code
 import ./emit { Scratch }
-import ./facts { Facts, Ranges }
+import ./facts { Facts }
 import ./flow { Flow, Liveness }
 import ./graph { Condition }
 import ./guard { Guard }
-import ./inner { Inner, Route }
+import ./inner { Inner }
 import ./loops { Loop }
 import ./plans { Obstacle, Plan }
-import ./pretest { Pretest, Shortcut, View }
+import ./pretest
 import ./study { Study }
-import ./trace { Tracer }
 
 pub type Verdict =
   | replaced(Plan, instruction_count: Size)
@@ -74,29 +74,31 @@ pub fn optimize(original: Function, may_guard: Bool = false) -> Optimized {
   Optimized { function, findings }
 }
 
-// Replaces a loop, gives it a check, or keeps it.
+// Replaces a loop, gives it a check, or keeps it, and notes that for the loops around it.
 fn Work.settle(edit self, found: Loop) -> (Study, Verdict) {
-  view = pretest.find(@original, @flow, @liveness, found).map(each => View.behind(each)) else :alone
-  var (study, entry) = @closest_study(found, view)
-  if not plans.has_outright(study, @liveness) and @has_shortcut(found) {
-    plain = @study(found, entry, Route { takes_shortcuts: false }, view)
-    if plans.has_outright(plain, @liveness) { study = plain }
+  subject = Subject {
+    found,
+    pretest: pretest.find(@original, @flow, @liveness, found),
+    function: @function,
+    liveness: @liveness,
+    inner: @inner,
+    may_guard: @may_guard,
   }
 
-  if @bounds.is_inner(found.header) and view is :behind(pretest) {
-    @add_shortcut(found, pretest, edit study)
-  }
-
-  var verdict = replace_if_safe(edit @function, edit @scratch, found, edit study, @liveness)
-  if @may_guard and verdict is :kept(_) {
-    match take @try_guard(found, entry, view) {
-      (_, :kept(:might_not_end)) => {}  // It can't have a check, so it's left as it was.
-      (_, :kept(obstacle)) => verdict = :kept(obstacle)
-      // What follows from the inner checks is only shown if this loop makes them too.
-      (hopeful, guarded) => (study, verdict) = (hopeful.with_warning_of(study), guarded)
+  Choice { study: chosen, decision, shortcut } = subject.choose(edit @bounds)
+  var study = chosen
+  verdict: Verdict = match take decision {
+    :replace => replace_if_safe(edit @function, edit @scratch, found, edit study, @liveness)
+    :guard(plan, check) => {
+      // A check needs new blocks, so it isn't written until all the loops have been studied.
+      summary = plan.summary(edit study, check)
+      @inner.guards[found.header] = Guard { summary, inside: Set.of(found.blocks) }
+      :guarded(plan, check)
     }
+    :keep(obstacle) => :kept(obstacle)
   }
 
+  if take shortcut is some(made) { @inner.shortcuts[made.pretest.block] = made }
   @inner.loops[found.header] = if verdict is :replaced(_, _) {
     :replaced
   } else {
@@ -104,67 +106,6 @@ fn Work.settle(edit self, found: Loop) -> (Study, Verdict) {
   }
 
   (study, verdict)
-}
-
-fn Work.try_guard(edit self, found: Loop, entry: Ranges, view: View) -> (Study, Verdict) {
-  var plain = @study(found, entry, Route { passes_checks: true, takes_shortcuts: false }, view)
-  verdict = guard_if_safe(edit @inner.guards, found, edit plain, @liveness)
-  if verdict is :kept(_) and @has_shortcut(found) {
-    var study = @study(found, entry, Route { passes_checks: true }, view)
-    other = guard_if_safe(edit @inner.guards, found, edit study, @liveness)
-    if other is not :kept(:inner_loop) { return (study, other) }
-  }
-
-  (plain, verdict)
-}
-
-// A shortcut doesn't know that its loop's pretest has passed, so it may need a check, or change a
-// register, where the loop doesn't. So a loop around it is tried both ways.
-fn Work.has_shortcut(self, found: Loop) -> Bool { found.blocks.any(id => @inner.shortcuts.has(id)) }
-
-// If a loop has a pretest, those around it take the two as one loop that's tested at its top.
-// The loop's own study stands, unless it has no plan and that one does, as when it's never entered.
-fn Work.add_shortcut(edit self, found: Loop, pretest: Pretest, edit own: Study) {
-  var (study, entry) = @closest_study(found, :joined(pretest))
-  (plan, check) = (plans.outright(study, @liveness), List<Condition>()) catch _ {
-    if not @may_guard { return }
-    study = @study(found, entry, Route { passes_checks: true }, :joined(pretest))
-    plans.with_check(edit study, @liveness) catch _ { return }
-  }
-
-  is_only_way = check.is_empty() and not plans.has_outright(own, @liveness)
-  @inner.shortcuts[pretest.block] = Shortcut {
-    setup: pretest.setup,
-    summary: plan.summary(edit study, check),
-    is_only_way,
-  }
-
-  if is_only_way { own = study }
-}
-
-fn Work.study(self, found: Loop, entry: Ranges, route: Route, view: View) -> Study {
-  Study.new(Tracer.new(@function, found, @liveness, entry, @inner, route), view)
-}
-
-// Studies a loop, and if that leaves flaws, takes a closer look at its ranges. Returns the better
-// study, and the ranges that it started from.
-fn Work.closest_study(edit self, found: Loop, view: View) -> (Study, Ranges) {
-  entry = @bounds.entry(found.header, view)
-  first = @study(found, entry, Route {}, view)
-  flaws = flaw_count(first, @liveness)
-  if flaws > 0 and @bounds.closer_entry(found.header, view) is some(closer) {
-    second = @study(found, closer, Route {}, view)
-    if flaw_count(second, @liveness) < flaws { return (second, closer) }
-  }
-
-  (first, entry)
-}
-
-// Counts the warnings, and one more each if the loop has an effect, and if it has to be kept.
-fn flaw_count(study: Study, liveness: Liveness) -> Int {
-  study.trips.count(solved => solved is not some(:certain(_)))
-    + Int(study.pass.effect is not none)
-    + Int(not plans.has_outright(study, liveness))
 }
 
 // The header becomes the replacement, and nothing leads to the loop's other blocks any more.
@@ -190,20 +131,4 @@ fn replace_if_safe(
   edit header = function.blocks[replaced.header]
   (header.body, header.ending) = (code, :jump(study.pass.exits[0].to))
   :replaced(plan, header.body.size)
-}
-
-// The code isn't changed until all the loops have been studied, since a check needs new blocks.
-fn guard_if_safe(
-  edit guards: Map<BlockId, Guard>,
-  guarded: Loop,
-  edit study: Study,
-  liveness: Liveness,
-) -> Verdict {
-  (plan, check) = plans.with_check(edit study, liveness) catch obstacle { return :kept(obstacle) }
-  guards[guarded.header] = Guard {
-    summary: plan.summary(edit study, check),
-    inside: Set.of(guarded.blocks),
-  }
-
-  :guarded(plan, check)
 }

@@ -114,11 +114,6 @@ pub fn Plan.nodes(self, edit graph: Graph) -> Map<Register, NodeId> {
   nodes
 }
 
-pub fn has_outright(study: Study, liveness: Liveness) -> Bool {
-  _ = outright(study, liveness) catch _ { return false }
-  true
-}
-
 pub fn Plan.summary(self, edit study: Study, check: [Condition]) -> Summary {
   results = @nodes(edit study.pass.graph)
   Summary { graph: study.pass.graph, conditions: check, results, exit: study.pass.exits[0].to }

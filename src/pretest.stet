@@ -21,7 +21,7 @@ pub type View =
 // What an inner loop and its pretest do together. A pass of an outer loop follows this in place of
 // both, since it would otherwise fork at the pretest, and know nothing of what the two ways leave.
 pub data Shortcut {
-  setup: List<Instruction>,
+  pretest: Pretest,
   summary: Summary,
   // The loop was replaced by this too, and may now keep a value that wasn't live at its header.
   is_only_way: Bool = false,

@@ -169,7 +169,7 @@ fn Tracer.follow_block(edit self, edit state: State, id: BlockId) -> List<BlockI
 
 fn Tracer.follow_ending(edit self, edit state: State, from: BlockId) -> List<BlockId> {
   if @inner.shortcut_from(from, @route) is some(shortcut) {
-    @follow_body(edit state, shortcut.setup, is_replacement: false)
+    @follow_body(edit state, shortcut.pretest.setup, is_replacement: false)
     @follow_summary(edit state, shortcut.summary)
     return [shortcut.summary.exit]
   }
