@@ -10,8 +10,8 @@ import ./loops { Loop }
 import ./pretest { Pretest, View }
 import ./range { Range }
 import ./study { Study }
+import ./sweep { Sweep }
 import ./trace { Exit, Tracer }
-import ./triangle { Sweep }
 
 type Limits = Map<Register, Range>
 

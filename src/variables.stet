@@ -3,8 +3,9 @@ import ./bytecode { Register }
 import ./graph { Condition, Graph, NodeId }
 import ./piecewise { Piecewise }
 import ./series { Series }
+import ./sweep { Sweep }
 import ./trace { Exit, Pass }
-import ./triangle { Sweep }
+import ./triangle
 import ./trips { Side }
 
 pub type Formula =
@@ -84,7 +85,7 @@ fn Solution.shape_of(self, edit graph: Graph, id: NodeId, inner_choices: Set<Nod
       if not inner_choices.has(id) { return :other }
       (some(sweep), some(a), some(b)) =
         (@sweep, @series_of(left), @series_of(right)) else return :other
-      :known(sweep.inner_count(edit graph, id, a, b) else return :other)
+      :known(triangle.inner_count(sweep, edit graph, id, a, b) else return :other)
     }
   }
 }
