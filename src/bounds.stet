@@ -2,9 +2,10 @@
 // counters around it can go, since facts.stet only bounds one by an ordering that it has just
 // passed, and not by `!=` or a test at the bottom.
 import ./bytecode { BlockId, Function, Register }
+import ./doubling
 import ./facts { Facts, Ranges }
 import ./flow { Flow, Liveness }
-import ./graph { NodeId }
+import ./graph { NodeId, binary_range }
 import ./inner { Inner, InnerLoop }
 import ./loops { Loop }
 import ./pretest { Pretest, View }
@@ -37,10 +38,7 @@ pub fn Bounds.new(
 ) -> Bounds {
   headers = Set.of(loops.map(found => found.header))
   inner_headers = Set.of(loops.flat_map(found => found.blocks[1..].filter(id => headers.has(id))))
-  has_doubling = function.blocks.any(block => {
-    block.body.any(each => each is :assign(_, :binary(:add, left, right)) and left == right)
-  })
-
+  has_doubling = doubling.is_in(function)
   Bounds { function, flow, loops, liveness, facts, inner_headers, has_doubling }
 }
 
@@ -55,7 +53,7 @@ pub fn Bounds.entry(self, header: BlockId, view: View) -> Ranges {
 pub fn Bounds.closer_entry(edit self, header: BlockId, view: View) -> Ranges? {
   if not @has_doubling and not @is_inner(header) { return none }
   if @has_doubling and @with_doubling is none {
-    @with_doubling = Facts.new(@function, @flow, @liveness, sees_doubling: true)
+    @with_doubling = Facts.new(doubling.with_products(@function), @flow, @liveness)
   }
 
   var closer = @entry_with_doubling(header, view)
@@ -67,6 +65,8 @@ pub fn Bounds.closer_entry(edit self, header: BlockId, view: View) -> Ranges? {
   if closer == @entry(header, view) { none } else { closer }
 }
 
+// That x + x is even is left for a closer look, since it may show that a loop is never reached, and
+// nothing is known of such a loop.
 fn Bounds.entry_with_doubling(self, header: BlockId, view: View) -> Ranges {
   entry = @entry(header, view)
   facts = @with_doubling else return entry
@@ -135,8 +135,7 @@ fn of_nodes(study: Study, exit: Exit, sweep: Sweep?, is_tested: Bool) -> List<Ra
   for id in 0..study.solution.node_count() {
     found = match graph.nodes[id] {
       :current(register) => carried(study, exit, sweep, register) else graph.ranges[id]
-      :binary(:add, left, right) if left == right => range.doubled(graph.width, ranges[left])
-      :binary(op, left, right) => range.apply(op, graph.width, ranges[left], ranges[right])
+      :binary(op, left, right) => binary_range(op, graph.width, left, right, ranges)
       :select(_, _, _, yes, no) => ranges[yes].join(ranges[no])
       else => graph.ranges[id]
     }

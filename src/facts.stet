@@ -6,11 +6,7 @@ import ./range { Range }
 import ./word { Width }
 
 // The ranges at one place in the code. A register that isn't listed may hold any word.
-pub type Ranges {
-  width: Width,
-  sees_doubling: Bool,
-  pub readonly known: Map<Register, Range> = Map(),
-}
+pub type Ranges { width: Width, pub readonly known: Map<Register, Range> = Map() }
 
 pub fn Ranges.of(self, operand: Operand) -> Range {
   match operand {
@@ -37,15 +33,8 @@ pub data Facts {
   on_entry: List<Ranges>,
 }
 
-// With `sees_doubling`, x + x is known to be even. That's left for a closer look, since it may show
-// that a loop is never reached, and nothing is known of such a loop.
-pub fn Facts.new(
-  function: Function,
-  flow: Flow,
-  liveness: Liveness,
-  sees_doubling: Bool = false,
-) -> Facts {
-  nothing_known = Ranges { width: function.width, sees_doubling }
+pub fn Facts.new(function: Function, flow: Flow, liveness: Liveness) -> Facts {
+  nothing_known = Ranges { width: function.width }
   var entering = List<Ranges?>.filled(function.blocks.size, none)
   var at_start = List<Ranges?>.filled(function.blocks.size, none)
   at_start[0] = nothing_known
@@ -105,8 +94,6 @@ pub fn Ranges.after(take self, code: [Instruction]) -> Ranges {
 fn Ranges.evaluate(self, expression: Expression) -> Range {
   match expression {
     :operand(operand) => @of(operand)
-    :binary(:add, left, right) if @sees_doubling and left == right =>
-      range.doubled(@width, @of(left))
     :binary(op, left, right) => range.apply(op, @width, @of(left), @of(right))
     :select(_, yes, no) => @of(yes).join(@of(no))
   }
@@ -124,7 +111,7 @@ fn Ranges.assuming(self, test: Test) -> Ranges? {
 }
 
 fn Ranges.only(self, registers: Set<Register>) -> Ranges {
-  var kept = Ranges { width: @width, sees_doubling: @sees_doubling }
+  var kept = Ranges { width: @width }
   for register in registers { kept.known[register] = @of(:register(register)) }
   kept
 }

@@ -3,6 +3,7 @@
 part proofs/graph
 
 import ./bytecode { Register }
+import ./doubling { is_doubling }
 import ./range { Range }
 import ./word { Comparison, Op, Width }
 
@@ -185,11 +186,13 @@ pub fn Graph.binary(edit self, op: Op, left: NodeId, right: NodeId) -> NodeId {
   }
 
   if @simplified(op, left, right) is some(id) { return id }
-  if op is :add and left == right {
-    return @intern(:binary(op, left, right), range.doubled(@width, @ranges[left]))
-  }
+  @intern(:binary(op, left, right), binary_range(op, @width, left, right, @ranges))
+}
 
-  @intern(:binary(op, left, right), range.apply(op, @width, @ranges[left], @ranges[right]))
+// The range of an operation on two nodes, given a range for each node.
+pub fn binary_range(op: Op, width: Width, left: NodeId, right: NodeId, ranges: [Range]) -> Range {
+  if is_doubling(op, left, right) { return range.doubled(width, ranges[left]) }
+  range.apply(op, width, ranges[left], ranges[right])
 }
 
 pub fn Graph.with_number(edit self, op: Op, left: NodeId, number: Int) -> NodeId {
