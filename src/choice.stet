@@ -1,8 +1,8 @@
 // Chooses which study of a loop wins. Studies differ in their view of the loop's pretest, in the
 // ranges that they start from, and in their route through the loops inside.
-import ./bounds { Bounds }
 import ./bytecode { Function }
-import ./facts { Ranges }
+import ./entries { Entries }
+import ./facts { RegisterRanges }
 import ./flow { Liveness }
 import ./graph { Condition }
 import ./inner { Inner, Route }
@@ -32,9 +32,9 @@ pub data Choice { study: Study, decision: Decision, shortcut: Shortcut? }
 // 2. The loop joined to its pretest, which may show that it's never entered.
 // 3. With --guard, the loop as it's written, behind a check.
 // If none has, the loop is kept, and the first is reported.
-pub fn Subject.choose(self, edit bounds: Bounds) -> Choice {
-  written = @as_written(edit bounds)
-  joined = @joined_to_pretest(edit bounds)
+pub fn Subject.choose(self, edit entries: Entries) -> Choice {
+  written = @as_written(edit entries)
+  joined = @joined_to_pretest(edit entries)
   obstacle = written.obstacle
     else return Choice { study: written.study, decision: :replace, shortcut: joined?.shortcut }
 
@@ -60,16 +60,16 @@ pub fn Subject.choose(self, edit bounds: Bounds) -> Choice {
 
 // A study that counts on no check, and the ranges that it started from. It has a plan unless it has
 // an obstacle.
-type Attempt { study: Study, entry: Ranges, obstacle: Obstacle? }
+type Attempt { study: Study, entry: RegisterRanges, obstacle: Obstacle? }
 
 // A study whose plan is for when its check passes.
 type Planned { study: Study, plan: Plan, check: List<Condition> }
 
 // Shortcuts go first, since a pass that doesn't take one loses track of what its loop writes. So
 // theirs are the formulas to show, even if the loop is kept.
-fn Subject.as_written(self, edit bounds: Bounds) -> Attempt {
+fn Subject.as_written(self, edit entries: Entries) -> Attempt {
   view: View = if @pretest is some(pretest) { :behind(pretest) } else { :alone }
-  by_shortcuts = @closest_attempt(edit bounds, view)
+  by_shortcuts = @closest_attempt(edit entries, view)
   if by_shortcuts.obstacle is none or not @has_shortcut() { return by_shortcuts }
 
   long_way = @attempt(view, by_shortcuts.entry, Route { takes_shortcuts: false })
@@ -96,16 +96,16 @@ type Joined { study: Study, shortcut: Shortcut }
 
 // Returns none unless it's an inner loop with a pretest, and the two have a plan, if need be with a
 // check.
-fn Subject.joined_to_pretest(self, edit bounds: Bounds) -> Joined? {
-  if not bounds.is_inner(@found.header) { return none }
+fn Subject.joined_to_pretest(self, edit entries: Entries) -> Joined? {
+  if not entries.is_inner(@found.header) { return none }
   pretest = try @pretest
-  var planned = try @plan_by_shortcuts(edit bounds, :joined(pretest))
+  var planned = try @plan_by_shortcuts(edit entries, :joined(pretest))
   summary = planned.plan.summary(edit planned.study, planned.check)
   Joined { study: planned.study, shortcut: Shortcut { pretest, summary } }
 }
 
-fn Subject.plan_by_shortcuts(self, edit bounds: Bounds, view: View) -> Planned? {
-  Attempt { study, entry, .. } = @closest_attempt(edit bounds, view)
+fn Subject.plan_by_shortcuts(self, edit entries: Entries, view: View) -> Planned? {
+  Attempt { study, entry, .. } = @closest_attempt(edit entries, view)
   plan = plans.outright(study, @liveness) catch _ {
     if not @may_guard { return none }
     return @plan_with_check(view, entry, takes_shortcuts: true) catch _ { return none }
@@ -115,11 +115,11 @@ fn Subject.plan_by_shortcuts(self, edit bounds: Bounds, view: View) -> Planned? 
 }
 
 // Starts from the ranges at a first look, unless those at a closer look leave fewer flaws.
-fn Subject.closest_attempt(self, edit bounds: Bounds, view: View) -> Attempt {
-  first = @attempt(view, bounds.entry(@found.header, view), Route {})
+fn Subject.closest_attempt(self, edit entries: Entries, view: View) -> Attempt {
+  first = @attempt(view, entries.first_look(@found.header, view), Route {})
   if first.flaw_count() == 0 { return first }
 
-  closer = bounds.closer_entry(@found.header, view) else return first
+  closer = entries.closer_look(@found.header, view) else return first
   second = @attempt(view, closer, Route {})
   if second.flaw_count() < first.flaw_count() { second } else { first }
 }
@@ -131,19 +131,23 @@ fn Attempt.flaw_count(self) -> Int {
     + Int(@obstacle is not none)
 }
 
-fn Subject.attempt(self, view: View, take entry: Ranges, route: Route) -> Attempt {
+fn Subject.attempt(self, view: View, take entry: RegisterRanges, route: Route) -> Attempt {
   study = @study(view, entry, route)
   _ = plans.outright(study, @liveness) catch obstacle { return Attempt { study, entry, obstacle } }
   Attempt { study, entry, obstacle: none }
 }
 
-fn Subject.plan_with_check(self, view: View, entry: Ranges, takes_shortcuts: Bool) -> Planned
-    fails Obstacle {
+fn Subject.plan_with_check(
+  self,
+  view: View,
+  entry: RegisterRanges,
+  takes_shortcuts: Bool,
+) -> Planned fails Obstacle {
   var study = @study(view, entry, Route { passes_checks: true, takes_shortcuts })
   (plan, check) = plans.with_check(edit study, @liveness)
   Planned { study, plan, check }
 }
 
-fn Subject.study(self, view: View, entry: Ranges, route: Route) -> Study {
+fn Subject.study(self, view: View, entry: RegisterRanges, route: Route) -> Study {
   Study.new(Tracer.new(@function, @found, @liveness, entry, @inner, route), view)
 }

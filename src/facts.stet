@@ -6,37 +6,45 @@ import ./range { Range }
 import ./word { Width }
 
 // The ranges at one place in the code. A register that isn't listed may hold any word.
-pub type Ranges { width: Width, pub readonly known: Map<Register, Range> = Map() }
+pub type RegisterRanges { width: Width, known: Map<Register, Range> = Map() }
 
-pub fn Ranges.of(self, operand: Operand) -> Range {
+pub fn RegisterRanges.new(width: Width) -> RegisterRanges { RegisterRanges { width } }
+
+pub fn RegisterRanges.of(self, operand: Operand) -> Range {
   match operand {
     :register(register) => @known.get(register) else Range.full(@width)
     :number(number) => Range.exactly(number)
   }
 }
 
-// Adds what's known of some registers in another way.
-pub fn Ranges.within(take self, bounds: Map<Register, Range>) -> Ranges {
+// Adds what's known of the same place in another way. Where the two disagree, the place is never
+// reached, and the other's range is taken.
+pub fn RegisterRanges.within(take self, other: RegisterRanges) -> RegisterRanges {
   var ranges = self
-  for register, bound in bounds {
-    ranges.known[register] = ranges.of(:register(register)).within(bound)
+  for register, range in other.known {
+    ranges.known[register] = ranges.of(:register(register)).within(range)
   }
 
   ranges
 }
 
+// Adds what's known of one register. If that disagrees, the register keeps the range that it had.
+pub fn RegisterRanges.confine(edit self, register: Register, range: Range) {
+  @known[register] = range.within(@of(:register(register)))
+}
+
 // The ranges at the start of each block.
 pub data Facts {
-  always: List<Ranges>,
+  always: List<RegisterRanges>,
   // These leave out the edges that lead backward. So at a loop's header, they hold before the first
   // pass.
-  on_entry: List<Ranges>,
+  on_entry: List<RegisterRanges>,
 }
 
 pub fn Facts.new(function: Function, flow: Flow, liveness: Liveness) -> Facts {
-  nothing_known = Ranges { width: function.width }
-  var entering = List<Ranges?>.filled(function.blocks.size, none)
-  var at_start = List<Ranges?>.filled(function.blocks.size, none)
+  nothing_known = RegisterRanges.new(function.width)
+  var entering = List<RegisterRanges?>.filled(function.blocks.size, none)
+  var at_start = List<RegisterRanges?>.filled(function.blocks.size, none)
   at_start[0] = nothing_known
 
   // Taking the earliest block first settles each loop before the code that follows it.
@@ -65,9 +73,13 @@ pub fn Facts.new(function: Function, flow: Flow, liveness: Liveness) -> Facts {
 fn is_earlier(a: Size, b: Size) -> Bool { a < b }
 
 // Runs a block on ranges, and returns each edge that it may leave by.
-fn edges_from(function: Function, id: BlockId, take start: Ranges) -> List<(BlockId, Ranges)> {
+fn edges_from(
+  function: Function,
+  id: BlockId,
+  take start: RegisterRanges,
+) -> List<(BlockId, RegisterRanges)> {
   ranges = start.after(function.blocks[id].body)
-  var edges = List<(BlockId, Ranges)>()
+  var edges = List<(BlockId, RegisterRanges)>()
   match function.blocks[id].ending {
     :jump(target) => edges.push((target, ranges))
     :branch(test, taken, otherwise) => {
@@ -80,7 +92,7 @@ fn edges_from(function: Function, id: BlockId, take start: Ranges) -> List<(Bloc
   edges
 }
 
-pub fn Ranges.after(take self, code: [Instruction]) -> Ranges {
+pub fn RegisterRanges.after(take self, code: [Instruction]) -> RegisterRanges {
   var ranges = self
   for instruction in code {
     if instruction is :assign(target, expression) {
@@ -91,7 +103,7 @@ pub fn Ranges.after(take self, code: [Instruction]) -> Ranges {
   ranges
 }
 
-fn Ranges.evaluate(self, expression: Expression) -> Range {
+fn RegisterRanges.evaluate(self, expression: Expression) -> Range {
   match expression {
     :operand(operand) => @of(operand)
     :binary(op, left, right) => range.apply(op, @width, @of(left), @of(right))
@@ -100,7 +112,7 @@ fn Ranges.evaluate(self, expression: Expression) -> Range {
 }
 
 // Returns none if the test can't pass.
-fn Ranges.assuming(self, test: Test) -> Ranges? {
+fn RegisterRanges.assuming(self, test: Test) -> RegisterRanges? {
   (left, right) = (@of(test.left), @of(test.right))
   new_left = try left.narrow(test.comparison, right)
   new_right = try right.narrow(test.comparison.swapped(), left)
@@ -110,14 +122,14 @@ fn Ranges.assuming(self, test: Test) -> Ranges? {
   narrowed
 }
 
-fn Ranges.only(self, registers: Set<Register>) -> Ranges {
-  var kept = Ranges { width: @width }
+fn RegisterRanges.only(self, registers: Set<Register>) -> RegisterRanges {
+  var kept = RegisterRanges.new(@width)
   for register in registers { kept.known[register] = @of(:register(register)) }
   kept
 }
 
 // Adds one edge's ranges to those of a block, and returns true if they grew.
-fn merge(edit block: Ranges?, edge: Ranges, widens: Bool) -> Bool {
+fn merge(edit block: RegisterRanges?, edge: RegisterRanges, widens: Bool) -> Bool {
   some(ranges) = edit block else {
     block = edge
     return true

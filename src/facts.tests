@@ -2,7 +2,7 @@ import ./fuzz { Fuzzer }
 import ./parser
 import ./plain
 
-fn entry_ranges(function: Function) -> List<Ranges> {
+fn entry_ranges(function: Function) -> List<RegisterRanges> {
   flow = Flow.new(function)
   Facts.new(function, flow, Liveness.new(function, flow)).on_entry
 }

@@ -1,10 +1,9 @@
 // Studies each loop of a function, from the inside out, and replaces those that it safely can.
-import ./bounds { Bounds }
 import ./bytecode { BlockId, Function }
 import ./choice { Choice, Subject }
 import ./dead_code
 import ./emit { Scratch }
-import ./facts { Facts }
+import ./entries { Entries }
 import ./flow { Flow, Liveness }
 import ./graph { Condition }
 import ./guard { Guard }
@@ -30,7 +29,7 @@ type Work {
   original: read Function,
   flow: read Flow,
   liveness: read Liveness,
-  bounds: Bounds,
+  entries: Entries,
   may_guard: Bool,
   function: Function,
   scratch: Scratch,
@@ -42,14 +41,13 @@ pub fn optimize(original: Function, may_guard: Bool = false) -> Optimized {
   // found here stays true as the loops are replaced.
   flow = Flow.new(original)
   liveness = Liveness.new(original, flow)
-  known = Facts.new(original, flow, liveness)
   all_loops = loops.find(flow)
 
   var work = Work {
     original,
     flow,
     liveness,
-    bounds: Bounds.new(original, flow, all_loops, liveness, known),
+    entries: Entries.new(original, flow, all_loops, liveness),
     may_guard,
     function: original,
     scratch: Scratch.new(original),
@@ -85,7 +83,7 @@ fn Work.settle(edit self, found: Loop) -> (Study, Verdict) {
     may_guard: @may_guard,
   }
 
-  Choice { study: chosen, decision, shortcut } = subject.choose(edit @bounds)
+  Choice { study: chosen, decision, shortcut } = subject.choose(edit @entries)
   var study = chosen
   verdict: Verdict = match take decision {
     :replace => replace_if_safe(edit @function, edit @scratch, found, edit study, @liveness)

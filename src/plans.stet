@@ -1,8 +1,9 @@
 // Decides from a study whether its loop may be replaced, and by what.
-import ./bounds
 import ./bytecode { Register }
 import ./flow { Liveness }
 import ./graph { Condition, Graph, NodeId }
+import ./pass_ranges { PassRanges }
+import ./range
 import ./study { Study }
 import ./summary { Summary }
 import ./trace { Exit }
@@ -70,7 +71,17 @@ pub fn with_check(edit study: Study, liveness: Liveness) -> (Plan, List<Conditio
 fn own_check_serves(edit study: Study) -> Bool {
   [exit] = copy study.pass.exits else return false
   own = checked_count(edit study, exit) else return false
-  not own.check.is_empty() and bounds.pass_changing_checks(study, exit)
+  if own.check.is_empty() { return false }
+
+  ranges = PassRanges.new(study, exit, ends_without_skip: true)
+  for index, check in study.pass.inner_checks {
+    if study.solution.fixed_condition(check) is not none { continue }
+    is_tested = index >= exit.check_count
+    (left, right) = (ranges.of(check.left, is_tested), ranges.of(check.right, is_tested))
+    if range.decide(check.comparison, left, right) != true { return false }
+  }
+
+  true
 }
 
 // Returns the loop's way out, if it has just one and does nothing but compute.

@@ -1,6 +1,6 @@
 // Follows one pass of a loop with symbolic values, down all of its paths at once.
 import ./bytecode { BlockId, Expression, Function, Instruction, Operand, Register }
-import ./facts { Ranges }
+import ./facts { RegisterRanges }
 import ./flow { Liveness }
 import ./graph { Condition, Graph, NodeId, Words, word_is_in_range }
 import ./inner { Inner, Route }
@@ -55,7 +55,7 @@ pub type Tracer {
   traced: read Loop,
   inside: Set<BlockId>,
   liveness: read Liveness,
-  entry: read Ranges,
+  entry: read RegisterRanges,
   inner: read Inner,
   route: Route,
   pass: Pass,
@@ -65,7 +65,7 @@ pub fn Tracer.new(
   function: Function,
   traced: Loop,
   liveness: Liveness,
-  entry: Ranges,
+  entry: RegisterRanges,
   inner: Inner,
   route: Route = Route {},
 ) -> Tracer {

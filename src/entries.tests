@@ -9,10 +9,9 @@ test "no run enters a loop with a register outside its bounds" {
     function = if round % 2 == 0 { fuzzer.triangle() } else { fuzzer.function() }
     flow = Flow.new(function)
     (all_loops, liveness) = (loops.find(flow), Liveness.new(function, flow))
-    known = Facts.new(function, flow, liveness)
-    var bounds = Bounds.new(function, flow, all_loops, liveness, known)
+    var entries = Entries.new(function, flow, all_loops, liveness)
     narrowed = Map.of_pairs(all_loops.filter_map(found => {
-      (found.header, try bounds.closer_entry(found.header, :alone))
+      (found.header, try entries.closer_look(found.header, :alone))
     }))
 
     if narrowed.is_empty() { continue }
