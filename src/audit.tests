@@ -5,6 +5,7 @@
 import ./bytecode { BlockId, Function, Test }
 import ./flow { Flow }
 import ./fuzz { Fuzzer }
+import ./helpers { optimized_and_reread }
 import ./loops { Loop }
 import ./machine
 import ./optimizer
@@ -507,7 +508,7 @@ test "the code runs its loop just when the printed check fails, and otherwise ta
     account = Account.read(report.text(function, findings[..1]))
     if account.check is none { continue }
 
-    guarded = optimizer.optimized_and_reread(function, may_guard: true)
+    guarded = optimized_and_reread(function, may_guard: true)
     outer = loops.find(Flow.new(guarded)).pop() else panic("the loop is still there")
     var steps = Set<Int>(), has_failed = false
     for _ in 0..8 {

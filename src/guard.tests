@@ -1,18 +1,11 @@
 import ./bytecode { Function }
 import ./fuzz { Fuzzer }
+import ./helpers { behavior_in_full, function_of, obstacles, optimized_and_reread }
 import ./listing
 import ./machine
-import ./optimizer { function_of, optimized_and_reread }
+import ./optimizer
 import ./plain
-import ./plans { Obstacle }
 import ./word { Comparison, Width }
-
-// Why each loop is kept, or none if it's replaced, with or without a check.
-fn obstacles(body: Str) -> List<Obstacle?> {
-  optimizer.optimize(function_of(body), may_guard: true).findings.map(finding => {
-    if finding.outcome is some((_, :kept(obstacle))) { obstacle } else { none }
-  })
-}
 
 const gauss =
   "set s, 0\nset i, 1\ntop:\njgt i, a, done\nadd s, s, i\nadd i, i, 1\njump top\ndone:\nret s"
@@ -44,11 +37,12 @@ test "a check and the arithmetic go in front of the loop" {
 
 test "a loop gets no check if anything else is against it" {
   step = "add a, a, 1\njle a, b, top"
-  expect obstacles("top:\n{step}\nret a") == [none]
-  expect obstacles("top:\nprint a\n{step}\nret") == [:prints]
-  expect obstacles("top:\ndiv t, 1, a\n{step}\nret") == [:might_divide_by_zero]
-  expect obstacles("top:\njeq a, 9, out\n{step}\nout:\nret") == [:several_exits]
-  expect obstacles("set s, 1\ntop:\nadd s, s, s\n{step}\nret s") == [:no_formula(2)]
+  expect obstacles("top:\n{step}\nret a", may_guard: true) == [none]
+  expect obstacles("top:\nprint a\n{step}\nret", may_guard: true) == [:prints]
+  expect obstacles("top:\ndiv t, 1, a\n{step}\nret", may_guard: true) == [:might_divide_by_zero]
+  expect obstacles("top:\njeq a, 9, out\n{step}\nout:\nret", may_guard: true) == [:several_exits]
+  expect obstacles("set s, 1\ntop:\nadd s, s, s\n{step}\nret s", may_guard: true)
+    == [:no_formula(2)]
 }
 
 test "a loop gets no check if it has no counter, goes the wrong way or is known to skip" {
@@ -62,7 +56,7 @@ test "a loop gets no check if it has no counter, goes the wrong way or is known 
     "set a, 0\nset b, 11\ntop:\nadd a, a, 2\njne a, b, top",
     "set a, 119\ntop:\nadd a, a, 10\njlt a, 120, top",
   )
-  expect obstacles("{body}\nret") == [:might_not_end]
+  expect obstacles("{body}\nret", may_guard: true) == [:might_not_end]
 }
 
 // An 8-bit loop that hasn't ended within 256 passes never will.
@@ -102,12 +96,9 @@ test "a loop that leaves straight for the next one reaches its check" {
     == :returned([(1 << 62) + 1, (1 << 62) + 1])
 }
 
-// Three 8-bit loops, one inside another, can take this long and still end.
-const max_narrow_steps = 1 << 32
-
 // A run that's cut short has to print the same so far. If only the guarded code is quick to finish,
 // an 8-bit original is run in full.
-fn expect_same_behavior(original: Function, guarded: Function, arguments: [Int]) {
+fn expect_same_once_guarded(original: Function, guarded: Function, arguments: [Int]) {
   expected = plain.behavior(original, arguments, 1000)
   if expected.outcome is not :out_of_steps {
     // An inner check that fails in each pass adds blocks to the run.
@@ -118,9 +109,7 @@ fn expect_same_behavior(original: Function, guarded: Function, arguments: [Int])
   actual = plain.behavior(guarded, arguments, 4000)
   expect actual.printed.first_items(expected.printed.size) == expected.printed
   if original.width == :i8 and actual.outcome is not :out_of_steps {
-    var printed = List<Int>()
-    run = machine.run(original, arguments, max_narrow_steps, number => printed.push(number))
-    expect actual == plain.Behavior { outcome: run.outcome, printed }
+    expect actual == behavior_in_full(original, arguments)
   }
 }
 
@@ -129,7 +118,7 @@ test "a random function does the same once it's guarded" (seed: Int, width: Widt
   original = if is_nest { fuzzer.unsure_nest() } else { fuzzer.function() }
   guarded = optimized_and_reread(original, may_guard: true)
   for _ in 0..6 {
-    expect_same_behavior(original, guarded, [fuzzer.word(), fuzzer.word()])
+    expect_same_once_guarded(original, guarded, [fuzzer.word(), fuzzer.word()])
   }
 }
 
@@ -147,7 +136,7 @@ test "thousands of random functions get a check, and still do the same" {
     nest_count += Int(studies.any(study => not study.pass.inner_checks.is_empty()))
     guarded = optimized_and_reread(original, may_guard: true)
     for _ in 0..4 {
-      expect_same_behavior(original, guarded, [fuzzer.word(), fuzzer.word()])
+      expect_same_once_guarded(original, guarded, [fuzzer.word(), fuzzer.word()])
     }
   }
 
@@ -164,7 +153,7 @@ test "thousands of random triangles get a check, and still do the same" {
     guarded_count += 1
     guarded = optimized_and_reread(original, may_guard: true)
     for _ in 0..4 {
-      expect_same_behavior(original, guarded, [fuzzer.word(), fuzzer.word()])
+      expect_same_once_guarded(original, guarded, [fuzzer.word(), fuzzer.word()])
     }
   }
 

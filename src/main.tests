@@ -131,7 +131,7 @@ test "example lists the kinds, or generates one" with scenarios {
 }
 
 // A function that sets s to 0, and then runs these lines.
-fn summing(signature: Str, lines: Str) -> Text { "func {signature}\nset s, 0\n{lines}\nend\n" }
+fn from_zero(signature: Str, lines: Str) -> Text { "func {signature}\nset s, 0\n{lines}\nend\n" }
 
 // A loop with its test at the top, which leaves by `jump`.
 fn counting(counter: Str, start: Str, jump: Str, limit: Str, work: Str, step: Str) -> Text {
@@ -154,7 +154,7 @@ const guard_legend = """
   """
 
 test "--guard shows the check for the sum from 1 to n, and writes it" with scenarios {
-  gauss = summing("gauss(n) i8", "{counting("i", "1", "jgt", "n", "add s, s, i", "1")}\nret s")
+  gauss = from_zero("gauss(n) i8", "{counting("i", "1", "jgt", "n", "add s, s, i", "1")}\nret s")
   with_tool(() => {
     expect run_command("optimize --guard - -o fast", input: gauss) == CommandResult {
       stdout: """
@@ -187,10 +187,10 @@ test "--guard shows the check for the sum from 1 to n, and writes it" with scena
 
 test "--guard gives no check to a loop that can't have one, or needs none" with scenarios {
   input = [
-    summing("loud(n) i8", "{counting("i", "1", "jgt", "n", "print i", "1")}\nret s"),
-    summing("mix(n) i8", "{counting("i", "1", "jgt", "n", "xor s, s, i", "1")}\nret s"),
-    summing("odd_limit() i8", "{counting("i", "0", "jeq", "11", "add s, s, 1", "2")}\nret s"),
-    summing("below(n) i8", "{counting("i", "0", "jge", "n", "add s, s, i", "1")}\nret s"),
+    from_zero("loud(n) i8", "{counting("i", "1", "jgt", "n", "print i", "1")}\nret s"),
+    from_zero("mix(n) i8", "{counting("i", "1", "jgt", "n", "xor s, s, i", "1")}\nret s"),
+    from_zero("odd_limit() i8", "{counting("i", "0", "jeq", "11", "add s, s, 1", "2")}\nret s"),
+    from_zero("below(n) i8", "{counting("i", "0", "jge", "n", "add s, s, i", "1")}\nret s"),
   ].join("")
   with_tool(() => {
     expect run_command("explain --guard -", input: input) == CommandResult {
@@ -252,7 +252,7 @@ fn both_stopped(name: Str, steps: Str, optimized: Str, original: Str) -> Command
 test "compare --guard takes the arithmetic just when a step in a register can't skip"
     with scenarios {
   body = "{counting("i", "a", "jge", "b", "add s, s, i", "d")}\n{print_and_spin}"
-  (wide, narrow) = (summing("by_step(a, b, d) i64", body), summing("by_step(a, b, d) i8", body))
+  (wide, narrow) = (from_zero("by_step(a, b, d) i64", body), from_zero("by_step(a, b, d) i8", body))
   with_tool(() => {
     expect run_command("compare --guard - 5 9223372036854775805 7 --max-steps 300", input: wide)
       == both_stopped("by_step", "300", "-3294061441733848500\n", "")
@@ -265,8 +265,8 @@ test "compare --guard takes the arithmetic just when a step in a register can't 
 
 test "--guard replaces a nest behind the checks of all its loops" with scenarios {
   rows = counting("i", "1", "jgt", "n", counting("j", "0", "jge", "m", "add s, s, 1", "8"), "1")
-  input = summing("down(n) i8", "{counting("i", "100", "jle", "n", "add s, s, 1", "-7")}\nret s")
-    + summing("tiles(n, m) i8", "{rows}\nret s")
+  input = from_zero("down(n) i8", "{counting("i", "100", "jle", "n", "add s, s, 1", "-7")}\nret s")
+    + from_zero("tiles(n, m) i8", "{rows}\nret s")
   with_tool(() => {
     expect run_command("explain --guard -", input: input) == CommandResult {
       stdout: """
@@ -317,7 +317,7 @@ test "compare --guard gets through a long countdown and a large nest in a few st
   countdown = counting("k", "n", "jeq", "0", "add s, s, k", "-2")
   row = counting("j", "1", "jgt", "m", "mul t, i, j\nadd s, s, t", "1")
   rows = counting("i", "1", "jgt", "n", row, "1")
-  input = summing("two(n, m) i64", "{countdown}\nprint s\nset s, 0\n{rows}\n{print_and_spin}")
+  input = from_zero("two(n, m) i64", "{countdown}\nprint s\nset s, 0\n{rows}\n{print_and_spin}")
   with_tool(() => {
     expect run_command("compare --guard - 1000000 3000 --max-steps 500", input: input)
       == both_stopped("two", "500", "250000500000\n2250752250750000000\n", "")
@@ -326,7 +326,7 @@ test "compare --guard gets through a long countdown and a large nest in a few st
 
 test "--guard leaves out a check that could never pass" with scenarios {
   input =
-    summing("to_the_top(a) i8", "{counting("i", "a", "jgt", "127", "add s, s, 1", "1")}\nret s")
+    from_zero("to_the_top(a) i8", "{counting("i", "a", "jgt", "127", "add s, s, 1", "1")}\nret s")
   with_tool(() => {
     expect run_command("explain --guard -", input: input) == CommandResult {
       stdout: """
@@ -349,7 +349,7 @@ const pairs_row = counting("j", "0", "jge", "i", "add s, s, 1", "1")
 
 // A function that does the work for each i below n.
 fn below_n(signature: Str, work: Str) -> Text {
-  summing(signature, "{counting("i", "0", "jge", "n", work, "1")}\n{print_and_spin}")
+  from_zero(signature, "{counting("i", "0", "jge", "n", work, "1")}\n{print_and_spin}")
 }
 
 test "compare gets through a large triangle in a few steps" with scenarios {
@@ -371,7 +371,7 @@ test "compare gets through a large triangle in a few steps" with scenarios {
     ) == both_stopped("later_pairs", "300", "166666166667000000\n", "")
     expect run_command(
       "{compare} 100000 7",
-      input: summing("passes(n, cost) i32", "{costly}\n{print_and_spin}"),
+      input: from_zero("passes(n, cost) i32", "{costly}\n{print_and_spin}"),
     ) == both_stopped("passes", "300", "640611632\n", "")
     expect run_command("{compare} 1000000", input: below_n("rows(n) i64", two_rows))
       == both_stopped("rows", "300", "1999999000000\n", "")
@@ -380,7 +380,7 @@ test "compare gets through a large triangle in a few steps" with scenarios {
 
 test "compare --guard gets through a triangle whose outer loop needs a check" with scenarios {
   stairs = counting("i", "1", "jgt", "n", pairs_row, "1")
-  input = summing("stairs(n) i64", "{stairs}\n{print_and_spin}")
+  input = from_zero("stairs(n) i64", "{stairs}\n{print_and_spin}")
   with_tool(() => {
     expect run_command("compare --guard - 1000000 --max-steps 300", input: input)
       == both_stopped("stairs", "300", "500000500000\n", "")
@@ -402,11 +402,11 @@ const full_row = counting("j", "0", "jgt", "i", "add s, s, 1", "1")
 
 test "a j <= i triangle is replaced if the outer test is at the bottom, or is !=" with scenarios {
   rows =
-    summing("rows(n) i64", "{repeating("i", "0", "jlt", "n", full_row, "1")}\n{print_and_spin}")
+    from_zero("rows(n) i64", "{repeating("i", "0", "jlt", "n", full_row, "1")}\n{print_and_spin}")
   up = counting("i", "0", "jeq", "1000", full_row, "1")
   down =
     repeating("a", "1000", "jgt", "0", counting("b", "1000", "jlt", "a", "add s, s, 1", "-1"), "-1")
-  up_and_down = summing("up_and_down() i64", "{up}\nprint s\n{down}\n{print_and_spin}")
+  up_and_down = from_zero("up_and_down() i64", "{up}\nprint s\n{down}\n{print_and_spin}")
   with_tool(() => {
     expect run_command("compare - 1000000 --max-steps 300", input: rows)
       == both_stopped("rows", "300", "500000500000\n", "")
@@ -417,7 +417,8 @@ test "a j <= i triangle is replaced if the outer test is at the bottom, or is !=
 }
 
 test "a j <= i triangle is kept under i != n, where i can be the largest word" with scenarios {
-  input = summing("laps(n) i8", "{counting("i", "0", "jeq", "n", full_row, "1")}\n{print_and_spin}")
+  input =
+    from_zero("laps(n) i8", "{counting("i", "0", "jeq", "n", full_row, "1")}\n{print_and_spin}")
   with_tool(() => {
     expect run_command("compare - -128 --max-steps 100000", input: input)
       == both_stopped("laps", "100,000", "", "")
@@ -436,7 +437,7 @@ test "a nest is replaced if its inner loop is tested on entry, and then at its b
   grid = counting("i", "0", "jge", "n", tested_twice("j", "m"), "1")
   pairs = counting("a", "0", "jge", "n", tested_twice("b", "a"), "1")
   input =
-    summing("grid_and_pairs(n, m) i64", "{grid}\nprint s\nset s, 0\n{pairs}\n{print_and_spin}")
+    from_zero("grid_and_pairs(n, m) i64", "{grid}\nprint s\nset s, 0\n{pairs}\n{print_and_spin}")
   with_tool(() => {
     for compare in ["compare", "compare --guard"] {
       expect run_command("{compare} - 1000000 3000 --max-steps 300", input: input)
@@ -450,7 +451,7 @@ test "a nest is replaced if its inner loop is tested on entry, and then at its b
 test "--guard replaces the textbook triangle behind its outer loop's check" with scenarios {
   rows = counting("i", "1", "jgt", "n", counting("j", "1", "jgt", "i", "add s, s, 1", "1"), "1")
   body = "{rows}\n{print_and_spin}"
-  (wide, narrow) = (summing("triangle(n) i64", body), summing("triangle(n) i8", body))
+  (wide, narrow) = (from_zero("triangle(n) i64", body), from_zero("triangle(n) i8", body))
   with_tool(() => {
     expect run_command("compare --guard - 1000000 --max-steps 300", input: wide)
       == both_stopped("triangle", "300", "500000500000\n", "")
@@ -467,7 +468,7 @@ test "--guard replaces the textbook triangle behind its outer loop's check" with
 
 test "a limit that's doubled by adding is even" with scenarios {
   evens = counting("i", "0", each("jeq", "jge"), "m", "add s, s, i", "2")
-  input = summing("evens(n) i64", "add m, n, n\n{evens}\n{print_and_spin}")
+  input = from_zero("evens(n) i64", "add m, n, n\n{evens}\n{print_and_spin}")
   with_tool(() => {
     expect run_command("compare - 1000000 --max-steps 300", input: input)
       == both_stopped("evens", "300", "999999000000\n", "")
@@ -476,7 +477,7 @@ test "a limit that's doubled by adding is even" with scenarios {
 }
 
 // An 8-bit function that returns s after these lines.
-fn returning(signature: Str, lines: Str) -> Text { summing("{signature} i8", "{lines}\nret s") }
+fn returning(signature: Str, lines: Str) -> Text { from_zero("{signature} i8", "{lines}\nret s") }
 
 test "a loop that's tested twice is shown as it's written, unless that would keep it"
     with scenarios {

@@ -1,9 +1,9 @@
 // Which loops have to be replaced. The other random tests pass if a loop is kept, since that's
 // always safe. These work out by other means that a loop can go, and fail if it stays.
 import random
+import ./helpers { expect_same_outcomes, explained, function_of, optimized_and_reread }
 import ./machine
-import ./optimizer { function_of, optimized_and_reread }
-import ./report
+import ./optimizer
 import ./word { Comparison }
 
 // Where a loop has its test.
@@ -54,11 +54,6 @@ pub fn summing(code: Str) -> Text {
   "set s, 0\nand few, b, 3\nsub back, 0, few\nand many, a, 63\n{code}\nret s"
 }
 
-pub fn explained(body: Str, may_guard: Bool = false) -> Text {
-  function = function_of(body)
-  report.text(function, optimizer.optimize(function, may_guard).findings)
-}
-
 fn complaint_count(body: Str) -> Int {
   explained(body).lines().count(line => line.contains("Kept") or line.contains("Warning"))
 }
@@ -107,16 +102,6 @@ fn inclusive_row(offset: Int, is_rising: Bool) -> Text {
 // The furthest offset that keeps such a row's limit short of the last word, if it fits in a word.
 fn room_for(extremes: (Int, Int), is_rising: Bool) -> Int {
   if is_rising { min(126 - extremes.1, 126) } else { max(-127 - extremes.0, -127) }
-}
-
-pub fn expect_same_outcomes(body: Str, may_guard: Bool = false) {
-  original = function_of(body)
-  optimized = optimized_and_reread(original, may_guard)
-  for a in [-128, -1, 0, 63, 126, 127] {
-    // An 8-bit nest of two that hasn't ended in this many steps never will.
-    expect machine.run(optimized, [a, a], 400_000, _ => {}).outcome
-      == machine.run(original, [a, a], 400_000, _ => {}).outcome
-  }
 }
 
 test "a triangle is replaced just if its inner limit can't be the last word, in any outer loop" {

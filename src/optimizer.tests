@@ -1,35 +1,14 @@
 import ./fuzz { Fuzzer }
 import ./graph
+import ./helpers { behavior_in_full, function_of, obstacles, optimized_and_reread }
 import ./leap
 import ./listing
 import ./machine
-import ./parser
 import ./plain
 import ./report
 import ./word { Width }
 
-pub fn function_of(body: Str, width: Str = "i8") -> Function {
-  functions = parser.parse("func f(a, b) {width}\n{body}\nend") catch e {
-    panic("line {e.line}: {e.message}")
-  }
-
-  functions[0]
-}
-
-// Goes through the text, as a user's code would.
-pub fn optimized_and_reread(function: Function, may_guard: Bool = false) -> Function {
-  text = listing.text(optimize(function, may_guard).function)
-  functions = parser.parse(text) catch e { panic("line {e.line}: {e.message}") }
-  functions[0]
-}
-
 fn has_loop(function: Function) -> Bool { not loops.find(Flow.new(function)).is_empty() }
-
-fn obstacles(body: Str) -> List<Obstacle> {
-  optimize(function_of(body)).findings.filter_map(finding => {
-    if finding.outcome is some((_, :kept(obstacle))) { obstacle } else { none }
-  })
-}
 
 const sum =
   "set s, 0\nset i, 0\ntop:\njge i, a, done\nadd s, s, i\nadd i, i, 1\njump top\ndone:\nret s"
@@ -109,7 +88,7 @@ test "a loop is kept, for the right reason" {
 test "a mask that clears low bits shows that a loop ends" {
   (mask, test, step) = each((-4, "jge", 4), (-2, "jgt", 1))
   body = "and b, a, {mask}\nset i, 0\ntop:\n{test} i, b, done\nadd i, i, {step}\njump top"
-  expect obstacles("{body}\ndone:\nret i") == []
+  expect obstacles("{body}\ndone:\nret i") == [none]
 }
 
 // The inner count is a quotient of b, which is only known to be positive inside the outer loop.
@@ -131,9 +110,9 @@ const strided = """
   """
 
 test "a loop isn't blamed for the division in an inner loop's formula" {
-  expect obstacles(strided) == []
+  expect obstacles(strided) == [none, none]
   sieve = strided.replace("set i, 0", "set i, 1").replace("j, j, b", "j, j, i")
-  expect obstacles(sieve) == [:no_formula(2)]
+  expect obstacles(sieve) == [:no_formula(2), none]
 }
 
 test "a division outside a loop still traps, though nothing reads its result" {
@@ -143,7 +122,7 @@ test "a division outside a loop still traps, though nothing reads its result" {
 
 // If only the replacement is quick to finish, the original has to end in the same way once its
 // replaced loops are leapt. An 8-bit one is also run in full, which checks the leaping.
-fn expect_same_behavior(original: Function, replacement: Function, arguments: [Int]) {
+fn expect_same_once_replaced(original: Function, replacement: Function, arguments: [Int]) {
   expected = plain.behavior(original, arguments, 2000)
   actual = plain.behavior(replacement, arguments, 2000)
   if expected.outcome is not :out_of_steps {
@@ -159,11 +138,7 @@ fn expect_same_behavior(original: Function, replacement: Function, arguments: [I
   }
 
   expect leap.behavior(original, findings, arguments, 10_000_000) == actual
-  if original.width == :i8 {
-    var printed = List<Int>()
-    outcome = machine.run(original, arguments, 1 << 32, number => printed.push(number)).outcome
-    expect actual == plain.Behavior { outcome, printed }
-  }
+  if original.width == :i8 { expect actual == behavior_in_full(original, arguments) }
 }
 
 test "leaping gives a long loop's result, and notices one that never ends" {
@@ -185,7 +160,7 @@ test "a random function does the same once it's optimized" (seed: Int, width: Wi
   original = fuzzer.function()
   replacement = optimized_and_reread(original)
   for _ in 0..6 {
-    expect_same_behavior(original, replacement, [fuzzer.word(), fuzzer.word()])
+    expect_same_once_replaced(original, replacement, [fuzzer.word(), fuzzer.word()])
   }
 }
 
@@ -200,7 +175,7 @@ test "thousands of random functions lose a loop, and still do the same" {
     changed_count += 1
     replacement = optimized_and_reread(original)
     for _ in 0..5 {
-      expect_same_behavior(original, replacement, [fuzzer.word(), fuzzer.word()])
+      expect_same_once_replaced(original, replacement, [fuzzer.word(), fuzzer.word()])
     }
   }
 
@@ -216,7 +191,7 @@ test "nested loops whose steps are registers are replaced, and do the same for a
     replacement = optimized_and_reread(original)
     hoisted_count += Int(not has_loop(replacement) and listing.text(replacement).contains("udiv"))
     for a in [-1, 0, 1, 7] {
-      expect_same_behavior(original, replacement, [a, fuzzer.word()])
+      expect_same_once_replaced(original, replacement, [a, fuzzer.word()])
     }
   }
 
@@ -246,7 +221,7 @@ test "thousands of random triangles are replaced, do the same, and take fixed st
     if has_bend { bent_count += 1 } else { plain_count += 1 }
     replacement = optimized_and_reread(original)
     calls = List.filled_by(4, _ => [fuzzer.word(), fuzzer.word()])
-    for arguments in calls { expect_same_behavior(original, replacement, arguments) }
+    for arguments in calls { expect_same_once_replaced(original, replacement, arguments) }
     steps = calls.map(arguments => machine.run(replacement, arguments, 1000, _ => {}).steps)
     expect Set.of(steps).size == 1 and steps[0] < 1000
   }
@@ -340,5 +315,5 @@ test "the formulas are true of kept loops too" (seed: Int, width: Width) {
 
 test "a loop is still replaced if it would take an odd double to reach it" {
   odd = "set i, 0\ntop:\njeq i, b, done\nadd i, i, m\njump top\ndone:"
-  expect obstacles("add m, a, a\njne m, 1, done\n{odd}\nret b") == []
+  expect obstacles("add m, a, a\njne m, 1, done\n{odd}\nret b") == [none]
 }

@@ -1,7 +1,7 @@
 import random
 import ./audit { Tally, expect_true_report }
-import ./nests { Layout, expect_same_outcomes, explained, random_nests, summing }
-import ./optimizer { function_of }
+import ./helpers { expect_same_outcomes, explained, function_of }
+import ./nests { Layout, random_nests, summing }
 
 // An inner loop that goes on while j < i, with some code on the way in, and some on the way out.
 fn pairs(first_test: Str, setup: Str = "", after: Str = "") -> Text {

@@ -1,23 +1,15 @@
-import ./optimizer
-import ./parser
+import ./helpers { outer_report_lines, report_lines }
 import ./plain
 import ./word { Comparison }
 
-// The report on the only function, without its first line or its indentation.
-fn explained(body: Str, may_guard: Bool = false) -> List<Text> {
-  functions = parser.parse("func f(a, b) i8\n{body}\nend") catch e { panic("{e.message}") }
-  report = text(functions[0], optimizer.optimize(functions[0], may_guard).findings)
-  report.lines()[1..].map(line => Text(line.trim()))
-}
-
 // The lines about the trip count of a loop that adds `step` to i, and leaves by `jump`.
 fn trip_lines(step: Str, jump: Str) -> List<Text> {
-  explained("set i, 0\ntop:\n{jump}, done\nadd i, i, {step}\njump top\ndone:\nret")
+  report_lines("set i, 0\ntop:\n{jump}, done\nadd i, i, {step}\njump top\ndone:\nret")
     .filter(line => line.starts_with("Trip") or line.starts_with("Warning"))
 }
 
 test "a loop with its test at the bottom makes one more pass" {
-  expect explained("set last, 0\ntop:\nprint last\nset last, a\nsub a, a, 1\njgt a, b, top\nret")
+  expect report_lines("set last, 0\ntop:\nprint last\nset last, a\nsub a, a, 1\njgt a, b, top\nret")
     == [
       "After K passes:",
       "a = a₀ - K",
@@ -54,18 +46,18 @@ test "each way of skipping a limit is reported" {
 
 test "a skip is reported when it comes before the first test" {
   skips = "Warning: i might skip past its limit"
-  expect explained("set i, 0\ntop:\nadd i, i, 3\njne i, 2, top\nret i")
+  expect report_lines("set i, 0\ntop:\nadd i, i, 3\njne i, 2, top\nret i")
     .has("{skips}. It then wraps around until it lands on it, which N allows for.")
-  expect explained("set i, 119\ntop:\nadd i, i, 10\njlt i, 120, top\nret i")
+  expect report_lines("set i, 119\ntop:\nadd i, i, 10\njlt i, 120, top\nret i")
     .has("{skips}. It could wrap from 119 to -127.")
-  expect explained(
+  expect report_lines(
     "set i, 119\ntop:\nadd t, i, 10\njge t, 120, done\nset i, t\njump top\ndone:\nret"
   ).has("Warning: t might skip past its limit. It could wrap from 119 to -127.")
 }
 
 test "a first step that wraps has no example if the limit moves too" {
   body = "set a, 1\nset b, 126\ntop:\nadd b, b, 4\njge a, b, done\nadd a, a, 1\njump top"
-  expect explained("{body}\ndone:\nret")
+  expect report_lines("{body}\ndone:\nret")
     .any(line => line.starts_with("Warning: this isn't a fixed step toward a fixed limit"))
 }
 
@@ -78,13 +70,13 @@ test "a step before the first test has no warning if it can't skip" {
     "shl a, a, 2\ntop:\nsub a, a, 4\njne a, 0, top",
     "top:\nadd t, a, 9\nadd a, a, 1\njlt t, b, top",
   )
-  expect not explained("{body}\nret").any(line => line.starts_with("Warning"))
+  expect not report_lines("{body}\nret").any(line => line.starts_with("Warning"))
 }
 
 test "a skip is reported in a loop that branches, prints and has another exit" {
   body =
     "top:\njeq a, 9, done\njlt a, 0, skip\nprint a\njeq b, 1, done\nskip:\nadd a, a, 2\njump top"
-  expect explained("{body}\ndone:\nret")[2..] == [
+  expect report_lines("{body}\ndone:\nret")[2..] == [
     "It goes on while a != 9.",
     "Trip count, unless it skips, if no other exit comes first: N = udiv(9 - a₀, 2)",
     "Warning: a might skip past its limit, and never equal it.",
@@ -94,18 +86,18 @@ test "a skip is reported in a loop that branches, prints and has another exit" {
 }
 
 test "the other verdicts" {
-  expect explained("top:\nadd a, a, 1\njlt a, b, top\nret").last()
+  expect report_lines("top:\nadd a, a, 1\njlt a, b, top\nret").last()
     == "Removed, since it changes nothing that's read afterward."
-  expect explained("top:\nmul b, b, 3\nadd a, a, 1\njlt a, 9, top\nret b").last()
+  expect report_lines("top:\nmul b, b, 3\nadd a, a, 1\njlt a, 9, top\nret b").last()
     == "Kept: b is read afterward, and has no formula."
-  expect explained("jeq a, 0, y\nx:\nprint a\ny:\njeq b, 0, x\nret") == [
+  expect report_lines("jeq a, 0, y\nx:\nprint a\ny:\njeq b, 0, x\nret") == [
     "Warning: if it has a counter, that might skip past its limit.",
     "Kept, and not studied: it has more than one way in, or a loop inside it has.",
   ]
 }
 
 fn checks(body: Str) -> List<Text> {
-  explained(body, may_guard: true)
+  report_lines(body, may_guard: true)
     .filter_map(line => line.strip_prefix("Check: ").map(rest => Text(rest)))
 }
 
@@ -133,7 +125,7 @@ test "a check for != says that the distance is a whole number of strides" {
 
 test "a loop with a check has a trip count, even if little is known of its step" {
   body = "set i, 0\ntop:\njge i, a, done\nadd i, i, b\njump top\ndone:\nret i"
-  expect explained(body, may_guard: true)[3..] == [
+  expect report_lines(body, may_guard: true)[3..] == [
     "Trip count, unless it skips: N = if 0 < a then udiv(a - 1, if b == 0 then 1 else b) + 1 else 0",
     "Warning: i might skip past its limit, or never reach it. Too little is known of its step.",
     "Check: a <= T1",
@@ -168,8 +160,8 @@ test "a check that's false of two numbers is left out, and the report is as with
     endless.replace("jgt a, 127", "jlt a, -128").replace("a, a, 1", "a, a, -1"),
     up_to("i", "b", endless),
   )
-  expect explained("set s, 1\n{body}\nret s", may_guard: true)
-    == explained("set s, 1\n{body}\nret s")
+  expect report_lines("set s, 1\n{body}\nret s", may_guard: true)
+    == report_lines("set s, 1\n{body}\nret s")
 }
 
 test "an outer loop gets no check if it finds an inner one to be false" {
@@ -188,23 +180,23 @@ test "an outer loop that's kept shows no formula that needs an inner check" {
     ("b", "jeq i, 50, i_done", "it has more than one way out"),
   )
   nest = up_to("i", "b", "{up_to("j", limit, "add s, s, 1")}\n{more}")
-  lines = explained("set s, 0\nset x, a\n{nest}\nret s, x", may_guard: true)
-  outer = lines[..lines.find("") else panic("there are two loops")]
+  body = "set s, 0\nset x, a\n{nest}\nret s, x"
+  outer = outer_report_lines(body, may_guard: true)
   expect outer.has("s has no formula") and outer.last() == "Kept: {reason}."
   expect not outer.any(line => line.starts_with("Check"))
-  expect lines.has("Check: {limit} <= 126")
+  expect report_lines(body, may_guard: true).has("Check: {limit} <= 126")
 }
 
 test "an outer counter that's stepped by an inner loop's result keeps its warning" {
   inner = "set s, 0\n{up_to("j", "b", "add s, s, 1", "2")}\nand s, s, 3\nadd s, s, 1"
-  lines = explained("{up_to("i", "9", inner, "s")}\nret i", may_guard: true)
+  lines = report_lines("{up_to("i", "9", inner, "s")}\nret i", may_guard: true)
   expect lines[3].starts_with("Trip count, unless it skips: N = ")
   expect lines[4].starts_with("Warning: this isn't a fixed step") and lines[5] == "Check: b <= 126"
 }
 
 test "an inner step that may be 0 is only replaced by 1 once" {
   nest = up_to("i", "9", up_to("j", "a", "add s, s, 1", "b"))
-  expect explained("set s, 0\n{nest}\nret s", may_guard: true)
+  expect report_lines("set s, 0\n{nest}\nret s", may_guard: true)
     .has("T1 = if 1 <= a then udiv(a - 1, if b == 0 then 1 else b) + 1 else 0")
 }
 
@@ -259,7 +251,7 @@ test "a loop is said to wrap just if it can, and its example really happens" {
 
         test = "j{comparison.negated().name} a, b, done"
         body = "top:\n{test}\nadd a, a, {step}\njump top"
-        lines = explained("{start.code}\n{limit.code}\n{body}\ndone:\nret")
+        lines = report_lines("{start.code}\n{limit.code}\n{body}\ndone:\nret")
         match lines.first_where(line => line.starts_with("Warning")) {
           some(warning) =>
             expect examples.has(warning.trim_prefix("Warning: a might skip past its limit. "))

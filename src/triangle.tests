@@ -1,6 +1,5 @@
+import ./helpers { function_of, optimized_and_reread, outer_report_lines }
 import ./machine
-import ./optimizer { function_of, optimized_and_reread }
-import ./report
 
 // A loop with its test at the top, from a header such as "i = 0; i < a; 1".
 fn looping(header: Str, work: Str) -> Text {
@@ -35,11 +34,9 @@ fn nest(outer: Str, inner: Str, work: Str = "add s, s, 1") -> Text {
   "set s, 0\n{looping(outer, looping(inner, work))}\nret s"
 }
 
-// The report on the outermost loop, without its first line or its indentation.
+// The report on the outermost loop, with L for its limit.
 fn outer_report(body: Str, may_guard: Bool = false) -> List<Text> {
-  function = function_of(body)
-  text = report.text(function, optimizer.optimize(function, may_guard).findings[..1])
-  text.replace("i_limit", "L").lines()[1..].map(line => Text(line.trim()))
+  outer_report_lines(body, may_guard).map(line => line.replace("i_limit", "L"))
 }
 
 test "the report on the pairs says what every student can see" {
