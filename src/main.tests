@@ -1,5 +1,6 @@
 // These tests run the real main on a simulated machine.
 import server/scenarios { CommandResult, read_file, run_command, write_file }
+import ./counting { counting }
 import ./fuzz { Fuzzer }
 import ./report
 
@@ -133,18 +134,8 @@ test "example lists the kinds, or generates one" with scenarios {
 // A function that sets s to 0, and then runs these lines.
 fn from_zero(signature: Str, lines: Str) -> Text { "func {signature}\nset s, 0\n{lines}\nend\n" }
 
-// A loop with its test at the top, which leaves by `jump`.
-fn counting(counter: Str, start: Str, jump: Str, limit: Str, work: Str, step: Str) -> Text {
-  """
-    set {counter}, {start}
-    top_{counter}:
-    {jump} {counter}, {limit}, done_{counter}
-    {work}
-    add {counter}, {counter}, {step}
-    jump top_{counter}
-    done_{counter}:
-    """
-}
+// An 8-bit function that returns s after these lines.
+fn returning(signature: Str, lines: Str) -> Text { from_zero("{signature} i8", "{lines}\nret s") }
 
 const guard_legend = """
   C(K, j) is K choose j, so C(K, 2) is K(K - 1)/2. x₀ is the value of x on entry to a loop.
@@ -154,7 +145,7 @@ const guard_legend = """
   """
 
 test "--guard shows the check for the sum from 1 to n, and writes it" with scenarios {
-  gauss = from_zero("gauss(n) i8", "{counting("i", "1", "jgt", "n", "add s, s, i", "1")}\nret s")
+  gauss = returning("gauss(n)", counting("i = 1; i <= n; 1", "add s, s, i"))
   with_tool(() => {
     expect run_command("optimize --guard - -o fast", input: gauss) == CommandResult {
       stdout: """
@@ -187,10 +178,10 @@ test "--guard shows the check for the sum from 1 to n, and writes it" with scena
 
 test "--guard gives no check to a loop that can't have one, or needs none" with scenarios {
   input = [
-    from_zero("loud(n) i8", "{counting("i", "1", "jgt", "n", "print i", "1")}\nret s"),
-    from_zero("mix(n) i8", "{counting("i", "1", "jgt", "n", "xor s, s, i", "1")}\nret s"),
-    from_zero("odd_limit() i8", "{counting("i", "0", "jeq", "11", "add s, s, 1", "2")}\nret s"),
-    from_zero("below(n) i8", "{counting("i", "0", "jge", "n", "add s, s, i", "1")}\nret s"),
+    returning("loud(n)", counting("i = 1; i <= n; 1", "print i")),
+    returning("mix(n)", counting("i = 1; i <= n; 1", "xor s, s, i")),
+    returning("odd_limit()", counting("i = 0; i != 11; 2", "add s, s, 1")),
+    returning("below(n)", counting("i = 0; i < n; 1", "add s, s, i")),
   ].join("")
   with_tool(() => {
     expect run_command("explain --guard -", input: input) == CommandResult {
@@ -251,7 +242,7 @@ fn both_stopped(name: Str, steps: Str, optimized: Str, original: Str) -> Command
 
 test "compare --guard takes the arithmetic just when a step in a register can't skip"
     with scenarios {
-  body = "{counting("i", "a", "jge", "b", "add s, s, i", "d")}\n{print_and_spin}"
+  body = "{counting("i = a; i < b; d", "add s, s, i")}\n{print_and_spin}"
   (wide, narrow) = (from_zero("by_step(a, b, d) i64", body), from_zero("by_step(a, b, d) i8", body))
   with_tool(() => {
     expect run_command("compare --guard - 5 9223372036854775805 7 --max-steps 300", input: wide)
@@ -264,9 +255,9 @@ test "compare --guard takes the arithmetic just when a step in a register can't 
 }
 
 test "--guard replaces a nest behind the checks of all its loops" with scenarios {
-  rows = counting("i", "1", "jgt", "n", counting("j", "0", "jge", "m", "add s, s, 1", "8"), "1")
-  input = from_zero("down(n) i8", "{counting("i", "100", "jle", "n", "add s, s, 1", "-7")}\nret s")
-    + from_zero("tiles(n, m) i8", "{rows}\nret s")
+  rows = counting("i = 1; i <= n; 1", counting("j = 0; j < m; 8", "add s, s, 1"))
+  input = returning("down(n)", counting("i = 100; i > n; -7", "add s, s, 1"))
+    + returning("tiles(n, m)", rows)
   with_tool(() => {
     expect run_command("explain --guard -", input: input) == CommandResult {
       stdout: """
@@ -314,9 +305,9 @@ test "--guard replaces a nest behind the checks of all its loops" with scenarios
 
 test "compare --guard gets through a long countdown and a large nest in a few steps"
     with scenarios {
-  countdown = counting("k", "n", "jeq", "0", "add s, s, k", "-2")
-  row = counting("j", "1", "jgt", "m", "mul t, i, j\nadd s, s, t", "1")
-  rows = counting("i", "1", "jgt", "n", row, "1")
+  countdown = counting("k = n; k != 0; -2", "add s, s, k")
+  row = counting("j = 1; j <= m; 1", "mul t, i, j\nadd s, s, t")
+  rows = counting("i = 1; i <= n; 1", row)
   input = from_zero("two(n, m) i64", "{countdown}\nprint s\nset s, 0\n{rows}\n{print_and_spin}")
   with_tool(() => {
     expect run_command("compare --guard - 1000000 3000 --max-steps 500", input: input)
@@ -325,8 +316,7 @@ test "compare --guard gets through a long countdown and a large nest in a few st
 }
 
 test "--guard leaves out a check that could never pass" with scenarios {
-  input =
-    from_zero("to_the_top(a) i8", "{counting("i", "a", "jgt", "127", "add s, s, 1", "1")}\nret s")
+  input = returning("to_the_top(a)", counting("i = a; i <= 127; 1", "add s, s, 1"))
   with_tool(() => {
     expect run_command("explain --guard -", input: input) == CommandResult {
       stdout: """
@@ -345,18 +335,17 @@ test "--guard leaves out a check that could never pass" with scenarios {
   })
 }
 
-const pairs_row = counting("j", "0", "jge", "i", "add s, s, 1", "1")
+const pairs_row = counting("j = 0; j < i; 1", "add s, s, 1")
 
 // A function that does the work for each i below n.
 fn below_n(signature: Str, work: Str) -> Text {
-  from_zero(signature, "{counting("i", "0", "jge", "n", work, "1")}\n{print_and_spin}")
+  from_zero(signature, "{counting("i = 0; i < n; 1", work)}\n{print_and_spin}")
 }
 
 test "compare gets through a large triangle in a few steps" with scenarios {
-  later = counting("j", "first", "jge", "n", "add s, s, i", "1")
-  costly = counting("i", "n", "jlt", "0", pairs_row.replace("s, s, 1", "s, s, cost"), "-1")
-  two_rows =
-    "{pairs_row.replace("jge", "jgt")}\n{counting("k", "i", "jle", "0", "add s, s, 3", "-1")}"
+  later = counting("j = i + 1; j < n; 1", "add s, s, i")
+  costly = counting("i = n; i >= 0; -1", pairs_row.replace("s, s, 1", "s, s, cost"))
+  two_rows = "{pairs_row.replace("jge", "jgt")}\n{counting("k = i; k > 0; -1", "add s, s, 3")}"
   with_tool(() => {
     compare = "compare - --max-steps 300"
     expect run_command("{compare} 1000000", input: below_n("pairs(n) i64", pairs_row))
@@ -365,10 +354,8 @@ test "compare gets through a large triangle in a few steps" with scenarios {
       == both_stopped("pairs", "300", "65\n", "")
     expect run_command("{compare} 0", input: below_n("pairs(n) i64", pairs_row))
       == both_stopped("pairs", "300", "0\n", "0\n")
-    expect run_command(
-      "{compare} 1000000",
-      input: below_n("later_pairs(n) i64", later.replace("set j, first", "add j, i, 1")),
-    ) == both_stopped("later_pairs", "300", "166666166667000000\n", "")
+    expect run_command("{compare} 1000000", input: below_n("later_pairs(n) i64", later))
+      == both_stopped("later_pairs", "300", "166666166667000000\n", "")
     expect run_command(
       "{compare} 100000 7",
       input: from_zero("passes(n, cost) i32", "{costly}\n{print_and_spin}"),
@@ -379,7 +366,7 @@ test "compare gets through a large triangle in a few steps" with scenarios {
 }
 
 test "compare --guard gets through a triangle whose outer loop needs a check" with scenarios {
-  stairs = counting("i", "1", "jgt", "n", pairs_row, "1")
+  stairs = counting("i = 1; i <= n; 1", pairs_row)
   input = from_zero("stairs(n) i64", "{stairs}\n{print_and_spin}")
   with_tool(() => {
     expect run_command("compare --guard - 1000000 --max-steps 300", input: input)
@@ -387,25 +374,13 @@ test "compare --guard gets through a triangle whose outer loop needs a check" wi
   })
 }
 
-// A loop with its test at the bottom, which goes on by `jump`.
-fn repeating(counter: Str, start: Str, jump: Str, limit: Str, work: Str, step: Str) -> Text {
-  """
-    set {counter}, {start}
-    top_{counter}:
-    {work}
-    add {counter}, {counter}, {step}
-    {jump} {counter}, {limit}, top_{counter}
-    """
-}
-
-const full_row = counting("j", "0", "jgt", "i", "add s, s, 1", "1")
+const full_row = counting("j = 0; j <= i; 1", "add s, s, 1")
 
 test "a j <= i triangle is replaced if the outer test is at the bottom, or is !=" with scenarios {
   rows =
-    from_zero("rows(n) i64", "{repeating("i", "0", "jlt", "n", full_row, "1")}\n{print_and_spin}")
-  up = counting("i", "0", "jeq", "1000", full_row, "1")
-  down =
-    repeating("a", "1000", "jgt", "0", counting("b", "1000", "jlt", "a", "add s, s, 1", "-1"), "-1")
+    from_zero("rows(n) i64", "{counting("i = 0; i < n; 1", full_row, :bottom)}\n{print_and_spin}")
+  up = counting("i = 0; i != 1000; 1", full_row)
+  down = counting("a = 1000; a > 0; -1", counting("b = 1000; b >= a; -1", "add s, s, 1"), :bottom)
   up_and_down = from_zero("up_and_down() i64", "{up}\nprint s\n{down}\n{print_and_spin}")
   with_tool(() => {
     expect run_command("compare - 1000000 --max-steps 300", input: rows)
@@ -417,25 +392,17 @@ test "a j <= i triangle is replaced if the outer test is at the bottom, or is !=
 }
 
 test "a j <= i triangle is kept under i != n, where i can be the largest word" with scenarios {
-  input =
-    from_zero("laps(n) i8", "{counting("i", "0", "jeq", "n", full_row, "1")}\n{print_and_spin}")
+  input = from_zero("laps(n) i8", "{counting("i = 0; i != n; 1", full_row)}\n{print_and_spin}")
   with_tool(() => {
     expect run_command("compare - -128 --max-steps 100000", input: input)
       == both_stopped("laps", "100,000", "", "")
   })
 }
 
-// The same, but it's tested before it's entered too, as `example countdown` is.
-fn tested_twice(counter: Str, limit: Str) -> Text {
-  repeated = repeating(counter, "0", "jlt", limit, "add s, s, 1", "1")
-  top = "top_{counter}:"
-  "{repeated.replace(top, "jge {counter}, {limit}, done_{counter}\n{top}")}\ndone_{counter}:"
-}
-
 test "a nest is replaced if its inner loop is tested on entry, and then at its bottom"
     with scenarios {
-  grid = counting("i", "0", "jge", "n", tested_twice("j", "m"), "1")
-  pairs = counting("a", "0", "jge", "n", tested_twice("b", "a"), "1")
+  grid = counting("i = 0; i < n; 1", counting("j = 0; j < m; 1", "add s, s, 1", :twice))
+  pairs = counting("a = 0; a < n; 1", counting("b = 0; b < a; 1", "add s, s, 1", :twice))
   input =
     from_zero("grid_and_pairs(n, m) i64", "{grid}\nprint s\nset s, 0\n{pairs}\n{print_and_spin}")
   with_tool(() => {
@@ -449,7 +416,7 @@ test "a nest is replaced if its inner loop is tested on entry, and then at its b
 }
 
 test "--guard replaces the textbook triangle behind its outer loop's check" with scenarios {
-  rows = counting("i", "1", "jgt", "n", counting("j", "1", "jgt", "i", "add s, s, 1", "1"), "1")
+  rows = counting("i = 1; i <= n; 1", counting("j = 1; j <= i; 1", "add s, s, 1"))
   body = "{rows}\n{print_and_spin}"
   (wide, narrow) = (from_zero("triangle(n) i64", body), from_zero("triangle(n) i8", body))
   with_tool(() => {
@@ -467,7 +434,7 @@ test "--guard replaces the textbook triangle behind its outer loop's check" with
 }
 
 test "a limit that's doubled by adding is even" with scenarios {
-  evens = counting("i", "0", each("jeq", "jge"), "m", "add s, s, i", "2")
+  evens = counting("i = 0; i {each("!=", "<")} m; 2", "add s, s, i")
   input = from_zero("evens(n) i64", "add m, n, n\n{evens}\n{print_and_spin}")
   with_tool(() => {
     expect run_command("compare - 1000000 --max-steps 300", input: input)
@@ -476,14 +443,12 @@ test "a limit that's doubled by adding is even" with scenarios {
   })
 }
 
-// An 8-bit function that returns s after these lines.
-fn returning(signature: Str, lines: Str) -> Text { from_zero("{signature} i8", "{lines}\nret s") }
-
 test "a loop that's tested twice is shown as it's written, unless that would keep it"
     with scenarios {
-  unentered = "set j, 9\njge j, 0, done_j\ntop_j:\nset s, j\nadd j, j, d\njlt j, 0, top_j\ndone_j:"
-  input = returning("pairs(n)", counting("i", "0", "jge", "n", tested_twice("j", "i"), "1"))
-    + returning("never(n, d)", counting("i", "0", "jge", "n", "add s, s, 1\n{unentered}", "1"))
+  unentered = counting("j = 9; j < 0; d", "set s, j", :twice)
+  row = counting("j = 0; j < i; 1", "add s, s, 1", :twice)
+  input = returning("pairs(n)", counting("i = 0; i < n; 1", row))
+    + returning("never(n, d)", counting("i = 0; i < n; 1", "add s, s, 1\n{unentered}"))
   with_tool(() => {
     expect run_command("explain -", input: input) == CommandResult {
       stdout: """
@@ -534,10 +499,10 @@ test "a loop that's tested twice is shown as it's written, unless that would kee
 }
 
 test "an outer check doesn't serve for a counter that only steps over the bad word" with scenarios {
-  row = counting("j", "1", "jgt", "i", "add s, s, 1", "1")
-  longer = "add m, i, 5\n{counting("j", "1", "jgt", "m", "add s, s, 1", "1")}"
-  input = returning("triangle(n)", counting("i", "1", "jgt", "n", row, "1"))
-    + returning("steps_over(n)", counting("i", "0", "jgt", "n", longer, "3"))
+  row = counting("j = 1; j <= i; 1", "add s, s, 1")
+  longer = "add m, i, 5\n{counting("j = 1; j <= m; 1", "add s, s, 1")}"
+  input = returning("triangle(n)", counting("i = 1; i <= n; 1", row))
+    + returning("steps_over(n)", counting("i = 0; i <= n; 3", longer))
   with_tool(() => {
     expect run_command("explain --guard -", input: input) == CommandResult {
       stdout: """
@@ -593,11 +558,11 @@ test "an outer check doesn't serve for a counter that only steps over the bad wo
 }
 
 test "explain shows a formula that bends, and those that take a closer look" with scenarios {
-  late_row = counting("j", "2", "jge", "i", "add s, s, 1", "1")
+  late_row = counting("j = 2; j < i; 1", "add s, s, 1")
   input = [
-    returning("bends(n)", counting("i", "0", "jge", "n", late_row, "1")),
-    returning("rows(n)", repeating("i", "0", "jlt", "n", full_row, "1")),
-    returning("evens(n)", "add m, n, n\n{counting("i", "0", "jeq", "m", "add s, s, i", "2")}"),
+    returning("bends(n)", counting("i = 0; i < n; 1", late_row)),
+    returning("rows(n)", counting("i = 0; i < n; 1", full_row, :bottom).trim_suffix("\ndone_i:")),
+    returning("evens(n)", "add m, n, n\n{counting("i = 0; i != m; 2", "add s, s, i")}"),
   ].join("")
   with_tool(() => {
     expect run_command("explain -", input: input) == CommandResult {
@@ -661,9 +626,9 @@ test "explain shows a formula that bends, and those that take a closer look" wit
 test "explain shows laps, two ways out, a division by the counter and two ways in" with scenarios {
   tangle = "jeq n, 0, step\ntop:\njge s, 9, done\nstep:\nadd s, s, 2\njump top\ndone:"
   input = [
-    returning("laps(n)", counting("i", "0", "jeq", "n", "add s, s, 1", "3")),
-    returning("early(n, m)", counting("i", "0", "jge", "n", "jeq i, m, done_i\nadd s, s, 1", "1")),
-    returning("shares(n)", counting("i", "1", "jge", "n", "div t, n, i\nadd s, s, 1", "1")),
+    returning("laps(n)", counting("i = 0; i != n; 3", "add s, s, 1")),
+    returning("early(n, m)", counting("i = 0; i < n; 1", "jeq i, m, done_i\nadd s, s, 1")),
+    returning("shares(n)", counting("i = 1; i < n; 1", "div t, n, i\nadd s, s, 1")),
     returning("tangled(n)", tangle),
   ].join("")
   with_tool(() => {
@@ -710,8 +675,8 @@ test "explain shows laps, two ways out, a division by the counter and two ways i
 
 test "optimize --guard checks a nest in front of it, and its inner loop after its first test"
     with scenarios {
-  row = "set j, 1\njgt j, m, done_j\ntop_j:\nadd s, s, 1\nadd j, j, 1\njle j, m, top_j\ndone_j:"
-  input = returning("table(n, m)", counting("i", "1", "jgt", "n", row, "1"))
+  row = counting("j = 1; j <= m; 1", "add s, s, 1", :twice)
+  input = returning("table(n, m)", counting("i = 1; i <= n; 1", row))
   with_tool(() => {
     expect run_command("optimize --guard -", input: input) == CommandResult {
       stdout: """
@@ -776,8 +741,8 @@ test "optimize --guard checks a nest in front of it, and its inner loop after it
 
 test "a file that optimize wouldn't save over still runs, as far as its division by zero"
     with scenarios {
-  two = returning("below(n)", counting("i", "0", "jge", "n", "add s, s, i", "1"))
-    + returning("shares(n)", counting("i", "2", "jlt", "0", "div t, n, i\nprint t", "-1"))
+  two = returning("below(n)", counting("i = 0; i < n; 1", "add s, s, i"))
+    + returning("shares(n)", counting("i = 2; i >= 0; -1", "div t, n, i\nprint t"))
   with_tool(() => {
     write_file("two.loop", two)
     expect run_command("optimize two.loop -o ./two.loop")

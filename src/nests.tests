@@ -1,58 +1,11 @@
 // Which loops have to be replaced. The other random tests pass if a loop is kept, since that's
 // always safe. These work out by other means that a loop can go, and fail if it stays.
 import random
+import ./counting { Counting, Layout, pick, random_counting, random_nests, summing }
 import ./helpers { expect_same_outcomes, explained, function_of, optimized_and_reread }
 import ./machine
 import ./optimizer
 import ./word { Comparison }
-
-// Where a loop has its test.
-pub type Layout =
-  | top
-  | before_step
-  | bottom
-  | bottom_then_jump
-  // These mean the same as `top`.
-  | twice
-  | twice_swapped
-  | twice_by_jumps
-
-// A loop that goes on while `counter comparison limit`.
-data Counting {
-  counter: Text,
-  start: Text,
-  comparison: Comparison,
-  limit: Text,
-  step: Text,
-  layout: Layout = :top,
-}
-
-fn Counting.around(self, work: Str) -> Text {
-  (top, done) = ("top_{@counter}", "done_{@counter}")
-  stay = "j{@comparison.name} {@counter}, {@limit}, {top}"
-  leave = "j{@comparison.negated().name} {@counter}, {@limit}, {done}"
-  step = "add {@counter}, {@counter}, {@step}"
-  body = match @layout {
-    :top => "{top}:\n{leave}\n{work}\n{step}\njump {top}"
-    :before_step => "{top}:\n{work}\n{leave}\n{step}\njump {top}"
-    :bottom => "{top}:\n{work}\n{step}\n{stay}"
-    :bottom_then_jump => "{top}:\n{work}\n{step}\n{leave}\njump {top}"
-    :twice => "{leave}\n{top}:\n{work}\n{step}\n{stay}"
-    :twice_swapped => {
-      swapped = "j{@comparison.negated().swapped().name} {@limit}, {@counter}, {done}"
-      "{swapped}\nadd unread, a, 1\n{top}:\n{work}\n{step}\n{stay}\nleft_{@counter}:"
-    }
-    :twice_by_jumps => "{stay}\njump {done}\n{top}:\n{work}\n{step}\n{leave}\njump {top}"
-  }
-
-  "set {@counter}, {@start}\n{body}\n{done}:"
-}
-
-// An 8-bit function that adds to s. `few` is from 0 to 3, `back` from -3 to 0, and `many` from 0
-// to 63.
-pub fn summing(code: Str) -> Text {
-  "set s, 0\nand few, b, 3\nsub back, 0, few\nand many, a, 63\n{code}\nret s"
-}
 
 fn complaint_count(body: Str) -> Int {
   explained(body).lines().count(line => line.contains("Kept") or line.contains("Warning"))
@@ -185,23 +138,6 @@ test "an inner loop is safe from a counter that has passed its test, even if tha
   expect inner.contains("Replaced") and not inner.contains("Warning")
 }
 
-fn pick(edit rng: random.Rng, choices: [Text]) -> Text { choices[rng.below(choices.size)] }
-
-// Most of these step toward their limit, and many follow the outer counter.
-fn random_counting(edit rng: random.Rng, counter: Str, outer: Str) -> Counting {
-  order = [Comparison.lt, :lt, :le, :le, :ne][rng.below(5)]
-  is_rising = rng.below(3) > 0
-  steps: List<Text> = if is_rising { ["1", "1", "1", "2", "3"] } else { ["-1", "-1", "-2"] }
-  ends: List<Text> = ["0", "1", "9", "a", "b", "few", "many", outer, outer]
-  Counting {
-    counter,
-    start: pick(edit rng, ends),
-    comparison: if is_rising { order } else { order.swapped() },
-    limit: pick(edit rng, ends),
-    step: if rng.below(10) == 0 { "b" } else { pick(edit rng, steps) },
-  }
-}
-
 // How far the outermost loop is replaced: 2 outright, 1 behind a check, and 0 if it's kept.
 fn outer_rank(body: Str, may_guard: Bool) -> Int {
   match optimizer.optimize(function_of(body), may_guard).findings[0].outcome {
@@ -209,24 +145,6 @@ fn outer_rank(body: Str, may_guard: Bool) -> Int {
     some((_, :guarded(_, _))) => 1
     else => 0
   }
-}
-
-// A random nest with its inner tests at the top, and the same with them in another layout.
-pub fn random_nests(edit rng: random.Rng, layout: Layout) -> (Text, Text) {
-  outer = Counting {
-    ..random_counting(edit rng, "i", "a"),
-    layout: Layout.all[rng.below(Layout.all.size)],
-  }
-
-  var plain = pick(edit rng, ["add s, s, 1", "add s, s, i", "add s, s, j", "set s, j"])
-  var other = plain
-  counters: List<Text> = if rng.below(4) == 0 { ["k", "j"] } else { ["j"] }
-  for counter in counters {
-    inner = random_counting(edit rng, counter, "i")
-    (plain, other) = (inner.around(plain), Counting { ..inner, layout }.around(other))
-  }
-
-  (summing(outer.around(plain)), summing(outer.around(other)))
 }
 
 test "inner loops that are tested twice serve a nest as well as ones that are tested at the top" {

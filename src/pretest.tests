@@ -1,13 +1,13 @@
 import random
 import ./audit { Tally, expect_true_report }
+import ./counting { Layout, counting, random_nests, summing }
 import ./helpers { expect_same_outcomes, explained, function_of }
-import ./nests { Layout, random_nests, summing }
 
 // An inner loop that goes on while j < i, with some code on the way in, and some on the way out.
 fn pairs(first_test: Str, setup: Str = "", after: Str = "") -> Text {
   inner = "top_j:\nadd s, s, 1\nadd j, j, 1\njlt j, i, top_j"
   row = "set j, 0\n{first_test}, done_j\n{setup}\n{inner}\n{after}\ndone_j:"
-  summing("set i, 0\ntop_i:\njge i, a, done_i\n{row}\nadd i, i, 1\njump top_i\ndone_i:")
+  summing(counting("i = 0; i < a; 1", row))
 }
 
 test "the outer loop has the formula of a top test, and the inner one is shown as it's written" {
@@ -42,21 +42,21 @@ test "a loop with a pretest is kept if a pass can go back without its bottom tes
 }
 
 test "an outer loop keeps its check if an inner one only needs one when it's tested at the top" {
-  row = "set j, 0\njge j, i, done_j\ntop_j:\nadd j, j, i\njlt j, i, top_j\ndone_j:"
-  outer = "set i, 0\ntop_i:\njgt i, many, done_i\n{row}\nadd i, i, few\njump top_i\ndone_i:"
+  row = counting("j = 0; j < i; i", "", :twice)
+  outer = counting("i = 0; i <= many; few", row)
   text = explained(summing(outer), may_guard: true)
   expect text.contains("Replaced when the check passes") and not text.contains("Kept")
 }
 
 test "an outer loop is still replaced if an inner one's pretest shows that it adds nothing" {
-  row = "set j, 0\njne j, i, done_j\ntop_j:\nadd s, s, i\nadd j, j, 1\njeq j, i, top_j\ndone_j:"
-  outer = "set i, 0\ntop_i:\njge i, a, done_i\n{row}\nadd s, s, b\nadd i, i, 1\njump top_i\ndone_i:"
+  row = counting("j = 0; j == i; 1", "add s, s, i", :twice)
+  outer = counting("i = 0; i < a; 1", "{row}\nadd s, s, b")
   expect not explained(summing(outer)).contains("Kept")
   expect not explained(summing(outer.replace("jge", "jgt")), may_guard: true).contains("Kept")
 }
 
 test "a loop that's never entered leaves a register alone, in an outer loop that's kept" {
-  row = "set j, 9\njge j, 0, done_j\ntop_j:\nset s, j\nadd j, j, b\njlt j, 0, top_j\ndone_j:"
+  row = counting("j = 9; j < 0; b", "set s, j", :twice)
   body = summing("top_i:\nadd s, s, 1\n{row}\nprint s\nadd a, a, 1\njlt a, 9, top_i")
   expect explained(body).count("Kept") == 1
   expect_same_outcomes(body, may_guard: each(false, true))
@@ -64,7 +64,7 @@ test "a loop that's never entered leaves a register alone, in an outer loop that
 
 // In each of these, i can be 127 in the first pass, though the outer loop would end.
 test "a pretest says nothing of a counter if it reads another register, or a limit that changes" {
-  row = "set j, 0\ntop_j:\njgt j, i, done_j\nadd s, s, 1\nadd j, j, 1\njump top_j\ndone_j:"
+  row = counting("j = 0; j <= i; 1", "add s, s, 1")
   (test, rest) = each(("t, few", "set t, i"), ("i, m", "set m, few"))
   outer = "jgt {test}, done_i\ntop_i:\n{row}\nadd i, i, 2\n{rest}\njle {test}, top_i\ndone_i:"
   body = summing("set i, a\nset m, a\nset t, 0\n{outer}")

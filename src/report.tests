@@ -1,3 +1,4 @@
+import ./counting { counting }
 import ./helpers { outer_report_lines, report_lines }
 import ./plain
 import ./word { Comparison }
@@ -137,18 +138,15 @@ test "a loop with a check has a trip count, even if little is known of its step"
   ]
 }
 
-// A loop in which `counter` goes from 1 to `limit`, by `step`.
-fn up_to(counter: Str, limit: Str, work: Str, step: Str = "1") -> Text {
-  test = "{counter}_top:\njgt {counter}, {limit}, {counter}_done"
-  "set {counter}, 1\n{test}\n{work}\nadd {counter}, {counter}, {step}\njump {counter}_top\n{counter}_done:"
-}
-
 test "a nest's check is its own, if it needs one, and then the inner ones in order" {
-  (first, second) = (up_to("j", "b", up_to("k", "a", "", "4")), up_to("m", "b", "", "5"))
+  (first, second) = (
+    counting("j = 1; j <= b; 1", counting("k = 1; k <= a; 4", "")),
+    counting("m = 1; m <= b; 5", ""),
+  )
   inner: List<Text> = ["b <= 126 and a <= 124", "a <= 124", "b <= 125"]
-  expect checks("{up_to("i", "a", "{first}\n{second}")}\nret")
+  expect checks("{counting("i = 1; i <= a; 1", "{first}\n{second}")}\nret")
     == ["a <= 126 and b <= 126 and a <= 124 and b <= 125"] + inner
-  expect checks("{up_to("i", "9", "{first}\n{second}")}\nret")
+  expect checks("{counting("i = 1; i <= 9; 1", "{first}\n{second}")}\nret")
     == ["b <= 126 and a <= 124 and b <= 125"] + inner
 }
 
@@ -158,28 +156,28 @@ test "a check that's false of two numbers is left out, and the report is as with
     endless,
     endless.replace("s, s, 1", "s, s, s"),
     endless.replace("jgt a, 127", "jlt a, -128").replace("a, a, 1", "a, a, -1"),
-    up_to("i", "b", endless),
+    counting("i = 1; i <= b; 1", endless),
   )
   expect report_lines("set s, 1\n{body}\nret s", may_guard: true)
     == report_lines("set s, 1\n{body}\nret s")
 }
 
 test "an outer loop gets no check if it finds an inner one to be false" {
-  inner = "sub m, a, a\nadd m, m, 127\n{up_to("j", "m", "")}"
-  expect checks("{up_to("i", "b", inner)}\nret") == ["m <= 126"]
+  inner = "sub m, a, a\nadd m, m, 127\n{counting("j = 1; j <= m; 1", "")}"
+  expect checks("{counting("i = 1; i <= b; 1", inner)}\nret") == ["m <= 126"]
 }
 
 test "an outer loop that's kept shows no formula that needs an inner check" {
   (limit, more, reason) = each(
     ("x", "add x, x, 1", "a loop inside it was kept"),
     ("i", "print s", "it prints"),
-    ("i", "jeq s, 50, i_done", "a loop inside it was kept"),
+    ("i", "jeq s, 50, done_i", "a loop inside it was kept"),
     ("b", "sub i, i, 2", "a loop inside it was kept"),
     ("b", "print s", "it prints"),
     ("b", "mul x, x, 3", "x is read afterward, and has no formula"),
-    ("b", "jeq i, 50, i_done", "it has more than one way out"),
+    ("b", "jeq i, 50, done_i", "it has more than one way out"),
   )
-  nest = up_to("i", "b", "{up_to("j", limit, "add s, s, 1")}\n{more}")
+  nest = counting("i = 1; i <= b; 1", "{counting("j = 1; j <= {limit}; 1", "add s, s, 1")}\n{more}")
   body = "set s, 0\nset x, a\n{nest}\nret s, x"
   outer = outer_report_lines(body, may_guard: true)
   expect outer.has("s has no formula") and outer.last() == "Kept: {reason}."
@@ -188,14 +186,14 @@ test "an outer loop that's kept shows no formula that needs an inner check" {
 }
 
 test "an outer counter that's stepped by an inner loop's result keeps its warning" {
-  inner = "set s, 0\n{up_to("j", "b", "add s, s, 1", "2")}\nand s, s, 3\nadd s, s, 1"
-  lines = report_lines("{up_to("i", "9", inner, "s")}\nret i", may_guard: true)
+  inner = "set s, 0\n{counting("j = 1; j <= b; 2", "add s, s, 1")}\nand s, s, 3\nadd s, s, 1"
+  lines = report_lines("{counting("i = 1; i <= 9; s", inner)}\nret i", may_guard: true)
   expect lines[3].starts_with("Trip count, unless it skips: N = ")
   expect lines[4].starts_with("Warning: this isn't a fixed step") and lines[5] == "Check: b <= 126"
 }
 
 test "an inner step that may be 0 is only replaced by 1 once" {
-  nest = up_to("i", "9", up_to("j", "a", "add s, s, 1", "b"))
+  nest = counting("i = 1; i <= 9; 1", counting("j = 1; j <= a; b", "add s, s, 1"))
   expect report_lines("set s, 0\n{nest}\nret s", may_guard: true)
     .has("T1 = if 1 <= a then udiv(a - 1, if b == 0 then 1 else b) + 1 else 0")
 }

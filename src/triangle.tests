@@ -1,37 +1,16 @@
+import ./counting { Counting, assignment }
 import ./helpers { function_of, optimized_and_reread, outer_report_lines }
 import ./machine
 
-// A loop with its test at the top, from a header such as "i = 0; i < a; 1".
-fn looping(header: Str, work: Str) -> Text {
-  [setup, test, step] = header.split_text("; ") else panic("`{header}` isn't a header")
-  (counter, some(start)) = setup.cut_text(" = ") else panic("`{setup}` sets nothing")
-  (_, some(rest)) = test.cut(' ') else panic("`{test}` isn't a test")
-  (symbol, some(limit)) = rest.cut(' ') else panic("`{test}` has no limit")
-  comparison =
-    Comparison.all.first_where(each => each.symbol == symbol) else panic("what's {symbol}?")
-  """
-    {assignment(counter, start)}
-    {assignment("{counter}_limit", limit)}
-    {counter}_top:
-    j{comparison.negated().name} {counter}, {counter}_limit, {counter}_done
-    {work}
-    add {counter}, {counter}, {step}
-    jump {counter}_top
-    {counter}_done:
-    """
-}
-
-// The value is an operand, or a sum or a difference of two.
-fn assignment(target: Str, value: Str) -> Text {
-  match value.words().list()[..] {
-    [left, "+", right] => "add {target}, {left}, {right}"
-    [left, "-", right] => "sub {target}, {left}, {right}"
-    else => "set {target}, {value}"
-  }
+// A loop whose limit is first put in a register such as i_limit, so that it may be a sum.
+fn with_named_limit(header: Str, work: Str) -> Text {
+  plain = Counting.read(header)
+  limit = "{plain.counter}_limit"
+  assignment(limit, plain.limit) + "\n" + Counting { ..plain, limit }.around(work)
 }
 
 fn nest(outer: Str, inner: Str, work: Str = "add s, s, 1") -> Text {
-  "set s, 0\n{looping(outer, looping(inner, work))}\nret s"
+  "set s, 0\n{with_named_limit(outer, with_named_limit(inner, work))}\nret s"
 }
 
 // The report on the outermost loop, with L for its limit.
@@ -74,7 +53,7 @@ test "other nests have no formula for what their inner loop adds up" {
     nest("i = 0; i < a; 1", "j = 0; j < i; 1", "add s, s, j"),
     nest("i = 0; i < 99; 1", "j = 0; j < i; 2"),
     nest("i = 0; i < a; 1", "j = 0; j < i + i; 1"),
-    nest("i = 0; i < a; 1", "j = 0; j < i; 1", looping("k = 0; k < j; 1", "add s, s, 1")),
+    nest("i = 0; i < a; 1", "j = 0; j < i; 1", with_named_limit("k = 0; k < j; 1", "add s, s, 1")),
     // The outer counter may wrap around again and again.
     nest("i = 0; i <= a; 1", "j = 0; j < i; 1"),
     nest("i = 0; i != a; 3", "j = 0; j < i; 1"),
