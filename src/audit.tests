@@ -19,6 +19,7 @@ import ./word { Width }
 type Account {
   formulas: List<Text> = [],
   exits: List<ExitAccount> = [],
+  loop_warning: Text? = none,  // A tangled loop's warning belongs to no exit.
   check: Text? = none,
   results: List<Text> = [],
   definitions: List<Text> = [],
@@ -57,7 +58,11 @@ fn Account.read(text: Str) -> Account {
       (condition, warning) = rest.cut(',')
       account.exits.push(ExitAccount { condition, is_on_every_pass: false, warning })
     } else if heading.strip_prefix("Warning: ") is some(warning) {
-      account.exits[account.exits.size - 1].warning = warning
+      if account.exits.is_empty() {
+        account.loop_warning = warning
+      } else {
+        account.exits[account.exits.size - 1].warning = warning
+      }
     } else if heading.strip_prefix("Check: ") is some(check) {
       account.check = check
     } else if heading.strip_prefix("Trip count") is some(rest) {
@@ -68,6 +73,10 @@ fn Account.read(text: Str) -> Account {
   }
 
   account
+}
+
+fn Account.warnings(self) -> (Text?, List<Text?>) {
+  (@loop_warning, @exits.map(exit => exit.warning))
 }
 
 fn Account.passes_check(self, names: Names, bits: Int) -> Bool {
@@ -211,75 +220,141 @@ fn Stay.expect_passes(self, passes: Str, trials: [Trial]) {
   }
 }
 
-fn Stay.expect_exit(
-  self,
+// What a report says of one exit, and what happened there in one stay.
+type ExitAudit {
+  stay: read Stay,
+  account: read Account,
+  exit: read ExitAccount,
+  trials: List<Trial>,
+  has_skipped: Bool,
+  has_skipped_at_once: Bool,
+}
+
+fn ExitAudit.new(
+  stay: Stay,
   found: Loop,
   from: BlockId,
   account: Account,
   exit: ExitAccount,
-  edit tally: Tally,
-) {
-  (width, trials) = (@function.width, @trials(found, from))
-  for trial in trials {
+) -> ExitAudit {
+  trials = stay.trials(found, from)
+  has_skipped = stay.has_skipped(from, trials, is_unequal: exit.condition.contains("!="))
+  has_skipped_at_once = stay.has_skipped_at_once(from, account, exit.condition, trials)
+  ExitAudit { stay, account, exit, trials, has_skipped, has_skipped_at_once }
+}
+
+// The loop goes on just when the condition holds, and tests that as often as the report says.
+fn ExitAudit.expect_condition(self) {
+  for trial in @trials {
     var now = Names()
-    for register, name in @function.registers {
-      now[name] = @visits[trial.next].registers[register]
+    for register, name in @stay.function.registers {
+      now[name] = @stay.visits[trial.next].registers[register]
     }
 
-    expect reader.value("if {exit.condition} then 1 else 0", width.bits, now) == Int(trial.goes_on)
+    expect reader.value("if {@exit.condition} then 1 else 0", @stay.function.width.bits, now)
+      == Int(trial.goes_on)
   }
 
-  if exit.is_on_every_pass {
-    expect Set.of(trials.map(trial => trial.passes)).size >= @pass_starts().size - 1
+  if @exit.is_on_every_pass {
+    expect Set.of(@trials.map(trial => trial.passes)).size >= @stay.pass_starts().size - 1
   }
+}
 
-  has_skipped = @has_skipped(from, trials, is_unequal: exit.condition.contains("!="))
-  has_skipped_at_once = @has_skipped_at_once(from, account, exit.condition, trials)
-  if has_skipped or has_skipped_at_once {
-    expect exit.warning is some(warning)
+fn ExitAudit.expect_warning(self, edit tally: Tally) {
+  if @has_skipped or @has_skipped_at_once {
+    expect @exit.warning is some(warning)
       and (warning.contains("might skip past") or warning.contains("only wrapping could stop it"))
   }
 
-  if has_skipped {
-    tally.increment(if exit.condition.contains("!=") { "steps over" } else { "wraps" })
+  if @has_skipped {
+    tally.increment(if @exit.condition.contains("!=") { "steps over" } else { "wraps" })
   }
 
-  if has_skipped_at_once { tally.increment("skips at once") }
+  if @has_skipped_at_once { tally.increment("skips at once") }
+}
 
-  var names = @names(account)
-  if account.check is not none {
-    // A loop that's sure to land on its limit may lap it, and has no check of its own.
-    is_sure = (exit.trip_count else panic("a check needs a count")).provisos.is_empty()
-    is_nest = loops.find(Flow.new(@function))
-      .any(inner => inner.header != found.header and found.blocks.has(inner.header))
-    is_clean = is_sure or not (has_skipped or has_skipped_at_once)
-    if account.passes_check(names, width.bits) {
-      expect is_clean
-      tally.increment(if is_nest { "a nest's check passes" } else { "a check passes" })
-    } else {
-      has_ended = trials.any(trial => not trial.goes_on)
-      expect is_nest or not (has_ended and is_clean)
-      if has_ended { tally.increment("ends though its check fails") }
-      return
-    }
+// A check passes just when the loop ends without a skip, but a nest's may also fail for an inner
+// loop.
+fn ExitAudit.expect_exact_check(self, passes_check: Bool, is_nest: Bool, edit tally: Tally) {
+  // A loop that's sure to land on its limit may lap it, and has no check of its own.
+  is_sure = (@exit.trip_count else panic("a check needs a count")).provisos.is_empty()
+  is_clean = is_sure or not (@has_skipped or @has_skipped_at_once)
+  if passes_check {
+    expect is_clean
+    tally.increment(if is_nest { "a nest's check passes" } else { "a check passes" })
+  } else {
+    has_ended = @trials.any(trial => not trial.goes_on)
+    expect is_nest or not (has_ended and is_clean)
+    if has_ended { tally.increment("ends though its check fails") }
+  }
+}
+
+fn ExitAudit.is_certain(self, trip_count: TripCount) -> Bool {
+  @account.check is not none or not trip_count.provisos.contains("unless it skips")
+}
+
+// The test at which the loop left, unless a skip let it off its trip count.
+fn ExitAudit.counted_ending(self, trip_count: TripCount) -> Trial? {
+  if @has_skipped and not @is_certain(trip_count) { return none }
+  @trials.first_where(trial => not trial.goes_on)
+}
+
+fn TripCount.value(self, names: Names, bits: Int) -> i128 {
+  i128(reader.value(@formula, bits, names)).floor_mod(i128(1) << bits)
+}
+
+fn ExitAudit.expect_count(self, trip_count: TripCount, count: i128, edit tally: Tally) {
+  expect trip_count.provisos.contains("if no other exit comes first") == (@account.exits.size > 1)
+  @stay.expect_passes(trip_count.passes, @trials)
+
+  is_certain = @is_certain(trip_count)
+  for trial in @trials {
+    if is_certain and trial.goes_on { expect trial.passes < count }
   }
 
-  trip_count = exit.trip_count else return
-  expect trip_count.provisos.contains("if no other exit comes first") == (account.exits.size > 1)
-  @expect_passes(trip_count.passes, trials)
-
-  count = i128(reader.value(trip_count.formula, width.bits, names)).floor_mod(i128(1) << width.bits)
-  is_certain = account.check is not none or not trip_count.provisos.contains("unless it skips")
-  for trial in trials {
-    if trial.goes_on {
-      if is_certain { expect trial.passes < count }
-    } else if is_certain or not has_skipped {
-      expect trial.passes == count
-      tally.increment(if is_certain { trip_count.passes } else { "unless it skips" })
-      names["N"] = count
-      for line in account.results { @expect_formula(line, names, @visits[trial.next].registers) }
-    }
+  if @counted_ending(trip_count) is some(ending) {
+    expect ending.passes == count
+    tally.increment(if is_certain { trip_count.passes } else { "unless it skips" })
   }
+}
+
+fn ExitAudit.expect_results(self, ending: Trial, names: Names) {
+  for line in @account.results {
+    @stay.expect_formula(line, names, @stay.visits[ending.next].registers)
+  }
+}
+
+fn ExitAudit.expect_all(self, found: Loop, edit tally: Tally) {
+  (function, bits) = (@stay.function, @stay.function.width.bits)
+  var names = @stay.names(@account)
+  passes_check = @account.passes_check(names, bits)
+
+  @expect_condition()
+  @expect_warning(edit tally)
+  if @account.check is not none {
+    @expect_exact_check(passes_check, has_inner_loop(function, found), edit tally)
+  }
+
+  // The count and the results are only promised for when the check passes.
+  if passes_check and @exit.trip_count is some(trip_count) {
+    count = trip_count.value(names, bits)
+    @expect_count(trip_count, count, edit tally)
+    names["N"] = count
+    if @counted_ending(trip_count) is some(ending) { @expect_results(ending, names) }
+  }
+}
+
+fn has_inner_loop(function: Function, found: Loop) -> Bool {
+  loops.find(Flow.new(function))
+    .any(inner => inner.header != found.header and found.blocks.has(inner.header))
+}
+
+// A report lists every way out of a loop, unless that's tangled.
+fn reported_exits(function: Function, found: Loop) -> List<BlockId> {
+  if found.is_tangled { return [] }
+  found.blocks.filter(id => {
+    function.blocks[id].ending.targets().any(target => not found.blocks.has(target))
+  })
 }
 
 fn Stay.expect_account(self, found: Loop, account: Account, edit tally: Tally) {
@@ -295,13 +370,10 @@ fn Stay.expect_account(self, found: Loop, account: Account, edit tally: Tally) {
   }
 
   if not account.definitions.is_empty() { tally.increment("Where:") }
-  exits = found.blocks.filter(id => {
-    @function.blocks[id].ending.targets().any(target => not found.blocks.has(target))
-  })
-
+  exits = reported_exits(@function, found)
   expect account.exits.size == exits.size
   for index, from in exits {
-    @expect_exit(found, from, account, account.exits[index], edit tally)
+    ExitAudit.new(self, found, from, account, account.exits[index]).expect_all(found, edit tally)
   }
 }
 
@@ -329,13 +401,12 @@ pub fn expect_true_report(
     for found in all_loops {
       title = "{function.name}, loop at line {function.blocks[found.header].line}:"
       text = paragraphs.first_where(text => text.starts_with(title)) else panic("no `{title}`")
-      if found.is_tangled {
-        expect text.contains("might skip past")  // Nothing has ruled that out.
-        continue
-      }
-
-      expect_true_reason(function, found, text)
       account = Account.read(text)
+      expect_true_reason(function, found, text)
+
+      // Nothing has ruled out a skip in a tangled loop. Any other's warnings belong to its exits.
+      expect (account.loop_warning is not none) == found.is_tangled
+      if account.loop_warning is some(warning) { expect warning.contains("might skip past") }
       for stay in stays_in(function, found, visits) {
         stay.expect_account(found, account, edit tally)
       }
@@ -492,9 +563,7 @@ test "--guard changes no warning, and nothing about a loop that's replaced witho
   for index, text in before {
     is_tangled = text.contains("not studied")
     if is_tangled or not text.contains("  Kept") { expect after[index] == text }
-    if is_tangled { continue }  // Its warning belongs to no exit.
-    expect Account.read(after[index]).exits.map(exit => exit.warning)
-      == Account.read(text).exits.map(exit => exit.warning)
+    expect Account.read(after[index]).warnings() == Account.read(text).warnings()
   }
 }
 
