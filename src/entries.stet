@@ -43,7 +43,7 @@ pub fn Entries.first_look(self, header: BlockId, view: View) -> RegisterRanges {
 pub fn Entries.closer_look(edit self, header: BlockId, view: View) -> RegisterRanges? {
   if not @has_doubling and not @is_inner(header) { return none }
   if @has_doubling and @with_doubling is none {
-    @with_doubling = Facts.new(doubling.with_products(@function), @flow, @liveness)
+    @with_doubling = Facts.new(@function, @flow, @liveness, sees_doubling: true)
   }
 
   var closer = @look_with_doubling(header, view)
@@ -66,7 +66,7 @@ fn Entries.look_with_doubling(self, header: BlockId, view: View) -> RegisterRang
 // A loop that's joined to its pretest is entered just before that.
 fn Entries.look_up(self, facts: Facts, header: BlockId, view: View) -> RegisterRanges {
   :joined(Pretest { block, setup, .. }) = view else return facts.on_entry[header]
-  facts.always[block].after(@function.blocks[block].body + setup)
+  facts.always[block].after(@function.blocks[block].body + setup, facts.sees_doubling)
 }
 
 // The outermost go first, since their counters may decide how far an inner one goes.

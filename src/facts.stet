@@ -1,6 +1,7 @@
 // Finds the range of each register at each block. This is how a loop's counter is known to start
 // at 0, and how a test before the loop, such as `jgt n, 1000, too_big`, can show that it ends.
-import ./bytecode { BlockId, Expression, Function, Instruction, Operand, Register, Test }
+import ./bytecode { BlockId, Ending, Expression, Function, Instruction, Operand, Register, Test }
+import ./doubling { is_doubling }
 import ./flow { Flow, Liveness }
 import ./range { Range }
 import ./word { Width }
@@ -39,9 +40,16 @@ pub data Facts {
   // These leave out the edges that lead backward. So at a loop's header, they hold before the first
   // pass.
   on_entry: List<RegisterRanges>,
+  sees_doubling: Bool,
 }
 
-pub fn Facts.new(function: Function, flow: Flow, liveness: Liveness) -> Facts {
+// With `sees_doubling`, x + x is known to be even.
+pub fn Facts.new(
+  function: Function,
+  flow: Flow,
+  liveness: Liveness,
+  sees_doubling: Bool = false,
+) -> Facts {
   nothing_known = RegisterRanges.new(function.width)
   var entering = List<RegisterRanges?>.filled(function.blocks.size, none)
   var at_start = List<RegisterRanges?>.filled(function.blocks.size, none)
@@ -54,7 +62,8 @@ pub fn Facts.new(function: Function, flow: Flow, liveness: Liveness) -> Facts {
     id = flow.order[position]
     changed.swap_remove(id)
     start = at_start[id] else panic("a block changes by getting ranges")
-    for (target, ranges) in edges_from(function, id, start) {
+    block = function.blocks[id]
+    for (target, ranges) in edges_from(block.ending, start.after(block.body, sees_doubling)) {
       live = ranges.only(liveness.at(target))
       is_backward = flow.is_backward(id, target)
       if not is_backward { _ = merge(edit entering[target], live, widens: false) }
@@ -67,20 +76,16 @@ pub fn Facts.new(function: Function, flow: Flow, liveness: Liveness) -> Facts {
   Facts {
     always: at_start.map(ranges => ranges else nothing_known),
     on_entry: entering.map(ranges => ranges else nothing_known),
+    sees_doubling,
   }
 }
 
 fn is_earlier(a: Size, b: Size) -> Bool { a < b }
 
-// Runs a block on ranges, and returns each edge that it may leave by.
-fn edges_from(
-  function: Function,
-  id: BlockId,
-  take start: RegisterRanges,
-) -> List<(BlockId, RegisterRanges)> {
-  ranges = start.after(function.blocks[id].body)
+// Returns each edge that a block may leave by, given the ranges at its end.
+fn edges_from(ending: Ending, take ranges: RegisterRanges) -> List<(BlockId, RegisterRanges)> {
   var edges = List<(BlockId, RegisterRanges)>()
-  match function.blocks[id].ending {
+  match ending {
     :jump(target) => edges.push((target, ranges))
     :branch(test, taken, otherwise) => {
       if ranges.assuming(test) is some(narrowed) { edges.push((taken, narrowed)) }
@@ -92,20 +97,22 @@ fn edges_from(
   edges
 }
 
-pub fn RegisterRanges.after(take self, code: [Instruction]) -> RegisterRanges {
+pub fn RegisterRanges.after(take self, code: [Instruction], sees_doubling: Bool) -> RegisterRanges {
   var ranges = self
   for instruction in code {
     if instruction is :assign(target, expression) {
-      ranges.known[target] = ranges.evaluate(expression)
+      ranges.known[target] = ranges.evaluate(expression, sees_doubling)
     }
   }
 
   ranges
 }
 
-fn RegisterRanges.evaluate(self, expression: Expression) -> Range {
+fn RegisterRanges.evaluate(self, expression: Expression, sees_doubling: Bool) -> Range {
   match expression {
     :operand(operand) => @of(operand)
+    :binary(op, left, right) if sees_doubling and is_doubling(op, left, right) =>
+      range.doubled(@width, @of(left))
     :binary(op, left, right) => range.apply(op, @width, @of(left), @of(right))
     :select(_, yes, no) => @of(yes).join(@of(no))
   }
